@@ -1,0 +1,20 @@
+# Notes
+
+## Open questions about the spec
+Each has the answer that the service gives today.
+
+1. **Does a long gap disqualify a pier for good?** No. The waiting period starts again at the first reading after the gap. A pier whose last reading is too old doesn't qualify either.
+2. **What if a marker is lost before it can be read beside its replacement?** The readings are still joined with no movement, and the waiting period goes on. But nobody measured what the pier did in between, so it has to be steady for a whole window after that.
+3. **What is "nearly stopped sinking"?** The pier's highest and lowest positions in a recent window are within the engineer's tolerance. No settlement curve is fitted, and no future settlement is predicted.
+4. **What is "sinking unevenly"?** The difference between two neighbors has changed by more than the engineer's tolerance in that window. Differences that built up before the window don't count.
+5. **Does a pier just outside a stretch matter?** Only if it's known to be sinking unevenly against the stretch's end pier, which holds the stretch back.
+6. **Can a pier qualify with no load recorded?** No, since nobody has said what it carries.
+
+## Rules that must always hold
+1. A pier never qualifies until it has been watched for the whole waiting period since its latest load, and has nearly stopped moving.
+2. A pier never qualifies across a long gap in its readings, or on readings that have gone stale.
+3. Replacing a marker never appears as movement.
+4. A correction to a reference point changes just the heights that were measured from that point, on or after the correction's date.
+5. An original reading is never overwritten or deleted.
+6. A stretch is never called ready while one of its piers doesn't qualify, or is sinking unevenly against a neighbor.
+7. Only surveyors enter heights, only site managers record loads, and only engineers set waiting periods and tolerances.
