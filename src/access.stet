@@ -87,4 +87,16 @@ pub Viaducts is row_ids.Table {
   fn column() -> row_ids.Column { Viaducts.whole().ids_in("id") }
 }
 
+pub fn viaducts() -> sql.Rows<Viaducts> { Viaducts.rows().read_only() }
 pub fn viaducts_for(_: Engineer) -> sql.Writable<Viaducts, sql.Everyone> { Viaducts.rows() }
+
+pub type Piers {}
+Piers is tables.Shared { name = "pier" }
+
+pub Piers is row_ids.Table {
+  Key = Int
+  fn column() -> row_ids.Column { Piers.whole().ids_in("id") }
+}
+
+pub fn piers() -> sql.Rows<Piers> { Piers.rows().read_only() }
+pub fn piers_for(_: Engineer) -> sql.Writable<Piers, sql.Everyone> { Piers.rows() }

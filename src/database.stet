@@ -37,5 +37,18 @@ pub Migrations is db.Schema {
           max_difference bigint not null)
         """,
     ),
+    db.step(
+      "create_pier",
+      """
+        create table pier (
+          id bigserial primary key,
+          viaduct_id bigint not null references viaduct,
+          name text not null,
+          chainage_mm bigint not null,
+          waiting_days bigint,
+          unique (viaduct_id, name),
+          unique (viaduct_id, chainage_mm))
+        """,
+    ),
   ]
 }

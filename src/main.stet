@@ -12,11 +12,13 @@ import server/http
 import ./access { Role }
 import ./accounts
 import ./database
+import ./piers
 import ./viaducts
 
 fn add_routes(edit router: http.Router<Text>) {
   accounts.add_routes(edit router)
   viaducts.add_routes(edit router)
+  piers.add_routes(edit router)
   router.health("/healthz", () => true)
 }
 

@@ -40,3 +40,22 @@ pub fn viaduct_json(name: Str) -> Text {
     .int("max_difference", 50)
   json.object().text("name", name).object("criteria", criteria).finish()
 }
+
+// The people on a site that has one viaduct, whose id is 1.
+pub data Site { engineer: TestClient, surveyor: TestClient, manager: TestClient }
+
+pub fn Site.new() -> Site {
+  crew = Site {
+    engineer: hire("engineer"),
+    surveyor: hire("surveyor"),
+    manager: hire("site_manager"),
+  }
+
+  expect crew.engineer.post("/viaducts", viaduct_json("North")).int_at("id") == 1
+  crew
+}
+
+pub fn Site.add_pier(self, name: Str, chainage_mm: Int) -> Int {
+  body = json.object().text("name", name).int("chainage_mm", chainage_mm).finish()
+  @engineer.post("/viaducts/1/piers", body).int_at("id")
+}

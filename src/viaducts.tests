@@ -16,3 +16,15 @@ test "a viaduct needs a name of its own, and criteria that make sense" {
     expect engineer.post("/viaducts", `{"name":"South"}`).status() == 400
   })
 }
+
+test "an engineer changes one tolerance, and the rest stay" {
+  with_server(() => {
+    engineer = hire("engineer")
+    _ = engineer.post("/viaducts", viaduct_json("North"))
+    expect engineer.patch("/viaducts/1", `{"criteria":{"max_movement":80}}`).status() == 200
+    expect engineer.patch("/viaducts/1", `{"criteria":{"max_movement":-1}}`).status() == 400
+    listed = hire("viewer").get("/viaducts")
+    expect listed.int_at("items.0.criteria.max_movement") == 80
+    expect listed.int_at("items.0.criteria.max_difference") == 50
+  })
+}
