@@ -64,6 +64,15 @@ pub Engineer is verbs.Caller<Text> {
   }
 }
 
+pub check Surveyor { pub readonly account_id: Int }
+
+pub Surveyor is verbs.Caller<Text> {
+  checks = roles_other_than(:surveyor)
+  fn admit(take by: SignedIn<Text>, _given: (), edit _tx: NoDatabase) -> Surveyor {
+    Surveyor { account_id: account_in_role(by, :surveyor) }
+  }
+}
+
 // ## Tables
 // A table's line for `row_ids.Table` allows an `Id` of it, which a change's reply needs if it has
 // the row's text.
@@ -100,3 +109,28 @@ pub Piers is row_ids.Table {
 
 pub fn piers() -> sql.Rows<Piers> { Piers.rows().read_only() }
 pub fn piers_for(_: Engineer) -> sql.Writable<Piers, sql.Everyone> { Piers.rows() }
+
+pub type References {}
+References is tables.Shared { name = "reference_point" }
+
+pub References is row_ids.Table {
+  Key = Int
+  fn column() -> row_ids.Column { References.whole().ids_in("id") }
+}
+
+pub fn references() -> sql.Rows<References> { References.rows().read_only() }
+pub fn references_for(_: Surveyor) -> sql.Writable<References, sql.Everyone> { References.rows() }
+
+pub type Corrections {}
+Corrections is tables.Shared { name = "correction" }
+
+pub Corrections is row_ids.Table {
+  Key = Int
+  fn column() -> row_ids.Column { Corrections.whole().ids_in("id") }
+}
+
+pub fn corrections() -> sql.Rows<Corrections> { Corrections.rows().read_only() }
+
+pub fn corrections_for(_: Surveyor) -> sql.Writable<Corrections, sql.Everyone> {
+  Corrections.rows()
+}

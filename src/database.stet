@@ -1,5 +1,6 @@
 // The tables. `stet test` checks every statement in the program against them.
 import server/db
+import server/db_rules
 import server/idempotency_sql
 
 pub type Migrations {}
@@ -48,6 +49,40 @@ pub Migrations is db.Schema {
           waiting_days bigint,
           unique (viaduct_id, name),
           unique (viaduct_id, chainage_mm))
+        """,
+    ),
+    db.step(
+      "create_reference_point",
+      """
+        create table reference_point (
+          id bigserial primary key,
+          name text not null unique,
+          height bigint not null);
+        create table correction (
+          id bigserial primary key,
+          reference_id bigint not null references reference_point,
+          day date not null,
+          height bigint not null,
+          recorded_by bigint not null references account,
+          recorded_at timestamptz not null default now(),
+          withdrawn_by bigint references account,
+          withdrawn_at timestamptz,
+          withdrawn_because text,
+          check (num_nulls(withdrawn_by, withdrawn_at, withdrawn_because) in (0, 3)));
+        create index correction_by_day on correction (reference_id, day, id);
+        create unique index one_correction_a_day on correction (reference_id, day)
+          where withdrawn_at is null
+        """,
+    ),
+    db_rules.on_update("reference_keeps_its_height", "reference_point", "new.height = old.height"),
+    db_rules.on_delete("correction_is_kept", "correction", "false"),
+    db_rules.on_update(
+      "correction_is_only_withdrawn",
+      "correction",
+      """
+        old.withdrawn_at is null
+        and (new.id, new.reference_id, new.day, new.height, new.recorded_by, new.recorded_at)
+          = (old.id, old.reference_id, old.day, old.height, old.recorded_by, old.recorded_at)
         """,
     ),
   ]

@@ -13,12 +13,14 @@ import ./access { Role }
 import ./accounts
 import ./database
 import ./piers
+import ./references
 import ./viaducts
 
 fn add_routes(edit router: http.Router<Text>) {
   accounts.add_routes(edit router)
   viaducts.add_routes(edit router)
   piers.add_routes(edit router)
+  references.add_routes(edit router)
   router.health("/healthz", () => true)
 }
 

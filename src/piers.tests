@@ -1,8 +1,8 @@
-import keys
+import keys { KeyChecks }
 import server/scenarios
 import ./site { Site, with_server }
 
-with scenarios, Keys, keys.KeyChecks = site.test_keys()
+with scenarios, Keys, KeyChecks = site.test_keys()
 
 test "piers are listed along the line, and no two share a name or a place" {
   with_server(() => {

@@ -2,8 +2,10 @@
 // on 2027-03-01 at 09:00 UTC.
 import json
 import keys { FakeKeys }
-import server/db { Schema }
-import server/scenarios { TestClient, as_user }
+import sql
+import time { Date }
+import server/db { Db, Schema }
+import server/scenarios { Reply, TestClient, as_user }
 import server/test_db
 import ./database
 import ./main
@@ -41,7 +43,7 @@ pub fn viaduct_json(name: Str) -> Text {
   json.object().text("name", name).object("criteria", criteria).finish()
 }
 
-// The people on a site that has one viaduct, whose id is 1.
+// The people on a site that has one viaduct, and one reference point at 50 m. Both have the id 1.
 pub data Site { engineer: TestClient, surveyor: TestClient, manager: TestClient }
 
 pub fn Site.new() -> Site {
@@ -52,10 +54,37 @@ pub fn Site.new() -> Site {
   }
 
   expect crew.engineer.post("/viaducts", viaduct_json("North")).int_at("id") == 1
+  expect crew.add_reference("BM1", 5_000_000) == 1
   crew
 }
 
 pub fn Site.add_pier(self, name: Str, chainage_mm: Int) -> Int {
   body = json.object().text("name", name).int("chainage_mm", chainage_mm).finish()
   @engineer.post("/viaducts/1/piers", body).int_at("id")
+}
+
+pub fn Site.add_reference(self, name: Str, height: Int) -> Int {
+  body = json.object().text("name", name).int("height", height).finish()
+  @surveyor.post("/references", body).int_at("id")
+}
+
+pub fn Site.correct(self, reference: Int, day: Date, height: Int) -> Reply {
+  body = json.object().text("day", "{day}").int("height", height).finish()
+  @surveyor.post("/references/{reference}/corrections", body)
+}
+
+// Returns the date this many days after the one on which a scene starts.
+pub fn march_1(days_later: Int) -> Date {
+  Date { year: 2027, month: 3, day: 1 }.plus_days(days_later) else panic("that's not a date")
+}
+
+// Sends a statement straight to the database, and returns true if a rule there refuses it.
+pub fn is_refused(statement: Sql) -> Bool {
+  with db.Pool = db.new_pool(), Db = test_db.of_scene() {
+    _ = db.execute(db.unchecked(statement)) catch e {
+      return e.operator_message().starts_with("it broke the rule")
+    }
+  }
+
+  false
 }

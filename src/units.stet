@@ -8,6 +8,9 @@ pub type Paging = owned.Wanted<500>
 pub type Name = Text
   where not it.is_blank() and it.char_count() <= 100, "must have 1 to 100 characters"
 
+// Within 10 km of the datum.
+pub type Height = Int where -1_000_000_000 <= it <= 1_000_000_000
+
 pub type Days = Int where 1 <= it <= 3650
 pub type Tolerance = Int where 0 <= it <= 100_000
 

@@ -1,8 +1,8 @@
-import keys
+import keys { KeyChecks }
 import server/scenarios
 import ./site { hire, viaduct_json, with_server }
 
-with scenarios, Keys, keys.KeyChecks = site.test_keys()
+with scenarios, Keys, KeyChecks = site.test_keys()
 
 test "a viaduct needs a name of its own, and criteria that make sense" {
   with_server(() => {
