@@ -134,3 +134,25 @@ pub fn corrections() -> sql.Rows<Corrections> { Corrections.rows().read_only() }
 pub fn corrections_for(_: Surveyor) -> sql.Writable<Corrections, sql.Everyone> {
   Corrections.rows()
 }
+
+pub type Markers {}
+Markers is tables.Shared { name = "marker" }
+
+pub Markers is row_ids.Table {
+  Key = Int
+  fn column() -> row_ids.Column { Markers.whole().ids_in("id") }
+}
+
+pub fn markers() -> sql.Rows<Markers> { Markers.rows().read_only() }
+pub fn markers_for(_: Surveyor) -> sql.Writable<Markers, sql.Everyone> { Markers.rows() }
+
+pub type Readings {}
+Readings is tables.Shared { name = "reading" }
+
+pub Readings is row_ids.Table {
+  Key = Int
+  fn column() -> row_ids.Column { Readings.whole().ids_in("id") }
+}
+
+pub fn readings() -> sql.Rows<Readings> { Readings.rows().read_only() }
+pub fn readings_for(_: Surveyor) -> sql.Writable<Readings, sql.Everyone> { Readings.rows() }

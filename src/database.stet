@@ -85,5 +85,56 @@ pub Migrations is db.Schema {
           = (old.id, old.reference_id, old.day, old.height, old.recorded_by, old.recorded_at)
         """,
     ),
+    db.step(
+      "create_reading",
+      """
+        create table marker (
+          id bigserial primary key,
+          pier_id bigint not null references pier,
+          name text not null,
+          unique (pier_id, id),
+          unique (pier_id, name));
+        create table reading (
+          id bigserial primary key,
+          pier_id bigint not null,
+          marker_id bigint not null,
+          reference_id bigint not null references reference_point,
+          day date not null,
+          height bigint not null,
+          recorded_by bigint not null references account,
+          recorded_at timestamptz not null default now(),
+          withdrawn_by bigint references account,
+          withdrawn_at timestamptz,
+          withdrawn_because text,
+          foreign key (pier_id, marker_id) references marker (pier_id, id),
+          check (num_nulls(withdrawn_by, withdrawn_at, withdrawn_because) in (0, 3)));
+        create index reading_by_day on reading (pier_id, day, marker_id, id);
+        create unique index one_reading_a_day on reading (marker_id, day)
+          where withdrawn_at is null
+        """,
+    ),
+    db_rules.on_delete("reading_is_kept", "reading", "false"),
+    db_rules.on_update(
+      "reading_is_only_withdrawn",
+      "reading",
+      """
+        old.withdrawn_at is null
+        and (new.id, new.pier_id, new.marker_id, new.reference_id, new.day, new.height)
+          = (old.id, old.pier_id, old.marker_id, old.reference_id, old.day, old.height)
+        and (new.recorded_by, new.recorded_at) = (old.recorded_by, old.recorded_at)
+        """,
+    ),
+    db_rules.on_insert(
+      "markers_are_read_in_order",
+      "reading",
+      """
+        not exists (
+          select 1 from reading other
+          where other.pier_id = new.pier_id and other.withdrawn_at is null
+            and (other.marker_id < new.marker_id and other.day > new.day
+              or other.marker_id > new.marker_id and other.day < new.day))
+        """,
+      message: "a marker's last reading can't be later than its replacement's first",
+    ),
   ]
 }

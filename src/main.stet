@@ -13,6 +13,7 @@ import ./access { Role }
 import ./accounts
 import ./database
 import ./piers
+import ./readings
 import ./references
 import ./viaducts
 
@@ -21,6 +22,7 @@ fn add_routes(edit router: http.Router<Text>) {
   viaducts.add_routes(edit router)
   piers.add_routes(edit router)
   references.add_routes(edit router)
+  readings.add_routes(edit router)
   router.health("/healthz", () => true)
 }
 

@@ -73,6 +73,15 @@ pub fn Site.correct(self, reference: Int, day: Date, height: Int) -> Reply {
   @surveyor.post("/references/{reference}/corrections", body)
 }
 
+pub fn Site.add_marker(self, pier: Int, name: Str) -> Int {
+  @surveyor.post("/piers/{pier}/markers", json.object().text("name", name).finish()).int_at("id")
+}
+
+pub fn Site.read(self, marker: Int, day: Date, height: Int, reference: Int = 1) -> Reply {
+  body = json.object().int("reference_id", reference).text("day", "{day}").int("height", height)
+  @surveyor.post("/markers/{marker}/readings", body.finish())
+}
+
 // Returns the date this many days after the one on which a scene starts.
 pub fn march_1(days_later: Int) -> Date {
   Date { year: 2027, month: 3, day: 1 }.plus_days(days_later) else panic("that's not a date")
