@@ -15,6 +15,7 @@ import ./database
 import ./piers
 import ./readings
 import ./references
+import ./reports
 import ./viaducts
 
 fn add_routes(edit router: http.Router<Text>) {
@@ -23,6 +24,7 @@ fn add_routes(edit router: http.Router<Text>) {
   piers.add_routes(edit router)
   references.add_routes(edit router)
   readings.add_routes(edit router)
+  reports.add_routes(edit router)
   router.health("/healthz", () => true)
 }
 

@@ -1,0 +1,62 @@
+// Reads what stands on record about some piers, up to and including a day.
+import sql { Row }
+import time { Date }
+import server/db { Tx }
+import ./access
+import ./settlement { Correction, Level }
+import ./units { Height }
+
+data ReadingRow is Row {
+  pier_id: Int,
+  marker_id: Int,
+  reference_id: Int,
+  day: Date,
+  height: Height,
+}
+
+data CorrectionRow is Row { reference_id: Int, day: Date, registered: Height, actual: Height }
+
+// Returns the corrected heights of each of these piers, in the order that `settlement.join` needs.
+// A pier with no readings is left out.
+pub fn levels(edit tx: Tx, pier_ids: [Int], until: Date) -> Map<Int, List<Level>> {
+  readings = tx.all<ReadingRow>("""
+    select pier_id, marker_id, reference_id, day, height from {access.readings()}
+    where pier_id = any({pier_ids}) and day <= {until} and withdrawn_at is null
+    order by pier_id, day, marker_id
+    """)
+  by_reference = corrections(edit tx, Set.of(readings.map(reading => reading.reference_id)).keys())
+
+  var by_pier = Map<Int, List<Level>>()
+  for reading in readings {
+    day = reading.day.day_number()
+    height =
+      settlement.corrected(reading.height, day, by_reference.get(reading.reference_id) else [])
+    by_pier.get_or_insert(reading.pier_id, [])
+      .push(Level { day, marker_id: reading.marker_id, height })
+  }
+
+  by_pier
+}
+
+fn corrections(edit tx: Tx, reference_ids: [Int]) -> Map<Int, List<Correction>> {
+  rows = tx.all<CorrectionRow>("""
+    select correction.reference_id, correction.day,
+      reference_point.height as registered, correction.height as actual
+    from {access.corrections()}
+    join {access.references()} on reference_point.id = correction.reference_id
+    where correction.reference_id = any({reference_ids}) and correction.withdrawn_at is null
+    """)
+
+  var by_reference = Map<Int, List<Correction>>()
+  for row in rows {
+    correction = Correction {
+      day: row.day.day_number(),
+      registered: row.registered,
+      actual: row.actual,
+    }
+
+    by_reference.get_or_insert(row.reference_id, []).push(correction)
+  }
+
+  by_reference
+}
