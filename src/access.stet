@@ -73,6 +73,15 @@ pub Surveyor is verbs.Caller<Text> {
   }
 }
 
+pub check SiteManager { pub readonly account_id: Int }
+
+pub SiteManager is verbs.Caller<Text> {
+  checks = roles_other_than(:site_manager)
+  fn admit(take by: SignedIn<Text>, _given: (), edit _tx: NoDatabase) -> SiteManager {
+    SiteManager { account_id: account_in_role(by, :site_manager) }
+  }
+}
+
 // ## Tables
 // A table's line for `row_ids.Table` allows an `Id` of it, which a change's reply needs if it has
 // the row's text.
@@ -156,3 +165,14 @@ pub Readings is row_ids.Table {
 
 pub fn readings() -> sql.Rows<Readings> { Readings.rows().read_only() }
 pub fn readings_for(_: Surveyor) -> sql.Writable<Readings, sql.Everyone> { Readings.rows() }
+
+pub type Loads {}
+Loads is tables.Shared { name = "pier_load" }
+
+pub Loads is row_ids.Table {
+  Key = Int
+  fn column() -> row_ids.Column { Loads.whole().ids_in("id") }
+}
+
+pub fn loads() -> sql.Rows<Loads> { Loads.rows().read_only() }
+pub fn loads_for(_: SiteManager) -> sql.Writable<Loads, sql.Everyone> { Loads.rows() }

@@ -136,5 +136,32 @@ pub Migrations is db.Schema {
         """,
       message: "a marker's last reading can't be later than its replacement's first",
     ),
+    db.step(
+      "create_pier_load",
+      """
+        create table pier_load (
+          id bigserial primary key,
+          pier_id bigint not null references pier,
+          day date not null,
+          stage text not null,
+          recorded_by bigint not null references account,
+          recorded_at timestamptz not null default now(),
+          withdrawn_by bigint references account,
+          withdrawn_at timestamptz,
+          withdrawn_because text,
+          check (num_nulls(withdrawn_by, withdrawn_at, withdrawn_because) in (0, 3)));
+        create index load_by_day on pier_load (pier_id, day, id)
+        """,
+    ),
+    db_rules.on_delete("load_is_kept", "pier_load", "false"),
+    db_rules.on_update(
+      "load_is_only_withdrawn",
+      "pier_load",
+      """
+        old.withdrawn_at is null
+        and (new.id, new.pier_id, new.day, new.stage, new.recorded_by, new.recorded_at)
+          = (old.id, old.pier_id, old.day, old.stage, old.recorded_by, old.recorded_at)
+        """,
+    ),
   ]
 }

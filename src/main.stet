@@ -12,6 +12,7 @@ import server/http
 import ./access { Role }
 import ./accounts
 import ./database
+import ./loads
 import ./piers
 import ./readings
 import ./references
@@ -25,6 +26,7 @@ fn add_routes(edit router: http.Router<Text>) {
   references.add_routes(edit router)
   readings.add_routes(edit router)
   reports.add_routes(edit router)
+  loads.add_routes(edit router)
   router.health("/healthz", () => true)
 }
 

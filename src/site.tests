@@ -82,6 +82,11 @@ pub fn Site.read(self, marker: Int, day: Date, height: Int, reference: Int = 1) 
   @surveyor.post("/markers/{marker}/readings", body.finish())
 }
 
+pub fn Site.load(self, pier: Int, day: Date, stage: Str = "girder erected") -> Reply {
+  body = json.object().text("day", "{day}").text("stage", stage).finish()
+  @manager.post("/piers/{pier}/loads", body)
+}
+
 // Returns the date this many days after the one on which a scene starts.
 pub fn march_1(days_later: Int) -> Date {
   Date { year: 2027, month: 3, day: 1 }.plus_days(days_later) else panic("that's not a date")
