@@ -1,0 +1,78 @@
+// Each of the conditions on a pier has to have held for some time, up to its last reading. A *run*
+// is the points at the end of a record for which one has held, and these find where each starts.
+import ./settlement { Point }
+import ./units { Days, Tolerance }
+
+pub spec fn has_no_gap(points: [Point], from: Int, max_gap_days: Int) -> Bool {
+  every i in max(from, 0) + 1..points.size { points[i].day - points[i - 1].day <= max_gap_days }
+}
+
+pub spec fn has_no_blind_join(points: [Point], from: Int) -> Bool {
+  every i in max(from, 0) + 1..points.size { not points[i].is_blind_join }
+}
+
+// Any two points count, so a pier that rises, or sinks and comes back, isn't steady.
+pub spec fn is_steady(points: [Point], from: Int, tolerance: Int) -> Bool {
+  every i in max(from, 0)..points.size {
+    every j in max(from, 0)..points.size {
+      points[i].settlement - points[j].settlement <= tolerance
+    }
+  }
+}
+
+pub fn unbroken_from(points: [Point], max_gap_days: Days) -> Int {
+  require points.size > 0
+  claim 0 <= result < points.size
+  claim has_no_gap(points, result, max_gap_days)
+  claim result == 0 or points[result].day - points[result - 1].day > max_gap_days
+
+  var from = points.size - 1
+  while from > 0 and points[from].day - points[from - 1].day <= max_gap_days { from -= 1 }
+  from
+}
+
+pub fn measured_from(points: [Point]) -> Int {
+  require points.size > 0
+  claim 0 <= result < points.size
+  claim has_no_blind_join(points, result)
+  claim result == 0 or points[result].is_blind_join
+
+  points.find_last_where(point => point.is_blind_join) else 0
+}
+
+pub fn steady_from(points: [Point], tolerance: Tolerance) -> Int {
+  require points.size > 0
+  claim 0 <= result < points.size
+  claim is_steady(points, result, tolerance)
+  claim result == 0 or not is_steady(points, result - 1, tolerance)
+
+  var from = points.size - 1
+  var least = points[from].settlement, most = points[from].settlement
+  while from > 0 {
+    invariant 0 <= from < points.size and most - least <= tolerance
+    invariant every i in from..points.size { least <= points[i].settlement <= most }
+    invariant any i in from..points.size { points[i].settlement == least }
+    invariant any i in from..points.size { points[i].settlement == most }
+
+    least = min(least, points[from - 1].settlement)
+    most = max(most, points[from - 1].settlement)
+    if most - least > tolerance { break }
+    from -= 1
+  }
+
+  from
+}
+
+// Returns the points of the recent window. It reaches back to the last point that's at least
+// `window_days` before the end, so it's only shorter than that if the whole record is.
+pub fn window(points: [Point], window_days: Days) -> [Point] {
+  last = points.last() else return points
+  points[points.find_last_where(point => last.day - point.day >= window_days) else 0..]
+}
+
+// Returns the distance between the highest and the lowest of the points, if there are any.
+pub fn spread(points: [Point]) -> Int? {
+  lowest = try points.max_by(point => point.settlement)
+  highest = try points.min_by(point => point.settlement)
+  lowest.settlement - highest.settlement
+}
