@@ -60,3 +60,15 @@ fn corrections(edit tx: Tx, reference_ids: [Int]) -> Map<Int, List<Correction>> 
 
   by_reference
 }
+
+data LoadRow is Row { pier_id: Int, day: Date }
+
+// Returns the day of each pier's latest load. A pier that has none is left out.
+pub fn latest_loads(edit tx: Tx, pier_ids: [Int], until: Date) -> Map<Int, Date> {
+  rows = tx.all<LoadRow>("""
+    select distinct on (pier_id) pier_id, day from {access.loads()}
+    where pier_id = any({pier_ids}) and day <= {until} and withdrawn_at is null
+    order by pier_id, day desc
+    """)
+  Map.of(rows, row => (row.pier_id, row.day))
+}

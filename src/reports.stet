@@ -7,12 +7,16 @@ import server/http
 import server/verbs { Verbs }
 import ./access { Reader }
 import ./calendar
+import ./criteria { Criteria }
+import ./findings { PierFinding }
 import ./history
 import ./piers
 import ./settlement
+import ./viaducts
 
 pub fn add_routes(edit router: http.Router<Text>) {
   router.query("GET /piers/:id/settlement", show_settlement)
+  router.query("GET /piers/:id/report", report_on_pier)
 }
 
 data SettlementPoint is Json {
@@ -39,4 +43,21 @@ fn show_settlement(_: Reader, edit tx: Tx, id: Int) -> SettlementReport {
   })
 
   SettlementReport { pier_id: id, points }
+}
+
+// A report on an earlier day leaves out the readings and loads that are dated after it.
+data AsOf is http.Query { on: Date? }
+
+fn AsOf.day(self) -> Date {
+  day = @on else return calendar.today()
+  calendar.check_has_come("on", day)
+  day
+}
+
+data PierReport is Json { on: Date, criteria: Criteria, pier: PierFinding }
+
+fn report_on_pier(_: Reader, edit tx: Tx, id: Int, as_of: AsOf) -> PierReport {
+  pier = piers.find(edit tx, id)
+  (on, criteria) = (as_of.day(), viaducts.find(edit tx, pier.viaduct_id).criteria)
+  PierReport { on, criteria, pier: findings.examine(edit tx, [pier], criteria, on)[0] }
 }

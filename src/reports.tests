@@ -50,3 +50,56 @@ test "a correction applies to its own reference point's readings, from its date"
     expect settlements(crew, pier) == [0, 0, 40, 10]
   })
 }
+
+fn finding(crew: Site, query: Str = "") -> (Text, Text) {
+  reply = crew.engineer.get("/piers/1/report{query}")
+  expect reply.json_at("pier.qualifies") == "{reply.int_at("pier.holds.size") == 0}"
+  (reply.json_at("pier.holds"), reply.text_at("pier.earliest_date"))
+}
+
+test "a pier's report gives its figures" {
+  with_server(() => {
+    crew = Site()
+    _ = crew.add_observed_pier("P1", 0, [0, 400, 600, 680, 700])
+    expect crew.manager.get("/piers/1/report").json_at("pier")
+      == `{"pier_id":1,"name":"P1","qualifies":true,"holds":[],"earliest_date":"2027-03-01",`
+        + `"waiting_days":60,"loaded_on":"2026-12-31","observed_since":"2026-12-31",`
+        + `"last_read_on":"2027-03-01","settlement":700,"recent_movement":100}`
+  })
+}
+
+test "the latest load that stands restarts the period, whenever it was entered" {
+  with_server(() => {
+    crew = Site()
+    pier = crew.add_observed_pier("P1", 0, [0, 0, 0, 0, 0])
+    (_, _) = (crew.load(pier, march_1(-20)), crew.load(pier, march_1(-200)))
+    expect finding(crew) == (`["waiting_since_load"]`, "{march_1(45)}")
+    expect finding(crew, "?on={march_1(-21)}") == (`["waiting_since_load"]`, "{march_1(0)}")
+    expect crew.engineer.get("/piers/1/report?on={march_1(1)}").status() == 400
+
+    _ = crew.manager.post("/loads/2/withdrawal", `{"reason":"wrong pier"}`)
+    expect finding(crew) == ("[]", "{march_1(0)}")
+  })
+}
+
+test "a withdrawn reading can leave a gap, and a correction can show movement" {
+  with_server(() => {
+    crew = Site()
+    _ = crew.add_observed_pier("P1", 0, [0, 0, 0, 0, 0])
+    _ = crew.correct(1, march_1(-15), 4_999_899)
+    expect finding(crew) == (`["still_moving"]`, "{march_1(15)}")
+    _ = crew.surveyor.post("/readings/2/withdrawal", `{"reason":"wrong pier"}`)
+    expect finding(crew) == (`["waiting_since_gap","still_moving"]`, "{march_1(30)}")
+  })
+}
+
+test "a pier's own waiting period replaces the viaduct's" {
+  with_server(() => {
+    crew = Site()
+    _ = crew.add_observed_pier("P1", 0, [0, 0, 0, 0, 0])
+    _ = crew.engineer.patch("/viaducts/1", `{"criteria":{"waiting_days":180}}`)
+    expect finding(crew) == (`["waiting_since_load"]`, "{march_1(120)}")
+    _ = crew.engineer.patch("/piers/1", `{"waiting_days":60}`)
+    expect finding(crew) == ("[]", "{march_1(0)}")
+  })
+}

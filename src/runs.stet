@@ -4,10 +4,14 @@ import ./settlement { Point }
 import ./units { Days, Tolerance }
 
 pub fn is_in_order(points: [Point]) -> Bool {
-  claim result == every i in 0..points.size { every j in i..points.size { points[i].day <= points[j].day } }
+  claim result == every i in 0..points.size {
+    every j in i..points.size { points[i].day <= points[j].day }
+  }
 
   for at in 1..points.size {
-    invariant every i in 0..min(at, points.size) { every j in i..min(at, points.size) { points[i].day <= points[j].day } }
+    invariant every i in 0..min(at, points.size) {
+      every j in i..min(at, points.size) { points[i].day <= points[j].day }
+    }
 
     if points[at - 1].day > points[at].day { return false }
   }

@@ -87,6 +87,19 @@ pub fn Site.load(self, pier: Int, day: Date, stage: Str = "girder erected") -> R
   @manager.post("/piers/{pier}/loads", body)
 }
 
+// Adds a pier that was loaded 60 days ago. It has been read every 15 days from then on, and had
+// sunk by each of these amounts.
+pub fn Site.add_observed_pier(self, name: Str, chainage_mm: Int, settlements: [Int]) -> Int {
+  pier = @add_pier(name, chainage_mm)
+  marker = @add_marker(pier, "A")
+  expect @load(pier, march_1(-60)).status() == 201
+  for i, settlement in settlements {
+    expect @read(marker, march_1(15 * i - 60), 5_100_000 - settlement).status() == 201
+  }
+
+  pier
+}
+
 // Returns the date this many days after the one on which a scene starts.
 pub fn march_1(days_later: Int) -> Date {
   Date { year: 2027, month: 3, day: 1 }.plus_days(days_later) else panic("that's not a date")
