@@ -1,0 +1,60 @@
+const usual = Criteria {
+  waiting_days: 60,
+  max_gap_days: 20,
+  window_days: 30,
+  max_movement: 100,
+  max_difference: 50,
+}
+
+fn record(rows: [(DayNumber, Int)]) -> List<Point> {
+  rows.map(((day, settlement)) => Point { day, settlement, is_blind_join: false })
+}
+
+// Returns the verdict, the recent difference and the earliest day, which the piers' order can't
+// affect.
+fn outcome(first: [Point], second: [Point], today: DayNumber) -> (Verdict, Int?, Int) {
+  (found, swapped) = (compare(first, second, usual, today), compare(second, first, usual, today))
+  expect found.verdict == swapped.verdict and found.earliest_day == swapped.earliest_day
+  (found.verdict, runs.spread(found.recent), found.earliest_day)
+}
+
+fn still() -> List<Point> { record([(0, 0), (15, 0), (30, 0), (45, 0), (60, 0)]) }
+
+test "neighbors may differ by the tolerance, and no more" {
+  expect outcome(still(), record([(30, 0), (45, 10), (60, 50)]), 60) == (:even, 50, 60)
+  expect outcome(still(), record([(30, 0), (45, 10), (60, 51)]), 60) == (:uneven, 51, 75)
+}
+
+test "a difference from before the window doesn't count" {
+  expect outcome(still(), record([(15, 0), (30, 900), (45, 900), (60, 900)]), 60) == (:even, 0, 60)
+}
+
+test "piers that sink at the same rate are even, though they're read on different days" {
+  first = record([(0, 0), (20, 2000), (40, 4000), (60, 6000)])
+  second = record([(7, 0), (20, 1300), (33, 2600), (51, 4400)])
+  expect outcome(first, second, 60) == (:even, 0, 60)
+}
+
+test "a short record can show that piers are uneven, but not that they're even" {
+  expect outcome(still(), record([(50, 0), (60, 0)]), 60) == (:unknown, 0, 80)
+  expect outcome(still(), record([(50, 0), (60, 51)]), 60) == (:uneven, 51, 90)
+  expect outcome(still(), record([(65, 0)]), 70) == (:unknown, none, 95)
+  expect outcome(still(), [], 60) == (:unknown, none, 90)
+}
+
+test "when the readings stop, even piers become unknown, and uneven ones stay uneven" {
+  expect outcome(still(), still(), 80) == (:even, 0, 80)
+  expect outcome(still(), still(), 81) == (:unknown, 0, 111)
+  expect outcome(still(), record([(50, 0), (60, 51)]), 81) == (:uneven, 51, 111)
+}
+
+test "a lost marker doesn't make a pier lag behind its neighbor" {
+  first = record([(0, 0), (15, 500), (30, 1000), (45, 1500), (60, 2000)])
+  var second = record([(0, 0), (15, 500), (30, 1000), (45, 1000), (60, 1500)])
+  second[3].is_blind_join = true
+  expect outcome(first, second, 60) == (:unknown, 0, 75)
+}
+
+test "nothing is made up across a long gap" {
+  expect outcome(still(), record([(0, 0), (60, 0)]), 60) == (:unknown, 0, 90)
+}
