@@ -4,6 +4,7 @@ import time { Date }
 import server/db { Tx }
 import ./criteria { Criteria }
 import ./history
+import ./neighbors { Verdict }
 import ./piers { Pier }
 import ./qualification { Hold }
 import ./runs
@@ -25,22 +26,59 @@ pub data PierFinding {
 
 pub PierFinding is Json { writes_null = true }
 
+pub data PairFinding {
+  pier_ids: [Int; 2],
+  names: [Text; 2],
+  verdict: Verdict,
+  earliest_date: Date,
+  compared_from: Date?,
+  compared_to: Date?,
+  difference: Int?,
+}
+
+pub PairFinding is Json { writes_null = true }
+
+// `pairs[i]` is about `piers[i]` and `piers[i + 1]`.
+pub data Findings { piers: List<PierFinding> = [], pairs: List<PairFinding> = [] }
+
 // Piers are read this many at a time, so a long viaduct's readings needn't all fit in memory.
 const batch_size = 50
 
-// Returns a finding for each pier, in the same order.
-pub fn examine(edit tx: Tx, line: [Pier], criteria: Criteria, on: Date) -> List<PierFinding> {
-  var found = List<PierFinding>()
+// `line` is a row of neighboring piers, in order.
+pub fn examine(edit tx: Tx, line: [Pier], criteria: Criteria, on: Date) -> Findings {
+  var found = Findings {}, previous_points = List<Point>()
   for batch in line.chunks(batch_size) {
     ids = batch.map(pier => pier.id.value)
     (levels, loads) = (history.levels(edit tx, ids, on), history.latest_loads(edit tx, ids, on))
     for pier in batch {
       points = settlement.join(levels.get(pier.id.value) else [])
-      found.push(examine_pier(pier, points, loads.get(pier.id.value), criteria, on))
+      if found.piers.last() is some(previous) {
+        comparison = neighbors.compare(previous_points, points, criteria, on.day_number())
+        found.pairs.push(describe_pair(previous, pier, comparison))
+      }
+
+      found.piers.push(examine_pier(pier, points, loads.get(pier.id.value), criteria, on))
+      previous_points = points
     }
   }
 
   found
+}
+
+fn describe_pair(
+  first: PierFinding,
+  second: Pier,
+  comparison: neighbors.Comparison,
+) -> PairFinding {
+  PairFinding {
+    pier_ids: [first.pier_id, second.id.value],
+    names: [first.name, second.name],
+    verdict: comparison.verdict,
+    earliest_date: date_of(comparison.earliest_day),
+    compared_from: comparison.recent.first().map(point => date_of(point.day)),
+    compared_to: comparison.recent.last().map(point => date_of(point.day)),
+    difference: runs.spread(comparison.recent),
+  }
 }
 
 fn examine_pier(

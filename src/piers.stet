@@ -32,6 +32,13 @@ data PierFields is Json { name: Name, chainage_mm: Chainage, waiting_days: Days?
 // Fails with 404 if there's no such pier.
 pub fn find(edit tx: Tx, id: Int) -> Pier { error.found(tx.find<Pier>(access.piers(), id)) }
 
+// Returns all of a viaduct's piers, with each beside its neighbors.
+pub fn along(edit tx: Tx, viaduct_id: Int) -> List<Pier> {
+  tx.all<Pier>(
+    "select * from {access.piers()} where viaduct_id = {viaduct_id} order by chainage_mm"
+  )
+}
+
 fn list_piers(_: Reader, edit tx: Tx, id: Int, paging: Paging) -> Page<Pier> {
   _ = viaducts.find(edit tx, id)
   tx.page<Pier>(access.piers().where("viaduct_id = {id}"), "chainage_mm, id", paging.page())

@@ -8,7 +8,7 @@ import server/verbs { Verbs }
 import ./access { Reader }
 import ./calendar
 import ./criteria { Criteria }
-import ./findings { PierFinding }
+import ./findings { PairFinding, PierFinding }
 import ./history
 import ./piers
 import ./settlement
@@ -17,6 +17,7 @@ import ./viaducts
 pub fn add_routes(edit router: http.Router<Text>) {
   router.query("GET /piers/:id/settlement", show_settlement)
   router.query("GET /piers/:id/report", report_on_pier)
+  router.query("GET /viaducts/:id/report", report_on_viaduct)
 }
 
 data SettlementPoint is Json {
@@ -59,5 +60,19 @@ data PierReport is Json { on: Date, criteria: Criteria, pier: PierFinding }
 fn report_on_pier(_: Reader, edit tx: Tx, id: Int, as_of: AsOf) -> PierReport {
   pier = piers.find(edit tx, id)
   (on, criteria) = (as_of.day(), viaducts.find(edit tx, pier.viaduct_id).criteria)
-  PierReport { on, criteria, pier: findings.examine(edit tx, [pier], criteria, on)[0] }
+  PierReport { on, criteria, pier: findings.examine(edit tx, [pier], criteria, on).piers[0] }
+}
+
+data ViaductReport is Json {
+  on: Date,
+  criteria: Criteria,
+  uneven_neighbors: List<PairFinding>,
+  piers: List<PierFinding>,
+}
+
+fn report_on_viaduct(_: Reader, edit tx: Tx, id: Int, as_of: AsOf) -> ViaductReport {
+  (on, criteria) = (as_of.day(), viaducts.find(edit tx, id).criteria)
+  found = findings.examine(edit tx, piers.along(edit tx, id), criteria, on)
+  uneven_neighbors = found.pairs.filter(pair => pair.verdict == :uneven)
+  ViaductReport { on, criteria, uneven_neighbors, piers: found.piers }
 }

@@ -103,3 +103,21 @@ test "a pier's own waiting period replaces the viaduct's" {
     expect finding(crew) == ("[]", "{march_1(0)}")
   })
 }
+
+test "a viaduct's report names the neighbors that are sinking unevenly" {
+  with_server(() => {
+    crew = Site()
+    expect crew.engineer.get("/viaducts/1/report").json_at("piers") == "[]"
+
+    // Neighbors go by chainage, and not by when they were added.
+    _ = crew.add_observed_pier("P1", 0, [0, 0, 0, 0, 0])
+    _ = crew.add_observed_pier("P3", 65_400, [0, 0, 0, 40, 80])
+    expect crew.engineer.get("/viaducts/1/report").json_at("uneven_neighbors")
+      == `[{"pier_ids":[1,2],"names":["P1","P3"],"verdict":"uneven","earliest_date":"2027-03-16",`
+        + `"compared_from":"2027-01-30","compared_to":"2027-03-01","difference":80}]`
+
+    _ = crew.add_observed_pier("P2", 32_700, [0, 0, 0, 20, 40])
+    report = crew.engineer.get("/viaducts/1/report")
+    expect report.json_at("uneven_neighbors") == "[]" and report.text_at("piers.1.name") == "P2"
+  })
+}
