@@ -176,3 +176,14 @@ pub Loads is row_ids.Table {
 
 pub fn loads() -> sql.Rows<Loads> { Loads.rows().read_only() }
 pub fn loads_for(_: SiteManager) -> sql.Writable<Loads, sql.Everyone> { Loads.rows() }
+
+pub type Stretches {}
+Stretches is tables.Shared { name = "stretch" }
+
+pub Stretches is row_ids.Table {
+  Key = Int
+  fn column() -> row_ids.Column { Stretches.whole().ids_in("id") }
+}
+
+pub fn stretches() -> sql.Rows<Stretches> { Stretches.rows().read_only() }
+pub fn stretches_for(_: Engineer) -> sql.Writable<Stretches, sql.Everyone> { Stretches.rows() }

@@ -163,5 +163,20 @@ pub Migrations is db.Schema {
           = (old.id, old.pier_id, old.day, old.stage, old.recorded_by, old.recorded_at)
         """,
     ),
+    db.step(
+      "create_stretch",
+      """
+        alter table pier add unique (viaduct_id, id);
+        create table stretch (
+          id bigserial primary key,
+          viaduct_id bigint not null references viaduct,
+          name text not null,
+          from_pier_id bigint not null,
+          to_pier_id bigint not null,
+          unique (viaduct_id, name),
+          foreign key (viaduct_id, from_pier_id) references pier (viaduct_id, id),
+          foreign key (viaduct_id, to_pier_id) references pier (viaduct_id, id))
+        """,
+    ),
   ]
 }

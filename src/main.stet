@@ -17,6 +17,7 @@ import ./piers
 import ./readings
 import ./references
 import ./reports
+import ./stretches
 import ./viaducts
 
 fn add_routes(edit router: http.Router<Text>) {
@@ -27,6 +28,7 @@ fn add_routes(edit router: http.Router<Text>) {
   readings.add_routes(edit router)
   reports.add_routes(edit router)
   loads.add_routes(edit router)
+  stretches.add_routes(edit router)
   router.health("/healthz", () => true)
 }
 

@@ -63,6 +63,11 @@ pub fn Site.add_pier(self, name: Str, chainage_mm: Int) -> Int {
   @engineer.post("/viaducts/1/piers", body).int_at("id")
 }
 
+pub fn Site.add_stretch(self, name: Str, from_pier: Int, to_pier: Int) -> Reply {
+  body = json.object().text("name", name).int("from_pier_id", from_pier).int("to_pier_id", to_pier)
+  @engineer.post("/viaducts/1/stretches", body.finish())
+}
+
 pub fn Site.add_reference(self, name: Str, height: Int) -> Int {
   body = json.object().text("name", name).int("height", height).finish()
   @surveyor.post("/references", body).int_at("id")

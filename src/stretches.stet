@@ -1,0 +1,56 @@
+// The routes by which engineers mark out the stretches that they review.
+import error
+import json { Json }
+import sql { Row }
+import server/db { Page, Tx }
+import server/http { Created }
+import server/row_ids { Id }
+import server/verbs { Verbs }
+import ./access { Engineer, Reader, Stretches }
+import ./piers { Pier }
+import ./units { Name, Paging }
+import ./viaducts
+
+pub fn add_routes(edit router: http.Router<Text>) {
+  router.query("GET /viaducts/:id/stretches", list_stretches)
+  router.change("POST /viaducts/:id/stretches", add_stretch)
+  router.change("DELETE /stretches/:id", remove_stretch)
+}
+
+// It has its two end piers, and whichever are between them at the time of a report.
+pub data Stretch is Json, Row {
+  id: Id<Stretches>,
+  viaduct_id: Int,
+  name: Name,
+  from_pier_id: Int,
+  to_pier_id: Int,
+}
+
+data NewStretch is Json { name: Name, from_pier_id: Int, to_pier_id: Int }
+
+fn list_stretches(_: Reader, edit tx: Tx, id: Int, paging: Paging) -> Page<Stretch> {
+  _ = viaducts.find(edit tx, id)
+  tx.page<Stretch>(access.stretches().where("viaduct_id = {id}"), "id", paging.page())
+}
+
+fn add_stretch(engineer: Engineer, edit tx: Tx, id: Int, new: NewStretch) -> Created<Stretch> {
+  _ = viaducts.find(edit tx, id)
+  check_end(edit tx, id, "from_pier_id", new.from_pier_id)
+  check_end(edit tx, id, "to_pier_id", new.to_pier_id)
+
+  added = tx.execute_one<Stretch>("""
+    insert into {access.stretches_for(engineer)} (viaduct_id, name, from_pier_id, to_pier_id)
+    values ({id}, {new.name}, {new.from_pier_id}, {new.to_pier_id})
+    on conflict do nothing returning *
+    """)
+  Created(added else fail error.conflict("another stretch has that name", code: "name_taken"))
+}
+
+fn check_end(edit tx: Tx, viaduct_id: Int, field: Str, pier_id: Int) {
+  pier = tx.find<Pier>(access.piers().where("viaduct_id = {viaduct_id}"), pier_id)
+  _ = error.check_field(field, pier, "isn't a pier of this viaduct")
+}
+
+fn remove_stretch(engineer: Engineer, edit tx: Tx, id: Int) {
+  tx.must_change("delete from {access.stretches_for(engineer)} where id = {id}")
+}

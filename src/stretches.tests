@@ -1,0 +1,24 @@
+import keys { KeyChecks }
+import server/scenarios
+import ./site { Site, viaduct_json, with_server }
+
+with scenarios, Keys, KeyChecks = site.test_keys()
+
+test "a stretch runs between two piers of its own viaduct, and keeps them from being removed" {
+  with_server(() => {
+    crew = Site()
+    (first, second) = (crew.add_pier("P1", 0), crew.add_pier("P2", 32_700))
+    _ = crew.engineer.post("/viaducts", viaduct_json("South"))
+    other = crew.engineer.post("/viaducts/2/piers", `{"name":"P1","chainage_mm":0}`).int_at("id")
+
+    expect crew.add_stretch("East", first, other).text_at("field") == "to_pier_id"
+    expect crew.add_stretch("East", other, first).text_at("field") == "from_pier_id"
+    expect crew.add_stretch("East", first, second).status() == 201
+    expect crew.add_stretch("East", first, first).text_at("code") == "name_taken"
+    expect crew.manager.get("/viaducts/1/stretches").int_at("items.size") == 1
+
+    expect crew.engineer.delete("/piers/{second}").status() == 409
+    expect crew.engineer.delete("/stretches/1").status() == 204
+    expect crew.engineer.delete("/piers/{second}").status() == 204
+  })
+}
