@@ -1,5 +1,6 @@
 // The routes that say how piers have settled. Nothing here is stored, so a late reading or
 // correction shows in the next report.
+import format
 import json { Json }
 import time { Date }
 import server/db { Tx }
@@ -8,15 +9,18 @@ import server/verbs { Verbs }
 import ./access { Reader }
 import ./calendar
 import ./criteria { Criteria }
-import ./findings { PairFinding, PierFinding }
+import ./findings { Findings, PairFinding, PierFinding }
 import ./history
-import ./piers
+import ./piers { Pier }
+import ./readiness { Readiness }
 import ./settlement
+import ./stretches { Stretch }
 import ./viaducts
 
 pub fn add_routes(edit router: http.Router<Text>) {
   router.query("GET /piers/:id/settlement", show_settlement)
   router.query("GET /piers/:id/report", report_on_pier)
+  router.query("GET /stretches/:id/report", report_on_stretch)
   router.query("GET /viaducts/:id/report", report_on_viaduct)
 }
 
@@ -63,16 +67,63 @@ fn report_on_pier(_: Reader, edit tx: Tx, id: Int, as_of: AsOf) -> PierReport {
   PierReport { on, criteria, pier: findings.examine(edit tx, [pier], criteria, on).piers[0] }
 }
 
+data StretchFinding is Json { stretch_id: Int, name: Text, readiness: format.Flat<Readiness> }
+
+// `found` is what was found for `line`.
+fn examine_stretch(stretch: Stretch, line: [Pier], found: Findings) -> StretchFinding {
+  (first, last) = stretch.ends_in(line)
+  StretchFinding {
+    stretch_id: stretch.id.value,
+    name: stretch.name,
+    readiness: format.Flat(readiness.of_stretch(found, first, last)),
+  }
+}
+
+data StretchReport is Json {
+  on: Date,
+  criteria: Criteria,
+  stretch: StretchFinding,
+  neighbors: List<PairFinding>,
+  piers: List<PierFinding>,
+}
+
+fn report_on_stretch(_: Reader, edit tx: Tx, id: Int, as_of: AsOf) -> StretchReport {
+  stretch = stretches.find(edit tx, id)
+  (on, criteria) = (as_of.day(), viaducts.find(edit tx, stretch.viaduct_id).criteria)
+  viaduct = piers.along(edit tx, stretch.viaduct_id)
+  (first, last) = stretch.ends_in(viaduct)
+
+  // The pier beyond each end is examined too, since it's a neighbor.
+  start = max(first - 1, 0)
+  line = viaduct[start..min(last + 2, viaduct.size)]
+  found = findings.examine(edit tx, line, criteria, on)
+  StretchReport {
+    on,
+    criteria,
+    stretch: examine_stretch(stretch, line, found),
+    neighbors: found.pairs,
+    piers: found.piers[first - start..last - start + 1],
+  }
+}
+
 data ViaductReport is Json {
   on: Date,
   criteria: Criteria,
+  stretches: List<StretchFinding>,
   uneven_neighbors: List<PairFinding>,
   piers: List<PierFinding>,
 }
 
 fn report_on_viaduct(_: Reader, edit tx: Tx, id: Int, as_of: AsOf) -> ViaductReport {
   (on, criteria) = (as_of.day(), viaducts.find(edit tx, id).criteria)
-  found = findings.examine(edit tx, piers.along(edit tx, id), criteria, on)
-  uneven_neighbors = found.pairs.filter(pair => pair.verdict == :uneven)
-  ViaductReport { on, criteria, uneven_neighbors, piers: found.piers }
+  line = piers.along(edit tx, id)
+  found = findings.examine(edit tx, line, criteria, on)
+  ViaductReport {
+    on,
+    criteria,
+    stretches: stretches.of_viaduct(edit tx, id)
+      .map(stretch => examine_stretch(stretch, line, found)),
+    uneven_neighbors: found.pairs.filter(pair => pair.verdict == :uneven),
+    piers: found.piers,
+  }
 }

@@ -121,3 +121,45 @@ test "a viaduct's report names the neighbors that are sinking unevenly" {
     expect report.json_at("uneven_neighbors") == "[]" and report.text_at("piers.1.name") == "P2"
   })
 }
+
+// Returns what's found for a stretch, which its own report and its viaduct's have to agree on.
+fn readiness_of(crew: Site, stretch: Int) -> (Text, Text, Text) {
+  own = crew.engineer.get("/stretches/{stretch}/report")
+  expect own.json_at("stretch")
+    == crew.engineer.get("/viaducts/1/report").json_at("stretches.{stretch - 1}")
+  (piers, pairs) = (own.json_at("stretch.held_by_piers"), own.json_at("stretch.held_by_pairs"))
+  expect own.json_at("stretch.is_ready") == "{piers == "[]" and pairs == "[]"}"
+  (piers, pairs, own.text_at("stretch.earliest_date"))
+}
+
+test "a stretch waits for every pier between its ends, including one that's added later" {
+  with_server(() => {
+    crew = Site()
+    first = crew.add_observed_pier("P1", 0, [0, 0, 0, 0, 0])
+    last = crew.add_observed_pier("P3", 65_400, [0, 0, 0, 0, 0])
+    _ = crew.add_pier("P4", 98_100)
+    _ = crew.add_stretch("East", last, first)
+    expect readiness_of(crew, 1) == ("[]", "[]", "{march_1(0)}")
+    report = crew.engineer.get("/stretches/1/report")
+    expect report.int_at("piers.size") == 2 and report.text_at("neighbors.1.verdict") == "unknown"
+
+    _ = crew.add_pier("P2", 32_700)
+    expect readiness_of(crew, 1) == ("[4]", "[[1,4],[4,2]]", "{march_1(60)}")
+  })
+}
+
+test "uneven neighbors hold a stretch back, even if one is just outside it" {
+  with_server(() => {
+    crew = Site()
+    for i, sank in [0, 0, 80, 80] {
+      _ = crew.add_observed_pier("P{i}", i * 32_700, [0, 0, 0, 0, sank])
+    }
+
+    for i, (from, to) in [(1, 4), (1, 2), (3, 4), (4, 4)] { _ = crew.add_stretch("S{i}", from, to) }
+    for stretch in 1..=3 {
+      expect readiness_of(crew, stretch) == ("[]", "[[2,3]]", "{march_1(30)}")
+    }
+
+    expect readiness_of(crew, 4) == ("[]", "[]", "{march_1(0)}")
+  })
+}

@@ -28,6 +28,26 @@ pub data Stretch is Json, Row {
 
 data NewStretch is Json { name: Name, from_pier_id: Int, to_pier_id: Int }
 
+// Fails with 404 if there's no such stretch.
+pub fn find(edit tx: Tx, id: Int) -> Stretch {
+  error.found(tx.find<Stretch>(access.stretches(), id))
+}
+
+pub fn of_viaduct(edit tx: Tx, viaduct_id: Int) -> List<Stretch> {
+  tx.all<Stretch>("select * from {access.stretches()} where viaduct_id = {viaduct_id} order by id")
+}
+
+// Returns the positions of its first and last piers in `line`, which has to have both.
+pub fn Stretch.ends_in(self, line: [Pier]) -> (Int, Int) {
+  (from, to) = (position_of(@from_pier_id, line), position_of(@to_pier_id, line))
+  (min(from, to), max(from, to))
+}
+
+fn position_of(pier_id: Int, line: [Pier]) -> Int {
+  line.find_where(pier => pier.id.value == pier_id)
+    else panic("a stretch's piers are in its viaduct")
+}
+
 fn list_stretches(_: Reader, edit tx: Tx, id: Int, paging: Paging) -> Page<Stretch> {
   _ = viaducts.find(edit tx, id)
   tx.page<Stretch>(access.stretches().where("viaduct_id = {id}"), "id", paging.page())

@@ -1,0 +1,50 @@
+// Decides whether a stretch is ready for engineering review.
+import json { Json }
+import time { Date }
+import ./findings { Findings, PairFinding }
+
+pub data Readiness {
+  is_ready: Bool,
+  earliest_date: Date,
+  held_by_piers: List<Int>,
+  held_by_pairs: List<[Int; 2]>,
+}
+
+pub Readiness is Json
+
+// The stretch has `found.piers[first..=last]`. Each pair within it has to be even. A pair across
+// one of its ends only counts if it's uneven, since the pier beyond may not have been built yet.
+pub fn of_stretch(found: Findings, first: Int, last: Int) -> Readiness {
+  require 0 <= first <= last < found.piers.size, found.pairs.size == found.piers.size - 1
+
+  claim result.is_ready
+    == (every i in first..=last { found.piers[i].qualifies }
+      and every i in first..last { found.pairs[i].verdict == :even }
+      and (first == 0 or found.pairs[first - 1].verdict != :uneven)
+      and (last == found.pairs.size or found.pairs[last].verdict != :uneven))
+  claim every i in first..=last { result.earliest_date >= found.piers[i].earliest_date }
+  claim every i in first..last { result.earliest_date >= found.pairs[i].earliest_date }
+
+  // No pier of a stretch that's ready is sinking unevenly, on either side.
+  claim every i, pair in found.pairs {
+    if pair.verdict == :uneven and (first <= i <= last or first <= i + 1 <= last) {
+      not result.is_ready
+    }
+  }
+
+  piers = found.piers[first..last + 1]
+  var pairs = List<PairFinding>()
+  if found.pairs.get(first - 1) is some(pair) and pair.verdict == :uneven { pairs.push(pair) }
+  pairs.extend(found.pairs[first..last])
+  if found.pairs.get(last) is some(pair) and pair.verdict == :uneven { pairs.push(pair) }
+
+  held_by_piers = piers.filter(pier => not pier.qualifies).map(pier => pier.pier_id)
+  held_by_pairs = pairs.filter(pair => pair.verdict != :even).map(pair => pair.pier_ids)
+  dates = piers.map(pier => pier.earliest_date) + pairs.map(pair => pair.earliest_date)
+  Readiness {
+    is_ready: held_by_piers.is_empty() and held_by_pairs.is_empty(),
+    earliest_date: dates.max() else panic("a stretch has a pier"),
+    held_by_piers,
+    held_by_pairs,
+  }
+}
