@@ -87,15 +87,14 @@ pub SiteManager is verbs.Caller<Text> {
 // the row's text.
 
 pub type Accounts {}
+Accounts is tables.Shared { name = "account" }
 
-Accounts is tables.OfMember {
-  name = "account"
-  member_column = "id"
-}
+// Anyone may look up who made an entry.
+pub data Account is Json, Row { id: Int, name: Text, role: Role }
 
-pub fn accounts_for(admin: Admin) -> sql.Writable<Accounts, sql.Everyone> {
-  Accounts.whole().for_staff(admin)
-}
+pub fn accounts() -> sql.Rows<Account> { "select id, name, role from {Accounts.rows()}" }
+
+pub fn accounts_for(_: Admin) -> sql.Writable<Accounts, sql.Everyone> { Accounts.rows() }
 
 pub type Viaducts {}
 Viaducts is tables.Shared { name = "viaduct" }

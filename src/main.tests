@@ -1,6 +1,8 @@
 // Scenes about the whole server. Each module's own are beside it.
+import server/access_test { Customer }
+import server/request_search
 import server/scenarios { anonymous }
-import ./site { admin, hire, viaduct_json, with_server }
+import ./site { Site, admin, hire, march_1, viaduct_json, with_server }
 
 with scenarios, Keys, KeyChecks = site.test_keys()
 
@@ -13,4 +15,69 @@ test "only the admin hands out tokens, and a new token ends the last one" {
     expect admin().post("/accounts/2/token", "").status() == 201
     expect engineer.post("/viaducts", viaduct_json("South")).status() == 401
   })
+}
+
+test "someone whose token is revoked is shut out, and is still on the list" {
+  with_server(() => {
+    viewer = hire("viewer")
+    expect admin().delete("/accounts/2/token").status() == 204
+    expect viewer.get("/viaducts").status() == 401
+    expect admin().get("/accounts").json_at("items.1")
+      == `{"id":2,"name":"a viewer","role":"viewer"}`
+  })
+}
+
+const writes: [(Str, Str, Str)] = [
+  ("admin", "POST", "/accounts"),
+  ("admin", "POST", "/accounts/9/token"),
+  ("admin", "DELETE", "/accounts/9/token"),
+  ("engineer", "POST", "/viaducts"),
+  ("engineer", "PATCH", "/viaducts/9"),
+  ("engineer", "POST", "/viaducts/9/piers"),
+  ("engineer", "PATCH", "/piers/9"),
+  ("engineer", "DELETE", "/piers/9"),
+  ("engineer", "POST", "/viaducts/9/stretches"),
+  ("engineer", "DELETE", "/stretches/9"),
+  ("surveyor", "POST", "/references"),
+  ("surveyor", "POST", "/references/9/corrections"),
+  ("surveyor", "POST", "/corrections/9/withdrawal"),
+  ("surveyor", "POST", "/piers/9/markers"),
+  ("surveyor", "POST", "/markers/9/readings"),
+  ("surveyor", "POST", "/readings/9/withdrawal"),
+  ("site_manager", "POST", "/piers/9/loads"),
+  ("site_manager", "POST", "/loads/9/withdrawal"),
+]
+
+test "each write is open to just one role" {
+  with_server(() => {
+    for role in Role.all {
+      client = hire(role.name)
+      for (allowed, method, path) in writes {
+        expect (client.call(method, path, "\{}").status() == 403) == (role.name != allowed)
+      }
+    }
+  })
+}
+
+fn set_up_site(name: Str) -> Customer {
+  crew = Site {
+    engineer: hire("engineer"),
+    surveyor: hire("surveyor"),
+    manager: hire("site_manager"),
+  }
+
+  _ = crew.engineer.post("/viaducts", viaduct_json(name))
+  reference = crew.add_reference(name, 5_000_000)
+  _ = crew.correct(reference, march_1(-50), 4_999_990)
+
+  // Every set-up puts its piers on the first viaduct, so each needs places of its own there.
+  first = crew.add_observed_pier("{name} 1", reference * 100_000, [0, 10])
+  second = crew.add_observed_pier("{name} 2", reference * 100_000 + 32_700, [0, 90])
+  _ = crew.add_stretch(name, first, second)
+  Customer { people: [crew.engineer, crew.surveyor, crew.manager, admin()] }
+}
+
+test "no sequence of requests causes a panic or a 500" (seed: request_search.Seed) {
+  set_time_limit(10m)
+  request_search.run(with_server, seed, set_up_site, requests: 300)
 }
