@@ -74,6 +74,7 @@ fn set_up_site(name: Str) -> Customer {
   first = crew.add_observed_pier("{name} 1", reference * 100_000, [0, 10])
   second = crew.add_observed_pier("{name} 2", reference * 100_000 + 32_700, [0, 90])
   _ = crew.add_stretch(name, first, second)
+  _ = crew.engineer.delete("/piers/{crew.add_pier("{name} 3", reference * 100_000 + 65_400)}")
   Customer { people: [crew.engineer, crew.surveyor, crew.manager, admin()] }
 }
 

@@ -1,0 +1,148 @@
+#!/usr/bin/env python3
+"""Runs the built server on a viaduct as long as the longest there is: 5,000 piers, each read weekly
+for two years. Every marker is replaced and every reference point sinks, but the piers' true
+movements are known, so the whole report is too. Set WEEKS to try a longer history."""
+import concurrent.futures
+import datetime
+import json
+import os
+import subprocess
+import time
+import urllib.error
+import urllib.request
+
+PIERS = 5000
+WEEKS = int(os.environ.get("WEEKS", 104))
+LAST_DAY = datetime.date(2024, 6, 1)
+ADMIN_TOKEN = os.urandom(16).hex()
+
+SINKING = [50, 2501]  # These are at the ends of the batches in which the server reads piers.
+RELOADED = 1234
+MISSED = 4321
+
+
+def call(token, path, body=None):
+    request = urllib.request.Request(
+        os.environ["URL"] + path,
+        data=None if body is None else json.dumps(body).encode(),
+        headers={"authorization": f"Bearer {token}", "content-type": "application/json"},
+    )
+    with urllib.request.urlopen(request, timeout=150) as reply:
+        return json.load(reply)
+
+
+def wait_until_up():
+    for _ in range(300):
+        try:
+            return urllib.request.urlopen(os.environ["URL"] + "/healthz").close()
+        except urllib.error.URLError:
+            time.sleep(0.1)
+    raise SystemExit("the server didn't start")
+
+
+def hire(role):
+    account = call(ADMIN_TOKEN, "/accounts", {"name": f"a {role}", "role": role})
+    return call(ADMIN_TOKEN, f"/accounts/{account['id']}/token", {})["token"]
+
+
+def days_on(days):
+    return str(LAST_DAY + datetime.timedelta(days=days))
+
+
+def load_history():
+    """Week 0 is the last. Each pier sinks by 0.2 mm a week until week -10. Its reference point
+    drops by 3 mm in week -2, and its marker is moved 40 cm up in week -1."""
+    script = f"""
+      insert into pier (id, viaduct_id, name, chainage_mm)
+        select n, 1, 'P' || n, n * 32700 from generate_series(1, {PIERS}) n;
+      insert into stretch (viaduct_id, name, from_pier_id, to_pier_id)
+        select 1, 'S' || n, n * 100 - 99, n * 100 from generate_series(1, {PIERS // 100}) n order by n;
+      insert into reference_point (id, name, height)
+        select n, 'BM' || n, 500000 from generate_series(0, {PIERS // 6}) n;
+      insert into correction (reference_id, day, height, recorded_by)
+        select id, '{days_on(-14)}', height - 300, 1 from reference_point;
+      insert into marker (id, pier_id, name)
+        select id * 2 + n, id, 'M' || n from pier, generate_series(0, 1) n;
+      insert into pier_load (pier_id, day, stage, recorded_by)
+        select id, date '{days_on(-7 * WEEKS)}', 'girder erected', 1 from pier
+        union all select {RELOADED}, '{days_on(-70)}', 'deck cast', 1;
+
+      -- These markers are read in order, so the slow check of each row can be left out.
+      alter table reading disable trigger user;
+      insert into reading (pier_id, marker_id, reference_id, day, height, recorded_by)
+        select id, id * 2 + n, id / 6, date '{LAST_DAY}' + week * 7,
+          600000 - 20 * least(week, -10) + 40000 * n + case when week >= -2 then 300 else 0 end
+            - case when id = any(array{SINKING}) then 15 * week else 0 end,
+          1
+        from generate_series(-{WEEKS}, 0) week, pier, generate_series(0, 1) n
+        where (n = 0 and week <= -1 or n = 1 and week >= -1)
+          and not (id = {MISSED} and week in (-21, -22))
+        order by week;
+      alter table reading enable trigger user;
+      analyze pier, marker, reading, pier_load, correction, reference_point;
+    """
+    psql = ["psql", "-qX", "-v", "ON_ERROR_STOP=1", os.environ["DATABASE_URL"]]
+    subprocess.run(psql, input=script, text=True, check=True)
+
+
+def check_report(report):
+    assert len(report["piers"]) == PIERS
+    for pier in report["piers"]:
+        found = (pier["holds"], pier["earliest_date"], pier["settlement"])
+        sank = 20 * (WEEKS - 10)
+        if pier["pier_id"] == RELOADED:
+            assert found == (["waiting_since_load"], days_on(110), sank), pier
+        elif pier["pier_id"] == MISSED:
+            assert found == (["waiting_since_gap"], days_on(40), sank), pier
+        elif pier["pier_id"] in SINKING:
+            assert found == ([], days_on(0), sank + 15 * WEEKS), pier
+        else:
+            assert found == ([], days_on(0), sank), pier
+
+    uneven = [(pair["pier_ids"], pair["difference"]) for pair in report["uneven_neighbors"]]
+    assert uneven == [([49, 50], 60), ([50, 51], 60), ([2500, 2501], 60), ([2501, 2502], 60)], uneven
+    held = {each["name"]: each["earliest_date"] for each in report["stretches"] if not each["is_ready"]}
+    assert held == {
+        "S1": days_on(7), "S13": days_on(110), "S25": days_on(7), "S26": days_on(7), "S44": days_on(40)
+    }, held
+
+
+def main():
+    wait_until_up()
+    token, surveyor = hire("engineer"), hire("surveyor")
+    criteria = dict(waiting_days=180, max_gap_days=14, window_days=28, max_movement=100, max_difference=50)
+    call(token, "/viaducts", {"name": "Danyang-Kunshan", "criteria": criteria})
+    load_history()
+
+    def report_on(what):
+        started = time.monotonic()
+        report = call(token, f"/{what}/report?on={LAST_DAY}")
+        print(f"{what}: {time.monotonic() - started:.2f} s")
+        return report
+
+    report = report_on("viaducts/1")
+    check_report(report)
+    assert report_on("stretches/25")["stretch"] == report["stretches"][24]
+    assert report_on(f"piers/{MISSED}")["pier"] == report["piers"][MISSED - 1]
+    with concurrent.futures.ThreadPoolExecutor(4) as pool:
+        assert all(other == report for other in pool.map(report_on, ["viaducts/1"] * 4))
+
+    # Eight surveyors enter the next week's readings of neighboring piers at once.
+    def read(pier):
+        reading = {"reference_id": pier // 6, "day": days_on(7), "height": 640500}
+        call(surveyor, f"/markers/{pier * 2 + 1}/readings", reading)
+
+    started = time.monotonic()
+    with concurrent.futures.ThreadPoolExecutor(8) as pool:
+        list(pool.map(read, range(1, 401)))
+    print(f"400 readings: {time.monotonic() - started:.2f} s")
+    piers = call(token, "/viaducts/1/report")["piers"]
+    assert sum(pier["last_read_on"] == days_on(7) for pier in piers) == 400
+
+
+server = subprocess.Popen([os.environ["PROGRAM"]], env={**os.environ, "ADMIN_TOKEN": ADMIN_TOKEN})
+try:
+    main()
+finally:
+    server.terminate()
+    server.wait()
