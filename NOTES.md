@@ -18,3 +18,16 @@ Each has the answer that the service gives today.
 5. An original reading is never overwritten or deleted.
 6. A stretch is never called ready while one of its piers doesn't qualify, or is sinking unevenly against a neighbor.
 7. Only surveyors enter heights, only site managers record loads, and only engineers set waiting periods and tolerances.
+
+## Other rules
+- A reading on the day of a load counts as under that load. A load dated before the latest one restarts nothing.
+- A window reaches back to the last reading that's at least `window_days` before its end, so it may be longer than that.
+- Neighbors that were read on different days are compared by drawing a straight line between each one's readings, to a whole hundredth. Nothing before either one's last long gap or blind join is compared, so those make an uneven pair unknown again. A new load doesn't.
+- Corrections don't add up. Each gives the reference point's true height until the next, and a point has one standing correction a day. Reference points are shared by all viaducts.
+- A marker that has no standing readings has no effect, so one that was added by mistake can be left.
+- A reading, load, correction or report can't be dated after today, or before 1900.
+- A report on an earlier day uses today's criteria, piers and withdrawals, so it may differ from the one that was given then. Earlier criteria aren't kept.
+- A stretch may have just one pier, may overlap another, and takes in a pier that's added between its ends.
+- A pier can only be deleted while it has no marker or load, and isn't the end of a stretch.
+- A height is within 10 km of the datum, a period is 1 to 3,650 days, a tolerance is at most 1 m, and a chainage is 0 to 10,000 km.
+- No role includes another, so the admin can't enter readings, loads or criteria.
