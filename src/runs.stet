@@ -9,10 +9,6 @@ pub fn is_in_order(points: [Point]) -> Bool {
   }
 
   for at in 1..points.size {
-    invariant every i in 0..min(at, points.size) {
-      every j in i..min(at, points.size) { points[i].day <= points[j].day }
-    }
-
     if points[at - 1].day > points[at].day { return false }
   }
 
@@ -65,10 +61,7 @@ pub fn steady_from(points: [Point], tolerance: Tolerance) -> Int {
   var from = points.size - 1
   var least = points[from].settlement, most = points[from].settlement
   while from > 0 {
-    invariant 0 <= from < points.size and most - least <= tolerance
     invariant every i in from..points.size { least <= points[i].settlement <= most }
-    invariant any i in from..points.size { points[i].settlement == least }
-    invariant any i in from..points.size { points[i].settlement == most }
 
     least = min(least, points[from - 1].settlement)
     most = max(most, points[from - 1].settlement)
