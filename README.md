@@ -53,7 +53,7 @@ An engineer gives each viaduct five `criteria`. A pier qualifies when nothing be
 | `still_moving` | Its highest and lowest positions in the last `window_days` are more than `max_movement` apart. |
 | `blind_join` | In that window, a marker was replaced without both being read on one day. |
 
-Neighbors are piers that are next to each other by chainage. They're `uneven` if one has moved against the other by more than `max_difference` in the last window that their readings share. They're `even` if they've kept within that for a whole window and neither is overdue, and otherwise `unknown`.
+Neighbors are piers that are next to each other by chainage. They're `uneven` once one has moved against the other by more than `max_difference`, and until they've kept within that for a whole window with no long gap or blind join. They're `even` if such a window reaches the last day that both records cover, neither has had a gap or a blind join since, and neither is overdue. Otherwise they're `unknown`.
 
 A stretch is ready when all of its piers qualify, all of the neighbors within it are even, and neither end is uneven against the pier beyond. An `earliest_date` is a best case, in which readings keep coming, no load changes and nothing moves any more.
 
@@ -96,9 +96,8 @@ A report is for today, or for an earlier day with `?on=2026-07-31`. On 5,000 pie
 - No further readings or loads can make a pier qualify before its earliest date.
 - The joined record moves exactly as each marker does, and not at all from one marker to the next. How high a marker was fixed makes no difference to it.
 - Given its reference point's corrections, a height is changed by just the latest that had taken effect on its day.
-- Given the differences between two neighbors, they're called even or uneven exactly as above.
 - Given what was found for its piers and neighbors, a stretch is ready exactly as above, and its date is no sooner than that of any pier or pair within it.
 
 **Checked by the database** on each write, and tested: a reading, load or correction can't be deleted, or changed except to withdraw it once. A marker has one standing reading a day, and isn't read on a later day than its replacement's first.
 
-**Only tested:** fetching the right readings, loads, corrections and criteria for those functions, and writing their answers into a report; which hold is named; that a pier can reach its earliest date; working out neighbors' differences and dates; which role may write what; and simultaneous and retried writes.
+**Only tested:** fetching the right readings, loads, corrections and criteria for those functions, and writing their answers into a report; which hold is named; that a pier can reach its earliest date; comparing neighbors; which role may write what; and simultaneous and retried writes.

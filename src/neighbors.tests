@@ -58,3 +58,28 @@ test "a lost marker doesn't make a pier lag behind its neighbor" {
 test "nothing is made up across a long gap" {
   expect outcome(still(), record([(0, 0), (60, 0)]), 60) == (:unknown, 0, 90)
 }
+
+fn with_blind_join(rows: [(DayNumber, Int)], at: Int) -> List<Point> {
+  var points = record(rows)
+  points[at].is_blind_join = true
+  points
+}
+
+test "uneven piers stay uneven through a lost marker or a gap, until a window is steady" {
+  lost = with_blind_join([(0, 0), (15, 51), (30, 51), (45, 51), (60, 51)], at: 2)
+  expect outcome(still(), lost[..3], 30) == (:uneven, 51, 60)
+  expect outcome(still(), lost[..4], 45) == (:uneven, 51, 60)
+  expect outcome(still(), lost, 60) == (:even, 0, 60)
+  expect outcome(still(), record([(0, 0), (15, 51), (36, 51), (60, 51)]), 60) == (:uneven, 51, 90)
+}
+
+test "piers that had steadied aren't made uneven again by a lost marker" {
+  lost = with_blind_join([(0, 0), (15, 51), (30, 51), (45, 51), (60, 51)], at: 4)
+  expect outcome(still(), lost, 60) == (:unknown, 0, 90)
+}
+
+test "one reading can show that piers had steadied before the other's marker was lost" {
+  lost = with_blind_join([(0, 0), (15, 51), (30, 51), (45, 51), (48, 51)], at: 4)
+  expect outcome(still()[..3], lost, 48) == (:uneven, 51, 48)
+  expect outcome(still()[..3] + record([(48, 0)]), lost, 48) == (:unknown, 0, 78)
+}

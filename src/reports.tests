@@ -123,10 +123,10 @@ test "a viaduct's report names the neighbors that are sinking unevenly" {
 }
 
 // Returns what's found for a stretch, which its own report and its viaduct's have to agree on.
-fn readiness_of(crew: Site, stretch: Int) -> (Text, Text, Text) {
-  own = crew.engineer.get("/stretches/{stretch}/report")
+fn readiness_of(crew: Site, stretch: Int, query: Str = "") -> (Text, Text, Text) {
+  own = crew.engineer.get("/stretches/{stretch}/report{query}")
   expect own.json_at("stretch")
-    == crew.engineer.get("/viaducts/1/report").json_at("stretches.{stretch - 1}")
+    == crew.engineer.get("/viaducts/1/report{query}").json_at("stretches.{stretch - 1}")
   (piers, pairs) = (own.json_at("stretch.held_by_piers"), own.json_at("stretch.held_by_pairs"))
   expect own.json_at("stretch.is_ready") == "{piers == "[]" and pairs == "[]"}"
   (piers, pairs, own.text_at("stretch.earliest_date"))
@@ -163,3 +163,35 @@ test "uneven neighbors hold a stretch back, even if one is just outside it" {
     expect readiness_of(crew, 4) == ("[]", "[]", "{march_1(0)}")
   })
 }
+
+test "a neighbor that loses its marker, or isn't read, doesn't free a stretch before its date" {
+  with_server(() => {
+    crew = Site()
+    _ = crew.engineer.patch("/viaducts/1", `{"criteria":{"max_gap_days":30}}`)
+    (inside, beyond) = (crew.add_pier("P1", 0), crew.add_pier("P2", 32_700))
+    (still, sinking) = (crew.add_marker(inside, "A"), crew.add_marker(beyond, "A"))
+    _ = crew.add_stretch("East", inside, inside)
+    for pier in [inside, beyond] { _ = crew.load(pier, in_2026(0)) }
+    for day in 0..=130 by 10 { _ = crew.read(still, in_2026(day), 5_100_000) }
+    for day in 0..=60 by 10 { _ = crew.read(sinking, in_2026(day), 5_100_000 - 20 * day) }
+
+    is_lost = each(true, false)
+    (marker, resumed) = if is_lost { (crew.add_marker(beyond, "B"), 70) } else { (sinking, 100) }
+    for day in resumed..=130 by 10 { _ = crew.read(marker, in_2026(day), 5_000_000) }
+
+    expect readiness_of(crew, 1, "?on=2026-03-02") == ("[]", "[[1,2]]", "2026-04-01")
+    for day in [resumed, resumed + 29] {
+      query = "?on={in_2026(day)}"
+      expect readiness_of(crew, 1, query) == ("[]", "[[1,2]]", "{in_2026(resumed + 30)}")
+      pair = crew.engineer.get("/viaducts/1/report{query}")
+      expect pair.text_at("uneven_neighbors.0.compared_to") == "2026-03-02"
+      expect pair.int_at("uneven_neighbors.0.difference") == 600
+    }
+
+    cleared = in_2026(resumed + 30)
+    expect readiness_of(crew, 1, "?on={cleared}") == ("[]", "[]", "{cleared}")
+  })
+}
+
+// Returns the date this many days after 2026-01-01.
+fn in_2026(days_later: Int) -> Date { march_1(days_later - 424) }
