@@ -1,0 +1,124 @@
+// Draws a site's history, and enters it into the server. Periods and tolerances are small, so that
+// ties are common, and a month has time for piers to qualify and to be held back again.
+import json
+import random { Rng }
+import server/scenarios { TestClient }
+import ./model { Correction, Diary, Load, Pier, Reading, Rules }
+import ./site { Site, march_1, viaduct_json }
+
+pub const first_day = -27
+const registered = [5_000_000, 4_000_000]
+
+pub fn draw(seed: u64) -> Diary {
+  var rng = random.new(seed), corrections = List<Correction>()
+  for reference in 1..=registered.size {
+    for day in rng.sample(range_days(), 3) {
+      moved = rng.between(-9, 9)
+      corrections.push(Correction { reference, day, moved, stands: rng.chance(0.7) })
+    }
+  }
+
+  rules = Rules {
+    waiting_days: rng.between(2, 8),
+    max_gap_days: rng.between(2, 6),
+    window_days: rng.between(1, 5),
+    max_movement: rng.between(0, 8),
+    max_difference: rng.between(0, 4),
+  }
+
+  // Ids aren't in order of chainage.
+  var piers = [1, 2, 3, 4].map(id => draw_pier(edit rng, id, corrections))
+  rng.shuffle(edit piers)
+  stretches = [(0, 0), (1, 1), (3, 3), (2, 1), (rng.below(4), rng.below(4))]
+  Diary { rules, piers, corrections, stretches: copy stretches[..] }
+}
+
+fn range_days() -> List<Int> { List.filled_by(1 - first_day, i => first_day + i) }
+
+fn draw_pier(edit rng: Rng, id: Int, corrections: [Correction]) -> Pier {
+  var readings = List<Reading>(), marker = 0, sunk = 0
+  (diligence, unrest) = ([0.35, 0.6, 0.9][rng.below(3)], [0.0, 0.1, 0.3][rng.below(3)])
+  for day in range_days() {
+    if rng.chance(unrest) { sunk += rng.between(-3, 7) }
+    if not rng.chance(diligence) { continue }
+
+    // A marker may be replaced, with or without a last reading of the old one.
+    was = marker
+    if marker < 3 and rng.chance(0.12) { marker += 1 }
+    for read in (if rng.chance(0.5) { was } else { marker })..=marker {
+      reference = rng.between(1, registered.size)
+      height = 5_100_000 + 7000 * read - sunk - model.reference_moved(corrections, reference, day)
+      reading = Reading { marker: read, reference, day, height, stands: true }
+      is_wrong = rng.chance(0.1)
+      if is_wrong {
+        readings.push(Reading { ..reading, height: height + 500, stands: false })
+      }
+
+      if not is_wrong or rng.chance(0.5) { readings.push(reading) }
+    }
+  }
+
+  var loads = List<Load>()
+  if rng.chance(0.9) {
+    loads.push(Load { day: first_day + rng.between(-2, 2), stands: true })
+  }
+
+  for day in rng.sample(range_days(), Size(rng.below(3))) {
+    loads.push(Load { day, stands: rng.chance(0.5) })
+  }
+
+  rng.shuffle(edit readings)
+  rng.shuffle(edit loads)
+  waiting_days = if rng.chance(0.3) { rng.between(1, 12) } else { none }
+  Pier { id, waiting_days, readings, loads }
+}
+
+// What's withdrawn goes in first, and is withdrawn at once, so that it leaves its day free.
+pub fn enter(diary: Diary) -> Site {
+  crew = Site()
+  expect crew.engineer.patch("/viaducts/1", "\{\"criteria\":{json.encode(diary.rules)}}").status()
+    == 200
+  expect crew.add_reference("BM2", registered[1]) == 2
+  for each in diary.corrections.sorted_by(each => each.stands) {
+    height = registered[each.reference - 1] + each.moved
+    id = crew.correct(each.reference, march_1(each.day), height).int_at("id")
+    if not each.stands { withdraw(crew.surveyor, "corrections", id) }
+  }
+
+  for id in 1..=diary.piers.size {
+    position = diary.piers.find_where(pier => pier.id == id) else panic("ids count from 1")
+    expect crew.add_pier("P{id}", position * 32_700) == id
+    enter_pier(crew, diary.piers[position])
+  }
+
+  for i, (from, to) in diary.stretches {
+    expect crew.add_stretch("S{i + 1}", diary.piers[from].id, diary.piers[to].id).status() == 201
+  }
+
+  // A pier of another viaduct is nobody's neighbor, whatever its chainage.
+  _ = crew.engineer.post("/viaducts", viaduct_json("South"))
+  expect crew.engineer.post("/viaducts/2/piers", `{"name":"Q","chainage_mm":40000}`).status() == 201
+  crew
+}
+
+fn enter_pier(crew: Site, pier: Pier) {
+  if pier.waiting_days is some(days) {
+    expect crew.engineer.patch("/piers/{pier.id}", "\{\"waiting_days\":{days}}").status() == 200
+  }
+
+  markers = ["A", "B", "C", "D"].map(name => crew.add_marker(pier.id, name))
+  for each in pier.readings.sorted_by(each => each.stands) {
+    id = crew.read(markers[each.marker], march_1(each.day), each.height, each.reference)
+      .int_at("id")
+    if not each.stands { withdraw(crew.surveyor, "readings", id) }
+  }
+
+  for each in pier.loads {
+    id = crew.load(pier.id, march_1(each.day)).int_at("id")
+    if not each.stands { withdraw(crew.manager, "loads", id) }
+  }
+}
+
+fn withdraw(client: TestClient, kind: Str, id: Int) {
+  expect client.post("/{kind}/{id}/withdrawal", `{"reason":"a slip"}`).status() == 204
+}

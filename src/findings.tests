@@ -1,0 +1,126 @@
+// Sets the server's reports beside the model's, on drawn histories.
+import keys { KeyChecks }
+import server/scenarios
+import ./diaries { first_day }
+import ./model { Diary, PairLine, PierLine, Report, Rules, StretchLine }
+import ./site { Site, march_1, with_server }
+
+with scenarios, Keys, KeyChecks = site.test_keys()
+
+data ViaductReply is Json {
+  on: Date,
+  criteria: Rules,
+  stretches: List<StretchLine>,
+  uneven_neighbors: List<PairLine>,
+  piers: List<PierLine>,
+}
+
+data StretchReply is Json {
+  on: Date,
+  criteria: Rules,
+  stretch: StretchLine,
+  neighbors: List<PairLine>,
+  piers: List<PierLine>,
+}
+
+data PierReply is Json { on: Date, criteria: Rules, pier: PierLine }
+
+// Today's report is asked for with no `on`.
+fn fetch<T: Json + Owned>(crew: Site, subject: Str, on: Int) -> T {
+  query = if on == 0 { "" } else { "?on={march_1(on)}" }
+  json.decode_strict<T>(crew.engineer.get("/{subject}/report{query}").body)
+}
+
+// Checks the viaduct's report, and those of one stretch and one pier, which take turns by the day.
+fn check_reports(crew: Site, diary: Diary, on: Int) -> ViaductReply {
+  Report { piers, pairs, stretches } = diary.report(on)
+  (date, criteria) = (march_1(on), diary.rules)
+  whole = fetch<ViaductReply>(crew, "viaducts/1", on)
+  expect whole.on == date and whole.criteria == criteria
+  expect whole.piers == piers
+  expect whole.uneven_neighbors == pairs.filter(pair => pair.verdict == "uneven")
+  expect whole.stretches == stretches
+
+  turn = on.floor_mod(stretches.size)
+  (from, to) = diary.stretches[turn]
+  own = piers[min(from, to)..max(from, to) + 1]
+  neighbors = pairs.filter(pair => own.any(pier => pair.pier_ids.has(pier.pier_id)))
+  expect fetch<StretchReply>(crew, "stretches/{turn + 1}", on)
+    == StretchReply { on: date, criteria, stretch: stretches[turn], neighbors, piers: own }
+
+  pier = piers[on.floor_mod(piers.size)]
+  expect fetch<PierReply>(crew, "piers/{pier.pier_id}", on)
+    == PierReply { on: date, criteria, pier }
+  whole
+}
+
+fn check_settlement(crew: Site, diary: Diary, pier: model.Pier) {
+  reply = crew.engineer.get("/piers/{pier.id}/settlement")
+  readings = pier.readings.filter(each => each.stands).sorted_by(each => (each.day, each.marker))
+  visits = diary.visits(pier, 0)
+  expect reply.int_at("points.size") == readings.size
+  for i, reading in readings {
+    visit = visits.first_where(each => each.day == reading.day) else panic("it was read that day")
+    is_blind = visit.is_blind and readings[i - 1].day != reading.day
+    expect reply.text_at("points.{i}.day") == "{march_1(reading.day)}"
+    expect reply.int_at("points.{i}.corrected_height") == diary.height(reading)
+    expect reply.int_at("points.{i}.settlement") == visit.sunk
+    expect reply.json_at("points.{i}.is_blind_join") == "{is_blind}"
+  }
+}
+
+fn check_history(seed: u64) {
+  with_server(() => {
+    diary = diaries.draw(seed)
+    crew = diaries.enter(diary)
+    for pier in diary.piers { check_settlement(crew, diary, pier) }
+
+    var earlier = List<ViaductReply>()
+    for on in first_day - 1..=0 {
+      report = check_reports(crew, diary, on)
+
+      // Whatever the model says, no stretch is ready before a date that it was once given.
+      for i, stretch in report.stretches {
+        expect not stretch.is_ready
+          or earlier.all(was => was.stretches[i].earliest_date <= report.on)
+      }
+
+      earlier.push(report)
+    }
+  })
+}
+
+test "every report on a drawn history is the model's" (seed: u64) {
+  set_time_limit(10m)
+  check_history(seed)
+}
+
+const chosen_seeds: [u64] = [1, 2, 3]
+
+test "every report on the chosen histories is the model's" {
+  set_time_limit(2m)
+  check_history(each(chosen_seeds))
+}
+
+// So a change to the drawing can't leave a rule untried.
+test "the chosen histories have every hold, every verdict and every state of a stretch" {
+  var seen = Set<Text>()
+  for seed in chosen_seeds {
+    diary = diaries.draw(seed)
+    for on in first_day..=0 {
+      Report { piers, pairs, stretches } = diary.report(on)
+      for pier in piers { seen.extend(pier.holds) }
+      for pair in pairs { seen.add(pair.verdict) }
+      for i, stretch in stretches {
+        if stretch.is_ready and diary.stretches[i].0 != diary.stretches[i].1 { seen.add("ready") }
+        if i < 3 and stretch.held_by_piers.is_empty() and not stretch.is_ready {
+          seen.add("held from outside")
+        }
+      }
+    }
+  }
+
+  expect Hold.all.all(hold => seen.has(hold.name))
+  expect Verdict.all.all(verdict => seen.has(verdict.name))
+  expect seen.has("ready") and seen.has("held from outside")
+}

@@ -1,0 +1,293 @@
+// A slow, plain model of the reports, written from README.md and NOTES.md. It shares no code with
+// the service, and has to stay that way. Its days count from the one on which a scene starts.
+import json { Json }
+import time { Date }
+import ./site { march_1 }
+
+// ## What was entered
+
+pub data Rules is Json {
+  waiting_days: Int,
+  max_gap_days: Int,
+  window_days: Int,
+  max_movement: Int,
+  max_difference: Int,
+}
+
+// `moved` is how far the reference point is above its registered height.
+pub data Correction { reference: Int, day: Int, moved: Int, stands: Bool }
+pub data Reading { marker: Int, reference: Int, day: Int, height: Int, stands: Bool }
+pub data Load { day: Int, stands: Bool }
+pub data Pier { id: Int, waiting_days: Int?, readings: List<Reading>, loads: List<Load> }
+
+// `piers` is in order of chainage, and a stretch is the positions of its ends there.
+pub data Diary {
+  rules: Rules,
+  piers: List<Pier>,
+  corrections: List<Correction>,
+  stretches: List<(Int, Int)>,
+}
+
+// ## What's reported
+
+pub data PierLine is Json {
+  pier_id: Int,
+  name: Text,
+  qualifies: Bool,
+  holds: List<Text>,
+  earliest_date: Date,
+  waiting_days: Int,
+  loaded_on: Date?,
+  observed_since: Date?,
+  last_read_on: Date?,
+  settlement: Int?,
+  recent_movement: Int?,
+}
+
+pub data PairLine is Json {
+  pier_ids: [Int; 2],
+  names: [Text; 2],
+  verdict: Text,
+  earliest_date: Date,
+  compared_from: Date?,
+  compared_to: Date?,
+  difference: Int?,
+}
+
+pub data StretchLine is Json {
+  stretch_id: Int,
+  name: Text,
+  is_ready: Bool,
+  earliest_date: Date,
+  held_by_piers: List<Int>,
+  held_by_pairs: List<[Int; 2]>,
+}
+
+pub data Report { piers: List<PierLine>, pairs: List<PairLine>, stretches: List<StretchLine> }
+
+pub fn Diary.report(self, on: Int) -> Report {
+  records = @piers.map(pier => @visits(pier, on))
+  piers = List.filled_by(@piers.size, i => pier_line(@piers[i], records[i], @rules, on))
+  var pairs = List<PairLine>(), stretches = List<StretchLine>()
+  for i in 1..piers.size {
+    pair = Pair { first: records[i - 1], second: records[i], rules: @rules }
+    pairs.push(pair.line(piers[i - 1], piers[i], on))
+  }
+
+  for i, (from, to) in @stretches {
+    stretches.push(stretch_line(i + 1, piers[min(from, to)..max(from, to) + 1], pairs))
+  }
+
+  Report { piers, pairs, stretches }
+}
+
+// ## A pier's record
+
+// A day on which a pier was read. It's blind if no marker was read on the last such day too.
+pub data Visit { day: Int, sunk: Int, is_blind: Bool }
+
+pub fn reference_moved(corrections: [Correction], reference: Int, day: Int) -> Int {
+  corrections
+      .filter(each => each.stands and each.reference == reference and each.day <= day)
+      .max_by(each => each.day)?.moved
+    else 0
+}
+
+pub fn Diary.height(self, reading: Reading) -> Int {
+  reading.height + reference_moved(@corrections, reading.reference, reading.day)
+}
+
+// A pier has sunk by the total of what each of its markers has.
+pub fn Diary.visits(self, pier: Pier, on: Int) -> List<Visit> {
+  var visits = List<Visit>(), last_markers = List<Int>()
+  var first_heights = Map<Int, Int>(), sunk = Map<Int, Int>()
+  standing = pier.readings.filter(each => each.stands and each.day <= on)
+  for day in Set.of(standing.map(each => each.day)).keys().sorted() {
+    readings = standing.filter(each => each.day == day)
+    for reading in readings {
+      first_height = first_heights.get_or_insert(reading.marker, @height(reading))
+      sunk[reading.marker] = first_height - @height(reading)
+    }
+
+    is_blind = not visits.is_empty() and not readings.any(each => last_markers.has(each.marker))
+    visits.push(Visit { day, sunk: sunk.values().sum(), is_blind })
+    last_markers = readings.map(each => each.marker)
+  }
+
+  visits
+}
+
+// Adds a visit on `day` that finds no movement, unless there's one already.
+fn read_again(visits: [Visit], day: Int) -> List<Visit> {
+  if visits.last()?.day == day { return copy visits }
+  visits + [Visit { day, sunk: visits.last()?.sunk else 0, is_blind: false }]
+}
+
+fn window(visits: [Visit], rules: Rules) -> List<Visit> {
+  last = visits.last() else return []
+  start = visits.last_where(visit => visit.day <= last.day - rules.window_days) else visits[0]
+  visits.filter(visit => visit.day >= start.day)
+}
+
+fn spread(visits: [Visit]) -> Int? {
+  amounts = visits.map(visit => visit.sunk)
+  (try amounts.max()) - (try amounts.min())
+}
+
+// ## Piers
+
+// Returns what holds a pier back, and when its observation period began.
+fn holds_of(visits: [Visit], load: Int?, rules: Rules, on: Int) -> (List<Text>, Int?) {
+  loaded_on = load else return (["no_load_recorded"], none)
+  loaded = visits.filter(visit => visit.day >= loaded_on)
+  last = loaded.last() else return (["not_read_since_load"], none)
+  if on - last.day > rules.max_gap_days { return (["readings_overdue"], none) }
+
+  var since = loaded[0].day, holds = List<Text>()
+  for i in 1..loaded.size {
+    if loaded[i].day - loaded[i - 1].day > rules.max_gap_days { since = loaded[i].day }
+  }
+
+  if last.day - since < rules.waiting_days or last.day - since < rules.window_days {
+    holds.push(if since == loaded[0].day { "waiting_since_load" } else { "waiting_since_gap" })
+  }
+
+  recent = window(visits, rules)
+  if recent[1..].any(visit => visit.is_blind) { holds.push("blind_join") }
+  if spread(recent) is some(moved) and moved > rules.max_movement { holds.push("still_moving") }
+  (holds, since)
+}
+
+fn pier_line(pier: Pier, visits: [Visit], usual: Rules, on: Int) -> PierLine {
+  rules = Rules { ..usual, waiting_days: pier.waiting_days else usual.waiting_days }
+  load = pier.loads.filter(each => each.stands and each.day <= on).map(each => each.day).max()
+  (holds, since) = holds_of(visits, load, rules, on)
+
+  // The earliest date is found by living through the best case.
+  var earliest = on, future = read_again(visits, on)
+  while not holds_of(future, load else on, rules, earliest).0.is_empty() {
+    earliest += 1
+    future = read_again(future, earliest)
+  }
+
+  PierLine {
+    pier_id: pier.id,
+    name: "P{pier.id}",
+    qualifies: holds.is_empty(),
+    holds,
+    earliest_date: march_1(earliest),
+    waiting_days: rules.waiting_days,
+    loaded_on: load.map(day => march_1(day)),
+    observed_since: since.map(day => march_1(day)),
+    last_read_on: visits.last().map(visit => march_1(visit.day)),
+    settlement: visits.last()?.sunk,
+    recent_movement: spread(window(visits, rules)),
+  }
+}
+
+// ## Neighbors
+
+data Pair { first: List<Visit>, second: List<Visit>, rules: Rules }
+
+// True if the record covers all of `from..=to`, with no long gap or blind join in that time.
+fn covers(visits: [Visit], from: Int, to: Int, rules: Rules) -> Bool {
+  start = visits.find_last_where(visit => visit.day <= from) else return false
+  end = visits.find_where(visit => visit.day >= to) else return false
+  every i in start + 1..=end {
+    not visits[i].is_blind and visits[i].day - visits[i - 1].day <= rules.max_gap_days
+  }
+}
+
+fn Pair.covers(self, from: Int, to: Int) -> Bool {
+  covers(@first, from, to, @rules) and covers(@second, from, to, @rules)
+}
+
+fn sunk_on(visits: [Visit], day: Int) -> Int {
+  before = visits.last_where(visit => visit.day <= day) else panic("the record covers the day")
+  after = visits.first_where(visit => visit.day > day) else return before.sunk
+  before.sunk + (after.sunk - before.sunk) * (day - before.day) / (after.day - before.day)
+}
+
+fn Pair.days(self) -> List<Int> {
+  Set.of((@first + @second).map(visit => visit.day)).keys().sorted()
+}
+
+fn is_within(apart: [Visit], from: Int, to: Int, rules: Rules) -> Bool {
+  (spread(apart.filter(each => from <= each.day <= to)) else 0) <= rules.max_difference
+}
+
+fn Pair.line(self, first: PierLine, second: PierLine, on: Int) -> PairLine {
+  days = @days().filter(day => @covers(day, day))
+  apart = days.map(day => {
+    Visit { day, sunk: sunk_on(@first, day) - sunk_on(@second, day), is_blind: false }
+  })
+
+  // Every span that both records cover is tried.
+  var last_steady: Int? = none, last_uneven: Int? = none
+  for to in days {
+    for from in days {
+      if from > to or not @covers(from, to) { continue }
+      if not is_within(apart, from, to, @rules) {
+        last_uneven = to
+      } else if to - from >= @rules.window_days {
+        last_steady = to
+      }
+    }
+  }
+
+  is_uneven = last_uneven is some(day) and not (last_steady is some(steady) and steady >= day)
+  latest = days.last().map(day => if @is_unbroken_since(day) { day } else { none }) else none
+  is_even = latest is some(day) and last_steady == day and on - day <= @rules.max_gap_days
+  shown = match if is_uneven { last_uneven } else { latest } {
+    some(to) => window(apart.filter(each => each.day <= to and @covers(each.day, to)), @rules)
+    none => []
+  }
+
+  PairLine {
+    pier_ids: [first.pier_id, second.pier_id],
+    names: [first.name, second.name],
+    verdict: if is_uneven { "uneven" } else if is_even { "even" } else { "unknown" },
+    earliest_date: march_1(@earliest(apart, is_uneven, on)),
+    compared_from: shown.first().map(each => march_1(each.day)),
+    compared_to: shown.last().map(each => march_1(each.day)),
+    difference: spread(shown),
+  }
+}
+
+fn Pair.is_unbroken_since(self, day: Int) -> Bool {
+  [@first, @second].all(visits => covers(visits, day, visits[visits.size - 1].day, @rules))
+}
+
+// Returns the first day by which there could be a window that nothing in `apart` rules out. To make
+// the piers even it has to reach `on`, but any new one would stop them being uneven.
+fn Pair.earliest(self, apart: [Visit], is_uneven: Bool, on: Int) -> Int {
+  next = Pair { first: read_again(@first, on), second: read_again(@second, on), rules: @rules }
+  starts = next.days().filter(from => is_within(apart, from, on, @rules))
+  ends = next.days().filter(to => apart.all(each => each.day < to))
+  could_have_settled = any from in starts {
+    ends.any(to => to - from >= @rules.window_days and next.covers(from, to))
+  }
+
+  if is_uneven and could_have_settled { return on }
+  start = starts.first_where(from => next.covers(from, on)) else panic("`on` is such a day")
+  max(on, start + @rules.window_days)
+}
+
+// ## Stretches
+
+fn stretch_line(id: Int, piers: [PierLine], all_pairs: [PairLine]) -> StretchLine {
+  pairs = all_pairs.filter(pair => {
+    inside = piers.count(pier => pair.pier_ids.has(pier.pier_id))
+    inside == 2 or (inside == 1 and pair.verdict == "uneven")
+  })
+
+  dates = piers.map(pier => pier.earliest_date) + pairs.map(pair => pair.earliest_date)
+  StretchLine {
+    stretch_id: id,
+    name: "S{id}",
+    is_ready: piers.all(pier => pier.qualifies) and pairs.all(pair => pair.verdict == "even"),
+    earliest_date: dates.max() else panic("a stretch has a pier"),
+    held_by_piers: piers.filter(pier => not pier.qualifies).map(pier => pier.pier_id),
+    held_by_pairs: pairs.filter(pair => pair.verdict != "even").map(pair => pair.pier_ids),
+  }
+}
