@@ -1,8 +1,10 @@
 // Decides whether two neighboring piers are sinking evenly.
+part proofs/neighbors
+
 import json { Json }
 import time { DayNumber }
 import ./criteria { Criteria }
-import ./differences
+import ./differences { covers, has_break_at, is_read_on, is_side_by_side, is_uncut }
 import ./runs { is_in_order }
 import ./settlement { Point }
 
@@ -17,6 +19,70 @@ pub data Comparison {
   earliest_day: Int,    // before which they can't be found even, or stop being uneven
 }
 
+// ## The rules
+// In these, `apart` is the two piers' differences.
+
+// True if `apart[from..=to]` lasts a whole window, with no break, and keeps within the tolerance.
+pub spec fn is_steady_window(apart: [Point], from: Int, to: Int, criteria: Criteria) -> Bool {
+  0 <= from <= to < apart.size
+    and apart[to].day - apart[from].day >= criteria.window_days
+    and is_uncut(apart, from, to)
+    and is_within(apart, from, to, criteria.max_difference)
+}
+
+pub spec fn is_within(apart: [Point], from: Int, to: Int, tolerance: Int) -> Bool {
+  every i in max(from, 0)..min(to + 1, apart.size) {
+    every j in max(from, 0)..min(to + 1, apart.size) {
+      apart[i].settlement - apart[j].settlement <= tolerance
+    }
+  }
+}
+
+// True if one pier had been seen to move too far against the other by `apart[to]`.
+pub spec fn has_diverged(apart: [Point], to: Int, criteria: Criteria) -> Bool {
+  any from in 0..to {
+    is_uncut(apart, from, to) and not is_within(apart, from, to, criteria.max_difference)
+  }
+}
+
+pub spec fn has_steadied(apart: [Point], since: Int, criteria: Criteria) -> Bool {
+  any to in since..apart.size {
+    any from in 0..to { is_steady_window(apart, from, to, criteria) }
+  }
+}
+
+pub spec fn is_uneven(apart: [Point], criteria: Criteria) -> Bool {
+  any to in 0..apart.size {
+    has_diverged(apart, to, criteria) and not has_steadied(apart, to, criteria)
+  }
+}
+
+// True if a pier's record had begun by `day`, has had no break since, and isn't overdue.
+pub spec fn is_kept_up(points: [Point], day: Int, criteria: Criteria, today: Int) -> Bool {
+  points.size > 0
+    and points[0].day <= day
+    and today - points[points.size - 1].day <= criteria.max_gap_days
+    and every i in 1..points.size {
+      if has_break_at(points, i, criteria.max_gap_days) { points[i].day <= day }
+    }
+}
+
+pub spec fn is_even(
+  apart: [Point],
+  first: [Point],
+  second: [Point],
+  criteria: Criteria,
+  today: Int,
+) -> Bool {
+  any from in 0..apart.size {
+    is_steady_window(apart, from, apart.size - 1, criteria)
+      and is_kept_up(first, apart[from].day, criteria, today)
+      and is_kept_up(second, apart[from].day, criteria, today)
+  }
+}
+
+// ## Applying them
+
 pub fn compare(
   first: [Point],
   second: [Point],
@@ -24,6 +90,9 @@ pub fn compare(
   today: DayNumber,
 ) -> Comparison {
   require is_in_order(first), is_in_order(second)
+  spec found = differences.between(first, second, criteria.max_gap_days)
+  claim (result.verdict == :uneven) == is_uneven(found, criteria)
+  claim (result.verdict == :even) == is_even(found, first, second, criteria, today)
 
   apart = differences.between(first, second, criteria.max_gap_days)
   usable = max(usable_since(first, criteria, today), usable_since(second, criteria, today))
@@ -32,7 +101,16 @@ pub fn compare(
     return Comparison { verdict: :unknown, recent: [], earliest_day }
   }
 
-  steady = apart[steady_from(apart, criteria)].day
+  start = steady_from(apart, criteria)
+  proof differences.uncut_is_covered(
+    apart,
+    first,
+    second,
+    criteria.max_gap_days,
+    start,
+    apart.size - 1,
+  )
+  steady = apart[start].day
   even_on = max(usable, steady) + criteria.window_days
   if uneven_run(apart, criteria) is some(run) {
     may_have_settled = could_catch_up(first, second, steady, criteria, today)
@@ -42,6 +120,12 @@ pub fn compare(
       recent: runs.window(run, criteria.window_days),
       earliest_day: if may_have_settled { today } else { max(today, even_on) },
     }
+  }
+
+  prove if last.day >= even_on {
+    is_steady_window(apart, start, apart.size - 1, criteria)
+      and is_kept_up(first, steady, criteria, today)
+      and is_kept_up(second, steady, criteria, today)
   }
 
   is_current = last.day >= max(resumed_on(first, criteria), resumed_on(second, criteria))
@@ -65,6 +149,14 @@ fn usable_since(points: [Point], criteria: Criteria, today: DayNumber) -> DayNum
 
 // Returns where the differences were last cut, or last went beyond the tolerance.
 fn steady_from(apart: [Point], criteria: Criteria) -> Int {
+  require apart.size > 0
+  claim 0 <= result < apart.size
+  claim is_uncut(apart, result, apart.size - 1)
+  claim is_within(apart, result, apart.size - 1, criteria.max_difference)
+  claim result == 0
+    or apart[result].is_blind_join
+    or not is_within(apart, result - 1, apart.size - 1, criteria.max_difference)
+
   cut = runs.measured_from(apart)
   cut + runs.steady_from(apart[cut..], criteria.max_difference)
 }
@@ -72,8 +164,15 @@ fn steady_from(apart: [Point], criteria: Criteria) -> Int {
 // If the piers are uneven, returns the run of differences that shows it. A run that's steady but
 // shorter than a window shows nothing, so the one before it decides.
 fn uneven_run(apart: [Point], criteria: Criteria) -> [Point]? {
+  proved require is_in_order(apart)
+  claim (result is not none) == is_uneven(apart, criteria)
+
   var end = apart.size
   while end > 0 {
+    invariant end == 0 or end == apart.size or apart[end].is_blind_join
+    invariant every to in end..apart.size { not has_diverged(apart, to, criteria) }
+    invariant not has_steadied(apart, end, criteria)
+
     (cut, steady) = (runs.measured_from(apart[..end]), steady_from(apart[..end], criteria))
     if apart[end - 1].day - apart[steady].day >= criteria.window_days { return none }
     if steady > cut { return apart[cut..end] }
