@@ -4,7 +4,7 @@
 part proofs/differences
 
 import time { DayNumber }
-import ./runs { is_in_order }
+import ./runs { continues, is_in_order }
 import ./settlement { Point }
 import ./units { Days }
 
@@ -62,6 +62,12 @@ pub spec fn is_difference(
       == (resumes_on(first, point.day, max_gap_days) or resumes_on(second, point.day, max_gap_days))
 }
 
+pub spec fn has_rising_days(points: [Point]) -> Bool {
+  every j in 0..points.size {
+    every i in 0..j { points[i].day < points[j].day }
+  }
+}
+
 // True if `apart` has the difference for each day that can be compared, in order, and nothing else.
 pub spec fn is_side_by_side(
   apart: [Point],
@@ -69,15 +75,11 @@ pub spec fn is_side_by_side(
   second: [Point],
   max_gap_days: Int,
 ) -> Bool {
-  is_ordered = every j in 0..apart.size {
-    every i in 0..j { apart[i].day < apart[j].day }
-  }
-
   is_complete = every day: DayNumber {
     if is_compared(first, second, day, max_gap_days) { is_read_on(apart, day) }
   }
 
-  is_ordered
+  has_rising_days(apart)
     and is_complete
     and every point in apart { is_difference(point, first, second, max_gap_days) }
 }
@@ -97,10 +99,7 @@ pub fn between(first: [Point], second: [Point], max_gap_days: Days) -> List<Poin
   for at, day in days {
     invariant every point in apart { is_difference(point, first, second, max_gap_days) }
     invariant every point in apart { at == days.size or point.day < days[at] }
-    invariant every j in 0..apart.size {
-      every i in 0..j { apart[i].day < apart[j].day }
-    }
-
+    invariant has_rising_days(apart)
     invariant every i in 0..at {
       if is_compared(first, second, days[i], max_gap_days) { is_read_on(apart, days[i]) }
     }

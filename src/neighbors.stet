@@ -5,7 +5,7 @@ import json { Json }
 import time { DayNumber }
 import ./criteria { Criteria }
 import ./differences { covers, has_break_at, is_read_on, is_side_by_side, is_uncut }
-import ./runs { is_in_order }
+import ./runs { continues, ends_by, is_in_order }
 import ./settlement { Point }
 
 // It's unknown if they haven't been read side by side for a whole window, or not lately. But once
@@ -81,6 +81,27 @@ pub spec fn is_even(
   }
 }
 
+// True if nothing on record rules out a steady window that starts on `day`.
+spec fn could_start(
+  apart: [Point],
+  first: [Point],
+  second: [Point],
+  criteria: Criteria,
+  today: Int,
+  day: Int,
+) -> Bool {
+  is_steady_since = apart.size == 0 or any from in 0..apart.size {
+    apart[from].day <= day
+      and is_uncut(apart, from, apart.size - 1)
+      and is_within(apart, from, apart.size - 1, criteria.max_difference)
+  }
+
+  day >= today
+    or (is_steady_since
+      and is_kept_up(first, day, criteria, today)
+      and is_kept_up(second, day, criteria, today))
+}
+
 // ## Applying them
 
 pub fn compare(
@@ -93,6 +114,17 @@ pub fn compare(
   spec found = differences.between(first, second, criteria.max_gap_days)
   claim (result.verdict == :uneven) == is_uneven(found, criteria)
   claim (result.verdict == :even) == is_even(found, first, second, criteria, today)
+
+  // The date is put off no longer than it has to be. `nothing_clears_sooner` has the other side.
+  claim result.earliest_day >= today
+  claim if result.verdict == :even and ends_by(first, today) { result.earliest_day == today }
+  claim every day: DayNumber {
+    if ends_by(first, today)
+        and ends_by(second, today)
+        and could_start(found, first, second, criteria, today, day) {
+      result.earliest_day <= max(today, day + criteria.window_days)
+    }
+  }
 
   apart = differences.between(first, second, criteria.max_gap_days)
   usable = max(usable_since(first, criteria, today), usable_since(second, criteria, today))

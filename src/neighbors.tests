@@ -83,3 +83,46 @@ test "one reading can show that piers had steadied before the other's marker was
   expect outcome(still()[..3], lost, 48) == (:uneven, 51, 48)
   expect outcome(still()[..3] + record([(48, 0)]), lost, 48) == (:unknown, 0, 78)
 }
+
+type Small = Int where 1 <= it <= 6
+data Visit { days_later: Small, sank: Small, luck: Small }
+
+fn visited(visits: [Visit]) -> List<Point> {
+  var points = List<Point>(), day: DayNumber = 0, settlement = 0
+  for visit in visits {
+    day += visit.days_later
+    is_blind_join = visit.luck == 6
+    if not is_blind_join { settlement += visit.sank - 3 }
+    points.push(Point { day, settlement, is_blind_join })
+  }
+
+  points
+}
+
+fn read_still(edit points: List<Point>, day: DayNumber) {
+  points.push(Point { day, settlement: points.last()?.settlement else 0, is_blind_join: false })
+}
+
+// That no day before it can work is proved. This tests that the day isn't put too early.
+test "neighbors that are read daily and stay still are even on their earliest day" (
+  visits: [List<Visit>; 2],
+  max_gap_days: Small,
+  window_days: Small,
+  max_difference: Small,
+  idle_days: Small,
+) {
+  criteria = Criteria { ..usual, max_gap_days, window_days: window_days * 2, max_difference }
+  var first = visited(visits[0]), second = visited(visits[1])
+  today = DayNumber(max(first.last()?.day else 0, second.last()?.day else 0) + idle_days)
+  read_still(edit first, today)
+  read_still(edit second, today)
+
+  found = compare(first, second, criteria, today)
+  for later in today..=DayNumber(found.earliest_day) {
+    waiting = if found.verdict == :uneven { Verdict.uneven } else { :unknown }
+    expect compare(first, second, criteria, later).verdict
+      == if later == found.earliest_day { :even } else { waiting }
+    read_still(edit first, later + 1)
+    read_still(edit second, later + 1)
+  }
+}

@@ -15,6 +15,17 @@ pub fn is_in_order(points: [Point]) -> Bool {
   true
 }
 
+pub spec fn ends_by(points: [Point], day: Int) -> Bool {
+  every point in points { point.day <= day }
+}
+
+// True if `later` is the same record, with none or more readings added from `today` on.
+pub spec fn continues(later: [Point], points: [Point], today: Int) -> Bool {
+  points.size <= later.size and every i in 0..later.size {
+    if i < points.size { later[i] == points[i] } else { later[i].day >= today }
+  }
+}
+
 pub spec fn has_no_gap(points: [Point], from: Int, max_gap_days: Int) -> Bool {
   every i in max(from, 0) + 1..points.size { points[i].day - points[i - 1].day <= max_gap_days }
 }

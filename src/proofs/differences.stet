@@ -75,3 +75,96 @@ proof fn no_break_is_hidden(
     prove not resumes_on(second, start + 1, max_gap_days)
   }
 }
+
+// ## Further readings
+
+// True if both records reach `day`.
+pub spec fn both_reach(first: [Point], second: [Point], day: Int) -> Bool {
+  first.size > 0
+    and day <= first[first.size - 1].day
+    and second.size > 0
+    and day <= second[second.size - 1].day
+}
+
+// Further readings change no difference. They only add some, for days that a record hadn't reached.
+pub proof fn only_grows(
+  apart: [Point],
+  first: [Point],
+  second: [Point],
+  later_apart: [Point],
+  later_first: [Point],
+  later_second: [Point],
+  max_gap_days: Int,
+  today: Int,
+) {
+  require is_in_order(first), is_in_order(later_first), continues(later_first, first, today)
+  require is_in_order(second), is_in_order(later_second), continues(later_second, second, today)
+  require is_side_by_side(apart, first, second, max_gap_days)
+  require is_side_by_side(later_apart, later_first, later_second, max_gap_days)
+
+  claim apart.size <= later_apart.size and every i in 0..apart.size { later_apart[i] == apart[i] }
+  claim every i in apart.size..later_apart.size {
+    not both_reach(first, second, later_apart[i].day)
+  }
+
+  prove every point in apart {
+    is_read_on(later_apart, point.day) and both_reach(first, second, point.day)
+  } by {
+    prove is_difference(point, first, second, max_gap_days)
+    past_is_kept(first, later_first, max_gap_days, today, point.day)
+    past_is_kept(second, later_second, max_gap_days, today, point.day)
+    prove is_compared(later_first, later_second, point.day, max_gap_days)
+  }
+
+  prove every point in later_apart {
+    if both_reach(first, second, point.day) { apart.has(point) }
+  } by {
+    prove is_difference(point, later_first, later_second, max_gap_days)
+    past_is_kept(first, later_first, max_gap_days, today, point.day)
+    past_is_kept(second, later_second, max_gap_days, today, point.day)
+    prove is_compared(first, second, point.day, max_gap_days)
+    prove is_read_on(apart, point.day)
+    if apart.find_where(each => each.day == point.day) is some(i) {
+      prove is_difference(apart[i], first, second, max_gap_days)
+      prove apart[i] == point
+    }
+  }
+
+  if first.size > 0 and second.size > 0 {
+    spec reached = min(first[first.size - 1].day, second[second.size - 1].day)
+    starts_alike(apart, later_apart, reached, apart.size)
+  }
+}
+
+proof fn past_is_kept(points: [Point], later: [Point], max_gap_days: Int, today: Int, day: Int) {
+  require is_in_order(points), is_in_order(later), continues(later, points, today)
+  require points.size > 0, day <= points[points.size - 1].day
+
+  claim covers(later, day, day, max_gap_days) == covers(points, day, day, max_gap_days)
+  claim is_read_on(later, day) == is_read_on(points, day)
+  claim resumes_on(later, day, max_gap_days) == resumes_on(points, day, max_gap_days)
+  claim sunk_on(later, day) == sunk_on(points, day)
+
+  prove every i in 0..points.size {
+    has_break_at(later, i, max_gap_days) == has_break_at(points, i, max_gap_days)
+  }
+
+  prove later.find_where(point => point.day >= day) == points.find_where(point => point.day >= day)
+}
+
+proof fn starts_alike(apart: [Point], later: [Point], reached: Int, count: Int) {
+  require 0 <= count <= apart.size, has_rising_days(apart), has_rising_days(later)
+  require every point in apart { point.day <= reached and is_read_on(later, point.day) }
+  require every point in later {
+    if point.day <= reached { apart.has(point) }
+  }
+
+  claim count <= later.size and every i in 0..count { later[i] == apart[i] }
+
+  if count > 0 {
+    starts_alike(apart, later, reached, count - 1)
+    prove is_read_on(later, apart[count - 1].day)
+    prove count <= later.size and later[count - 1].day <= apart[count - 1].day
+    prove apart.has(later[count - 1])
+  }
+}

@@ -73,3 +73,164 @@ proof fn readings_are_compared(
     prove i >= from
   }
 }
+
+// ## Further readings
+
+// No readings from today on, whatever their markers, can make a pair even before its earliest day,
+// or stop it being uneven.
+pub proof fn nothing_clears_sooner(
+  first: [Point],
+  second: [Point],
+  criteria: Criteria,
+  today: DayNumber,
+  later_first: [Point],
+  later_second: [Point],
+  later: DayNumber,
+) {
+  require is_in_order(first), is_in_order(later_first), continues(later_first, first, today)
+  require is_in_order(second), is_in_order(later_second), continues(later_second, second, today)
+  require today <= later, ends_by(later_first, later), ends_by(later_second, later)
+  require compare(first, second, criteria, today) returns _
+  require compare(later_first, later_second, criteria, later) returns _
+
+  spec now = compare(first, second, criteria, today)
+  spec then = compare(later_first, later_second, criteria, later)
+  claim if then.verdict == :even { later >= now.earliest_day }
+  claim if now.verdict == :uneven and then.verdict != :uneven { later >= now.earliest_day }
+
+  spec gap = criteria.max_gap_days
+  spec apart = differences.between(first, second, gap)
+  spec later_apart = differences.between(later_first, later_second, gap)
+  differences.only_grows(apart, first, second, later_apart, later_first, later_second, gap, today)
+  prove every point in later_apart { point.day <= later } by {
+    prove differences.is_difference(point, later_first, later_second, gap)
+  }
+
+  prove every from in 0..later_apart.size {
+    if is_steady_window(later_apart, from, later_apart.size - 1, criteria)
+        and is_kept_up(later_first, later_apart[from].day, criteria, later)
+        and is_kept_up(later_second, later_apart[from].day, criteria, later) {
+      later >= now.earliest_day
+    }
+  } by {
+    starts_once_steady(apart, later_apart, criteria, from, later_apart.size - 1)
+    starts_once_usable(first, later_first, criteria, today, later, later_apart[from].day)
+    starts_once_usable(second, later_second, criteria, today, later, later_apart[from].day)
+  }
+
+  if now.verdict == :uneven and then.verdict != :uneven {
+    needs_a_new_window(apart, later_apart, criteria)
+    prove every to in apart.size..later_apart.size {
+      every from in 0..to {
+        if is_steady_window(later_apart, from, to, criteria) { later >= now.earliest_day }
+      }
+    } by {
+      starts_once_steady(apart, later_apart, criteria, from, to)
+      differences.uncut_is_covered(later_apart, later_first, later_second, gap, from, to)
+      lies_on_one_side(
+        first,
+        later_first,
+        criteria,
+        today,
+        later_apart[from].day,
+        later_apart[to].day,
+      )
+      lies_on_one_side(
+        second,
+        later_second,
+        criteria,
+        today,
+        later_apart[from].day,
+        later_apart[to].day,
+      )
+      prove not differences.both_reach(first, second, later_apart[to].day)
+    }
+  }
+}
+
+spec fn begins_with(later: [Point], apart: [Point]) -> Bool {
+  apart.size <= later.size and every i in 0..apart.size { later[i] == apart[i] }
+}
+
+proof fn starts_once_steady(
+  apart: [Point],
+  later: [Point],
+  criteria: Criteria,
+  from: Int,
+  to: Int,
+) {
+  require begins_with(later, apart), differences.has_rising_days(later)
+  require is_steady_window(later, from, to, criteria), to >= apart.size - 1
+
+  claim if apart.size > 0 { later[from].day >= apart[steady_from(apart, criteria)].day }
+}
+
+proof fn starts_once_usable(
+  points: [Point],
+  later_points: [Point],
+  criteria: Criteria,
+  today: DayNumber,
+  later: Int,
+  day: Int,
+) {
+  require is_in_order(later_points), continues(later_points, points, today), today <= later
+  require is_kept_up(later_points, day, criteria, later)
+
+  claim day >= usable_since(points, criteria, today)
+
+  prove every i in 0..points.size {
+    has_break_at(later_points, i, criteria.max_gap_days)
+      == has_break_at(points, i, criteria.max_gap_days)
+  }
+
+  prove if points.size > 0 and today - points[points.size - 1].day > criteria.max_gap_days {
+    has_break_at(later_points, points.size, criteria.max_gap_days)
+  }
+}
+
+// A window that the later record covers is wholly after the record's last break, or wholly before.
+proof fn lies_on_one_side(
+  points: [Point],
+  later_points: [Point],
+  criteria: Criteria,
+  today: DayNumber,
+  from: Int,
+  to: Int,
+) {
+  require is_in_order(later_points), continues(later_points, points, today), points.size > 0
+  require covers(later_points, from, to, criteria.max_gap_days)
+
+  spec resumed = differences.resumed_at(points, criteria.max_gap_days)
+  spec last = points[points.size - 1].day
+  claim from >= points[resumed].day or (resumed > 0 and to <= points[resumed - 1].day)
+  claim if today - last > criteria.max_gap_days and to > last { from >= today }
+
+  prove every i in 0..points.size {
+    has_break_at(later_points, i, criteria.max_gap_days)
+      == has_break_at(points, i, criteria.max_gap_days)
+  }
+
+  prove if today - last > criteria.max_gap_days and to > last {
+    has_break_at(later_points, points.size, criteria.max_gap_days)
+  }
+}
+
+proof fn needs_a_new_window(apart: [Point], later: [Point], criteria: Criteria) {
+  require begins_with(later, apart), is_uneven(apart, criteria), not is_uneven(later, criteria)
+
+  claim has_steadied(later, apart.size, criteria)
+
+  prove every to in 0..apart.size {
+    every from in 0..to {
+      is_uncut(later, from, to) == is_uncut(apart, from, to)
+        and is_within(later, from, to, criteria.max_difference)
+          == is_within(apart, from, to, criteria.max_difference)
+        and is_steady_window(later, from, to, criteria)
+          == is_steady_window(apart, from, to, criteria)
+    }
+  }
+
+  prove every to in 0..apart.size {
+    has_diverged(later, to, criteria) == has_diverged(apart, to, criteria)
+  }
+}
