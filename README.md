@@ -99,7 +99,7 @@ A report is for today, or for an earlier day with `?on=2026-07-31`. On 5,000 pie
 - Neighbors are compared on just the days that one of them was read, and that both records cover outside any long gap or blind join. Between two readings, a pier is taken to be on the straight line, to within a hundredth. Every gap and blind join between two compared days is marked.
 - Given their records, neighbors are called even or uneven exactly as above. They're never called even if, on two days of their last window when both were read, the readings show one moving too far against the other.
 - No further readings or markers can make neighbors even before their earliest date, or stop them being uneven. That date is no later than the end of the first window that their records don't rule out.
-- Given what was found for its piers and neighbors, a stretch is ready exactly as above, and its date is no sooner than that of any pier or pair within it.
+- Given what was found for its piers and neighbors, a stretch is ready exactly as above, and its date is exactly the latest of its piers', its own pairs' and those of any uneven pair across an end.
 
 **Checked by the database** on each write, and tested: a reading, load or correction can't be deleted, or changed except to withdraw it once. A marker has one standing reading a day, and isn't read on a later day than its replacement's first.
 

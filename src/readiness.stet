@@ -12,8 +12,13 @@ pub data Readiness {
 
 pub Readiness is Json
 
-// The stretch has `found.piers[first..=last]`. Each pair within it has to be even. A pair across
-// one of its ends only counts if it's uneven, since the pier beyond may not have been built yet.
+// A pair across one of a stretch's ends only counts if it's uneven, since the pier beyond may not
+// have been built yet.
+spec fn counts(pair: PairFinding, i: Int, first: Int, last: Int) -> Bool {
+  first <= i < last or (pair.verdict == :uneven and (i == first - 1 or i == last))
+}
+
+// The stretch has `found.piers[first..=last]`. Each pair that counts has to be even.
 pub fn of_stretch(found: Findings, first: Int, last: Int) -> Readiness {
   require 0 <= first <= last < found.piers.size, found.pairs.size == found.piers.size - 1
 
@@ -22,8 +27,17 @@ pub fn of_stretch(found: Findings, first: Int, last: Int) -> Readiness {
       and every i in first..last { found.pairs[i].verdict == :even }
       and (first == 0 or found.pairs[first - 1].verdict != :uneven)
       and (last == found.pairs.size or found.pairs[last].verdict != :uneven))
+
+  // Its date is the latest of its piers', and of the pairs' that count.
   claim every i in first..=last { result.earliest_date >= found.piers[i].earliest_date }
-  claim every i in first..last { result.earliest_date >= found.pairs[i].earliest_date }
+  claim every i, pair in found.pairs {
+    if counts(pair, i, first, last) { result.earliest_date >= pair.earliest_date }
+  }
+
+  claim (any i in first..=last { result.earliest_date == found.piers[i].earliest_date })
+    or any i, pair in found.pairs {
+      counts(pair, i, first, last) and result.earliest_date == pair.earliest_date
+    }
 
   // No pier of a stretch that's ready is sinking unevenly, on either side.
   claim every i, pair in found.pairs {
