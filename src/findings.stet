@@ -1,13 +1,13 @@
 // Applies the rules to what's on record, and words the answers for a report.
 import json { Json }
-import time { Date }
+import time { Date, DayNumber }
 import server/db { Tx }
 import ./criteria { Criteria }
 import ./history
 import ./neighbors { Verdict }
 import ./piers { Pier }
 import ./qualification { Hold }
-import ./runs
+import ./runs { is_in_order }
 import ./settlement { Point }
 
 pub data PierFinding {
@@ -38,31 +38,83 @@ pub data PairFinding {
 
 pub PairFinding is Json { writes_null = true }
 
-// `pairs[i]` is about `piers[i]` and `piers[i + 1]`.
-pub data Findings { piers: List<PierFinding> = [], pairs: List<PairFinding> = [] }
+// What a pier was judged on. `criteria` has its own waiting period.
+pub data Record { points: List<Point>, loaded_on: DayNumber?, criteria: Criteria }
+
+// What's found for a row of neighboring piers. `pairs[i]` is about `piers[i]` and `piers[i + 1]`.
+pub type Findings {
+  pub readonly criteria: Criteria,
+  pub readonly on: Date,
+  pub readonly piers: List<PierFinding> = [],
+  pub readonly pairs: List<PairFinding> = [],
+  pub readonly records: ProofOnly<List<Record>> = proof_only([]),
+  last_points: List<Point> = [],
+}
+  claim @records.size == @piers.size and @pairs.size == max(@piers.size - 1, 0)
+  claim @records.size == 0 or @last_points == @records[@records.size - 1].points
+
+  // Each finding is what the rules say of its own pier's record, or of its own two.
+  claim every i in 0..min(@piers.size, @records.size) { is_about_pier(@piers[i], @records[i], @on) }
+  claim every i in 0..min(@pairs.size, @records.size - 1) {
+    is_about_pair(@pairs[i], @records[i].points, @records[i + 1].points, @criteria, @on)
+  }
+
+pub spec fn is_about_pier(finding: PierFinding, record: Record, on: Date) -> Bool {
+  opaque
+  Record { points, loaded_on, criteria } = record
+  today = on.day_number()
+  is_in_order(points)
+    and qualification.assess(points, loaded_on, criteria, today) returns _
+    and finding.qualifies == qualification.assess(points, loaded_on, criteria, today).qualifies()
+    and finding.earliest_date.day_number()
+      == qualification.assess(points, loaded_on, criteria, today).earliest_day
+}
+
+pub spec fn is_about_pair(
+  finding: PairFinding,
+  first: [Point],
+  second: [Point],
+  criteria: Criteria,
+  on: Date,
+) -> Bool {
+  opaque
+  today = on.day_number()
+  neighbors.compare(first, second, criteria, today) returns _
+    and finding.verdict == neighbors.compare(first, second, criteria, today).verdict
+    and finding.earliest_date.day_number()
+      == neighbors.compare(first, second, criteria, today).earliest_day
+}
 
 // Piers are read this many at a time, so a long viaduct's readings needn't all fit in memory.
 const batch_size = 50
 
 // `line` is a row of neighboring piers, in order.
 pub fn examine(edit tx: Tx, line: [Pier], criteria: Criteria, on: Date) -> Findings {
-  var found = Findings {}, previous_points = List<Point>()
+  var found = Findings { criteria, on }
   for batch in line.chunks(batch_size) {
     ids = batch.map(pier => pier.id.value)
     (levels, loads) = (history.levels(edit tx, ids, on), history.latest_loads(edit tx, ids, on))
     for pier in batch {
       points = settlement.join(levels.get(pier.id.value) else [])
-      if found.piers.last() is some(previous) {
-        comparison = neighbors.compare(previous_points, points, criteria, on.day_number())
-        found.pairs.push(describe_pair(previous, pier, comparison))
-      }
-
-      found.piers.push(examine_pier(pier, points, loads.get(pier.id.value), criteria, on))
-      previous_points = points
+      found.add(pier, points, loads.get(pier.id.value))
     }
   }
 
   found
+}
+
+fn Findings.add(edit self, pier: Pier, take points: List<Point>, loaded_on: Date?) {
+  if @piers.last() is some(previous) {
+    comparison = neighbors.compare(@last_points, points, @criteria, @on.day_number())
+    @pairs.push(describe_pair(previous, pier, comparison))
+  }
+
+  criteria = Criteria { ..@criteria, waiting_days: pier.waiting_days else @criteria.waiting_days }
+  @piers.push(examine_pier(pier, points, loaded_on, criteria, @on))
+  @records = proof_only(
+    @records + [Record { points, loaded_on: loaded_on.map(day => day.day_number()), criteria }]
+  )
+  @last_points = points
 }
 
 fn describe_pair(
@@ -70,6 +122,9 @@ fn describe_pair(
   second: Pier,
   comparison: neighbors.Comparison,
 ) -> PairFinding {
+  claim result.verdict == comparison.verdict
+  claim result.earliest_date.day_number() == comparison.earliest_day
+
   PairFinding {
     pier_ids: [first.pier_id, second.id.value],
     names: [first.name, second.name],
@@ -85,10 +140,15 @@ fn examine_pier(
   pier: Pier,
   points: [Point],
   loaded_on: Date?,
-  usual: Criteria,
+  criteria: Criteria,
   on: Date,
 ) -> PierFinding {
-  criteria = Criteria { ..usual, waiting_days: pier.waiting_days else usual.waiting_days }
+  claim is_about_pier(
+    result,
+    Record { points, loaded_on: loaded_on.map(day => day.day_number()), criteria },
+    on,
+  )
+
   assessment =
     qualification.assess(points, loaded_on.map(day => day.day_number()), criteria, on.day_number())
   PierFinding {
@@ -107,6 +167,9 @@ fn examine_pier(
 }
 
 fn date_of(day: Int) -> Date {
+  claim result.day_number() == day
+
+  proof time.date_round_trip_from_day(day)
   Date.from_day_number(
     time.DayNumber.of(day) else panic("no period ends more than ten years from now")
   )

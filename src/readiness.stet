@@ -1,7 +1,13 @@
 // Decides whether a stretch is ready for engineering review.
+part proofs/readiness
+
 import json { Json }
 import time { Date }
-import ./findings { Findings, PairFinding }
+import ./differences
+import ./findings { Findings, PairFinding, Record }
+import ./neighbors
+import ./qualification
+import ./runs { continues, ends_by }
 
 pub data Readiness {
   is_ready: Bool,
@@ -20,7 +26,7 @@ spec fn counts(pair: PairFinding, i: Int, first: Int, last: Int) -> Bool {
 
 // The stretch has `found.piers[first..=last]`. Each pair that counts has to be even.
 pub fn of_stretch(found: Findings, first: Int, last: Int) -> Readiness {
-  require 0 <= first <= last < found.piers.size, found.pairs.size == found.piers.size - 1
+  require 0 <= first <= last < found.piers.size
 
   claim result.is_ready
     == (every i in first..=last { found.piers[i].qualifies }
