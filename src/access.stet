@@ -45,7 +45,7 @@ pub type Admin = Staff<Text>
 
 // Returns the caller's account id, or fails with 403 if they have another role.
 fn account_in_role(caller: SignedIn<Text>, role: Role) -> Int {
-  claim if succeeds { caller.role == Int(role) }
+  claim succeeds == (caller.role == Int(role))
 
   if caller.role != Int(role) { fail error.forbidden("this takes the role {role}") }
   caller.id.to_int() else panic("sign_in gives each caller their account's number")
@@ -60,6 +60,8 @@ pub check Engineer { pub readonly account_id: Int }
 pub Engineer is verbs.Caller<Text> {
   checks = roles_other_than(:engineer)
   fn admit(take by: SignedIn<Text>, _given: (), edit _tx: NoDatabase) -> Engineer {
+    claim succeeds == (by.role == Int(Role.engineer))
+
     Engineer { account_id: account_in_role(by, :engineer) }
   }
 }
@@ -69,6 +71,8 @@ pub check Surveyor { pub readonly account_id: Int }
 pub Surveyor is verbs.Caller<Text> {
   checks = roles_other_than(:surveyor)
   fn admit(take by: SignedIn<Text>, _given: (), edit _tx: NoDatabase) -> Surveyor {
+    claim succeeds == (by.role == Int(Role.surveyor))
+
     Surveyor { account_id: account_in_role(by, :surveyor) }
   }
 }
@@ -78,6 +82,8 @@ pub check SiteManager { pub readonly account_id: Int }
 pub SiteManager is verbs.Caller<Text> {
   checks = roles_other_than(:site_manager)
   fn admit(take by: SignedIn<Text>, _given: (), edit _tx: NoDatabase) -> SiteManager {
+    claim succeeds == (by.role == Int(Role.site_manager))
+
     SiteManager { account_id: account_in_role(by, :site_manager) }
   }
 }

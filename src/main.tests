@@ -1,7 +1,8 @@
 // Scenes about the whole server. Each module's own are beside it.
 import server/access_test { Customer }
 import server/request_search
-import server/scenarios { anonymous }
+import server/scenarios { TestClient, anonymous }
+import server/test_db
 import ./site { Site, admin, hire, march_1, viaduct_json, with_server }
 
 with scenarios, Keys, KeyChecks = site.test_keys()
@@ -76,6 +77,42 @@ fn set_up_site(name: Str) -> Customer {
   _ = crew.add_stretch(name, first, second)
   _ = crew.engineer.delete("/piers/{crew.add_pier("{name} 3", reference * 100_000 + 65_400)}")
   Customer { people: [crew.engineer, crew.surveyor, crew.manager, admin()] }
+}
+
+fn set_up_roles(name: Str) -> Customer {
+  var customer = set_up_site(name)
+  customer.people.push(hire("viewer"))
+  [engineer, surveyor, manager, boss, viewer] = copy customer.people else panic("there are five")
+
+  // The test can't make up a page's `after`, so these show it one.
+  _ = engineer.post("/viaducts", viaduct_json("{name} 2"))
+  _ = Site { engineer, surveyor, manager }.add_reference("{name} 2", 0)
+  for list in ["accounts", "references", "viaducts", "viaducts/1/piers", "piers/1/readings"] {
+    next = viewer.get("/{list}?limit=1").text_at("next")
+    expect viewer.get("/{list}?after={next.percent_encode()}").status() == 200
+  }
+
+  not_engineers: List<TestClient> = [surveyor, manager, boss, viewer]
+  not_surveyors: List<TestClient> = [engineer, manager, boss, viewer]
+  not_managers: List<TestClient> = [engineer, surveyor, boss, viewer]
+  customer.never_changes = [
+    (not_engineers, "select * from viaduct"),
+    (not_engineers, "select * from pier"),
+    (not_engineers, "select * from stretch"),
+    (not_surveyors, "select * from reference_point"),
+    (not_surveyors, "select * from correction"),
+    (not_surveyors, "select * from marker"),
+    (not_surveyors, "select * from reading"),
+    (not_managers, "select * from pier_load"),
+  ]
+
+  customer
+}
+
+// This finds the routes for itself, so it also covers one that's left out of `writes`.
+test "no route lets a role change another's tables, or lets a stranger in" {
+  set_time_limit(10m)
+  access_test.run(with_server, set_up_roles, [:shared("/*")], read_rows: test_db.rows)
 }
 
 test "no sequence of requests causes a panic or a 500" (seed: request_search.Seed) {
