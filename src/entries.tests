@@ -1,0 +1,79 @@
+import keys { KeyChecks }
+import tasks
+import server/scenarios
+import ./site { Site, is_refused, march_1, with_server }
+
+with scenarios, Keys, KeyChecks = site.test_keys()
+
+// There's one entry of each kind, and a spare of everything that one refers to.
+fn site_with_entries() -> Site {
+  crew = Site()
+  (pier, spare) = (crew.add_pier("P1", 0), crew.add_pier("P2", 32_700))
+  (_, _, _) = (crew.add_marker(pier, "A"), crew.add_marker(pier, "B"), crew.add_marker(spare, "A"))
+  _ = crew.add_reference("BM2", 4_000_000)
+  expect crew.read(1, march_1(0), 5_100_000).status() == 201
+  expect crew.load(pier, march_1(0)).status() == 201
+  expect crew.correct(1, march_1(0), 4_999_000).status() == 201
+  crew
+}
+
+test "the database lets no column of an entry change, even as it's withdrawn" {
+  with_server(() => {
+    _ = site_with_entries()
+    withdrawn: Sql = "withdrawn_by = 1, withdrawn_at = now(), withdrawn_because = 'a slip'"
+    shared: List<Sql> = ["id = 9", "day = day - 1", "recorded_by = 1", "recorded_at = 'epoch'"]
+    of_reading: List<Sql> = [
+      "height = 0",
+      "reference_id = 2",
+      "marker_id = 2",
+      "pier_id = 2, marker_id = 3",
+    ]
+    of_load: List<Sql> = ["pier_id = 2", "stage = 'deck cast'"]
+    of_correction: List<Sql> = ["height = 0", "reference_id = 2"]
+    for change in shared + of_reading {
+      expect is_refused("update reading set {withdrawn}, {change}")
+    }
+
+    for change in shared + of_load {
+      expect is_refused("update pier_load set {withdrawn}, {change}")
+    }
+
+    for change in shared + of_correction {
+      expect is_refused("update correction set {withdrawn}, {change}")
+    }
+
+    // Every reading from a reference point was worked out from this.
+    expect is_refused("update reference_point set height = 0")
+  })
+}
+
+test "a withdrawn entry can't be brought back or deleted" {
+  with_server(() => {
+    crew = site_with_entries()
+    for (client, kind) in [
+      (crew.surveyor, "readings"),
+      (crew.manager, "loads"),
+      (crew.surveyor, "corrections"),
+    ] {
+      expect client.post("/{kind}/1/withdrawal", `{"reason":"a slip"}`).status() == 204
+    }
+
+    restored: Sql = "withdrawn_by = null, withdrawn_at = null, withdrawn_because = null"
+    expect is_refused("update reading set {restored}") and is_refused("delete from reading")
+    expect is_refused("update pier_load set {restored}") and is_refused("delete from pier_load")
+    expect is_refused("update correction set {restored}") and is_refused("delete from correction")
+  })
+}
+
+test "of three withdrawals that arrive at once, just one is saved, with its own reason" {
+  with_server(() => {
+    crew = site_with_entries()
+    statuses = tasks.map_index(3, i => {
+      crew.surveyor.post("/readings/1/withdrawal", "\{\"reason\":\"reason {i}\"}").status()
+    })
+
+    expect statuses.sorted() == [204, 409, 409]
+    expect crew.surveyor.get("/piers/1/readings").text_at("items.0.entry.withdrawn_because")
+      == "reason {statuses.find(204) else panic("one was saved")}"
+  })
+}
