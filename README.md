@@ -101,7 +101,7 @@ A report is for today, or for an earlier day with `?on=2026-07-31`. On 5,000 pie
 - No further readings or markers can make neighbors even before their earliest date, or stop them being uneven. That date is no later than the end of the first window that their records don't rule out.
 - Given what was found for its piers and neighbors, a stretch is ready exactly as above, and its date is exactly the latest of its piers', its own pairs' and those of any uneven pair across an end.
 - Given the joined records and latest loads of a row of piers, each pier of a ready stretch qualifies, and isn't uneven against either neighbor. No readings, markers or loads from the day of a report on can make a stretch ready before the date that it was given.
-- A signed-in caller is admitted as an engineer, a surveyor or a site manager exactly when that's their role.
+- Every route but `/healthz` asks for a token. A signed-in caller is admitted as an engineer, a surveyor or a site manager exactly when that's their role.
 
 **Checked by the database** on each write, and tested: a reading, load or correction can't be deleted, or changed except to withdraw it once. A marker has one standing reading a day, and isn't read on a later day than its replacement's first.
 

@@ -21,6 +21,14 @@ import ./stretches
 import ./viaducts
 
 fn add_routes(edit router: http.Router<Text>) {
+  add_site_routes(edit router)
+  router.health("/healthz", () => true)
+}
+
+fn add_site_routes(edit router: http.Router<Text>) {
+  // Each of these needs a token.
+  claim before http.Router.adds(_, route, _) { route.entry is :credential | :staff }
+
   accounts.add_routes(edit router)
   viaducts.add_routes(edit router)
   piers.add_routes(edit router)
@@ -29,7 +37,6 @@ fn add_routes(edit router: http.Router<Text>) {
   reports.add_routes(edit router)
   loads.add_routes(edit router)
   stretches.add_routes(edit router)
-  router.health("/healthz", () => true)
 }
 
 // HOSTS lists the names that the server answers to, and DATABASE_URL names the database.

@@ -110,7 +110,7 @@ fn set_up_roles(name: Str) -> Customer {
 }
 
 // This finds the routes for itself, so it also covers one that's left out of `writes`.
-test "no route lets a role change another's tables, or lets a stranger in" {
+test "no route lets a role change another's tables" {
   set_time_limit(10m)
   access_test.run(with_server, set_up_roles, [:shared("/*")], read_rows: test_db.rows)
 }
