@@ -100,9 +100,6 @@ pub fn between(first: [Point], second: [Point], max_gap_days: Days) -> List<Poin
     invariant every point in apart { is_difference(point, first, second, max_gap_days) }
     invariant every point in apart { at == days.size or point.day < days[at] }
     invariant has_rising_days(apart)
-    invariant every i in 0..at {
-      if is_compared(first, second, days[i], max_gap_days) { is_read_on(apart, days[i]) }
-    }
 
     one = point_on(first, day, max_gap_days) else continue
     other = point_on(second, day, max_gap_days) else continue

@@ -169,7 +169,6 @@ fn examine_pier(
 fn date_of(day: Int) -> Date {
   claim result.day_number() == day
 
-  proof time.date_round_trip_from_day(day)
   Date.from_day_number(
     time.DayNumber.of(day) else panic("no period ends more than ten years from now")
   )

@@ -154,12 +154,6 @@ pub fn compare(
     }
   }
 
-  prove if last.day >= even_on {
-    is_steady_window(apart, start, apart.size - 1, criteria)
-      and is_kept_up(first, steady, criteria, today)
-      and is_kept_up(second, steady, criteria, today)
-  }
-
   is_current = last.day >= max(resumed_on(first, criteria), resumed_on(second, criteria))
   current = if is_current { apart[runs.measured_from(apart)..] } else { apart[..0] }
   Comparison {
@@ -201,6 +195,7 @@ fn uneven_run(apart: [Point], criteria: Criteria) -> [Point]? {
 
   var end = apart.size
   while end > 0 {
+    // What's been passed over is whole runs, and none of them decides anything.
     invariant end == 0 or end == apart.size or apart[end].is_blind_join
     invariant every to in end..apart.size { not has_diverged(apart, to, criteria) }
     invariant not has_steadied(apart, end, criteria)

@@ -28,23 +28,7 @@ pub proof fn uncut_is_covered(
   claim covers(first, apart[from].day, apart[to].day, max_gap_days)
   claim covers(second, apart[from].day, apart[to].day, max_gap_days)
 
-  spec start = apart[from].day
-  spec end = apart[to].day
-  prove is_difference(apart[from], first, second, max_gap_days)
-  prove is_difference(apart[to], first, second, max_gap_days)
-  prove every day in start + 1..=end {
-    if is_compared(first, second, day, max_gap_days) {
-      not resumes_on(first, day, max_gap_days) and not resumes_on(second, day, max_gap_days)
-    }
-  } by {
-    prove is_read_on(apart, day)
-    if apart.find_where(point => point.day == day) is some(i) {
-      prove from < i <= to
-      prove is_difference(apart[i], first, second, max_gap_days)
-    }
-  }
-
-  no_break_is_hidden(first, second, max_gap_days, start, end)
+  no_break_is_hidden(first, second, max_gap_days, apart[from].day, apart[to].day)
 }
 
 // The last break to end can't end inside one of the other record's, so that day is compared.
@@ -69,10 +53,6 @@ proof fn no_break_is_hidden(
 
   if start < end {
     no_break_is_hidden(first, second, max_gap_days, start + 1, end)
-    prove covers(first, start + 1, start + 1, max_gap_days)
-    prove covers(second, start + 1, start + 1, max_gap_days)
-    prove not resumes_on(first, start + 1, max_gap_days)
-    prove not resumes_on(second, start + 1, max_gap_days)
   }
 }
 
@@ -111,23 +91,17 @@ pub proof fn only_grows(
     is_read_on(later_apart, point.day) and both_reach(first, second, point.day)
   } by {
     prove is_difference(point, first, second, max_gap_days)
+
+    // Neither record changes up to a day that it had reached.
     past_is_kept(first, later_first, max_gap_days, today, point.day)
     past_is_kept(second, later_second, max_gap_days, today, point.day)
-    prove is_compared(later_first, later_second, point.day, max_gap_days)
   }
 
   prove every point in later_apart {
     if both_reach(first, second, point.day) { apart.has(point) }
   } by {
-    prove is_difference(point, later_first, later_second, max_gap_days)
     past_is_kept(first, later_first, max_gap_days, today, point.day)
     past_is_kept(second, later_second, max_gap_days, today, point.day)
-    prove is_compared(first, second, point.day, max_gap_days)
-    prove is_read_on(apart, point.day)
-    if apart.find_where(each => each.day == point.day) is some(i) {
-      prove is_difference(apart[i], first, second, max_gap_days)
-      prove apart[i] == point
-    }
   }
 
   if first.size > 0 and second.size > 0 {
@@ -144,12 +118,6 @@ proof fn past_is_kept(points: [Point], later: [Point], max_gap_days: Int, today:
   claim is_read_on(later, day) == is_read_on(points, day)
   claim resumes_on(later, day, max_gap_days) == resumes_on(points, day, max_gap_days)
   claim sunk_on(later, day) == sunk_on(points, day)
-
-  prove every i in 0..points.size {
-    has_break_at(later, i, max_gap_days) == has_break_at(points, i, max_gap_days)
-  }
-
-  prove later.find_where(point => point.day >= day) == points.find_where(point => point.day >= day)
 }
 
 proof fn starts_alike(apart: [Point], later: [Point], reached: Int, count: Int) {
@@ -161,10 +129,5 @@ proof fn starts_alike(apart: [Point], later: [Point], reached: Int, count: Int) 
 
   claim count <= later.size and every i in 0..count { later[i] == apart[i] }
 
-  if count > 0 {
-    starts_alike(apart, later, reached, count - 1)
-    prove is_read_on(later, apart[count - 1].day)
-    prove count <= later.size and later[count - 1].day <= apart[count - 1].day
-    prove apart.has(later[count - 1])
-  }
+  if count > 0 { starts_alike(apart, later, reached, count - 1) }
 }

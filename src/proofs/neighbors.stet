@@ -36,7 +36,6 @@ pub proof fn even_piers_kept_together(
         and is_kept_up(second, apart[from].day, criteria, today))
     }
   } by {
-    prove differences.is_difference(apart[apart.size - 1], first, second, criteria.max_gap_days)
     if is_kept_up(first, apart[from].day, criteria, today)
         and is_kept_up(second, apart[from].day, criteria, today) {
       readings_are_compared(apart, first, second, criteria, today, from, one_day)
@@ -64,14 +63,6 @@ proof fn readings_are_compared(
   claim any i in from..apart.size { read_apart(first, second, day) == apart[i].settlement }
 
   prove differences.is_compared(first, second, day, criteria.max_gap_days)
-  prove first.find_where(point => point.day >= day) == first.find_where(point => point.day == day)
-  prove second.find_where(point => point.day >= day) == second.find_where(point => point.day == day)
-  prove is_read_on(apart, day)
-
-  if apart.find_where(point => point.day == day) is some(i) {
-    prove differences.is_difference(apart[i], first, second, criteria.max_gap_days)
-    prove i >= from
-  }
 }
 
 // ## Further readings
@@ -102,9 +93,7 @@ pub proof fn nothing_clears_sooner(
   spec apart = differences.between(first, second, gap)
   spec later_apart = differences.between(later_first, later_second, gap)
   differences.only_grows(apart, first, second, later_apart, later_first, later_second, gap, today)
-  prove every point in later_apart { point.day <= later } by {
-    prove differences.is_difference(point, later_first, later_second, gap)
-  }
+  prove every point in later_apart { point.day <= later }
 
   prove every from in 0..later_apart.size {
     if is_steady_window(later_apart, from, later_apart.size - 1, criteria)
@@ -114,6 +103,8 @@ pub proof fn nothing_clears_sooner(
     }
   } by {
     starts_once_steady(apart, later_apart, criteria, from, later_apart.size - 1)
+
+    // Nor can the window start before either record is usable.
     starts_once_usable(first, later_first, criteria, today, later, later_apart[from].day)
     starts_once_usable(second, later_second, criteria, today, later, later_apart[from].day)
   }
@@ -125,6 +116,7 @@ pub proof fn nothing_clears_sooner(
         if is_steady_window(later_apart, from, to, criteria) { later >= now.earliest_day }
       }
     } by {
+      // The window starts once the pair is steady, and spans no break in either record.
       starts_once_steady(apart, later_apart, criteria, from, to)
       differences.uncut_is_covered(later_apart, later_first, later_second, gap, from, to)
       lies_on_one_side(
@@ -177,15 +169,6 @@ proof fn starts_once_usable(
   require is_kept_up(later_points, day, criteria, later)
 
   claim day >= usable_since(points, criteria, today)
-
-  prove every i in 0..points.size {
-    has_break_at(later_points, i, criteria.max_gap_days)
-      == has_break_at(points, i, criteria.max_gap_days)
-  }
-
-  prove if points.size > 0 and today - points[points.size - 1].day > criteria.max_gap_days {
-    has_break_at(later_points, points.size, criteria.max_gap_days)
-  }
 }
 
 // A window that the later record covers is wholly after the record's last break, or wholly before.
@@ -204,15 +187,6 @@ proof fn lies_on_one_side(
   spec last = points[points.size - 1].day
   claim from >= points[resumed].day or (resumed > 0 and to <= points[resumed - 1].day)
   claim if today - last > criteria.max_gap_days and to > last { from >= today }
-
-  prove every i in 0..points.size {
-    has_break_at(later_points, i, criteria.max_gap_days)
-      == has_break_at(points, i, criteria.max_gap_days)
-  }
-
-  prove if today - last > criteria.max_gap_days and to > last {
-    has_break_at(later_points, points.size, criteria.max_gap_days)
-  }
 }
 
 proof fn needs_a_new_window(apart: [Point], later: [Point], criteria: Criteria) {
@@ -228,9 +202,5 @@ proof fn needs_a_new_window(apart: [Point], later: [Point], criteria: Criteria) 
         and is_steady_window(later, from, to, criteria)
           == is_steady_window(apart, from, to, criteria)
     }
-  }
-
-  prove every to in 0..apart.size {
-    has_diverged(later, to, criteria) == has_diverged(apart, to, criteria)
   }
 }

@@ -49,19 +49,15 @@ pub proof fn never_ready_sooner(now: Findings, then: Findings, first: Int, last:
 
   spec today = now.on.day_number()
   spec later = then.on.day_number()
-  time.epoch_day_is_monotonic(then.on, now.on)
   prove every i in first..=last { then.on >= now.piers[i].earliest_date } by {
     spec was = now.records[i]
     spec record = then.records[i]
-    prove findings.is_about_pier(now.piers[i], was, now.on)
     prove findings.is_about_pier(then.piers[i], record, then.on)
     if record.loaded_on is some(load) {
       qualification.nothing_qualifies_sooner(
         was.points, was.loaded_on, was.criteria, today, record.points, load, later,
       )
     }
-
-    time.epoch_day_is_monotonic(then.on, now.piers[i].earliest_date)
   }
 
   prove every i, pair in now.pairs {
@@ -90,6 +86,5 @@ pub proof fn never_ready_sooner(now: Findings, then: Findings, first: Int, last:
       then.records[i + 1].points,
       later,
     )
-    time.epoch_day_is_monotonic(then.on, pair.earliest_date)
   }
 }
