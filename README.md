@@ -94,7 +94,7 @@ A report is for today, or for an earlier day with `?on=2026-07-31`. On 5,000 pie
 **Proved,** of the functions that apply the rules:
 - Given a pier's record and the day of its latest load, it qualifies exactly when it has waited the whole period under that load with no long gap, isn't overdue, and has been steady for a window with no blind join.
 - No further readings or loads can make a pier qualify before its earliest date.
-- The joined record moves exactly as each marker does, and not at all from one marker to the next. How high a marker was fixed makes no difference to it.
+- The joined record moves exactly as each marker does, and not at all from one marker to the next. How high a marker was fixed makes no difference to it, and later readings leave it as it was.
 - Given its reference point's corrections, a height is changed by just the latest that had taken effect on its day.
 - Neighbors are compared on just the days that one of them was read, and that both records cover outside any long gap or blind join. Between two readings, a pier is taken to be on the straight line, to within a hundredth. Every gap and blind join between two compared days is marked.
 - Given their records, neighbors are called even or uneven exactly as above. They're never called even if, on two days of their last window when both were read, the readings show one moving too far against the other.

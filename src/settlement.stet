@@ -86,6 +86,15 @@ pub proof fn marker_position_is_ignored(a: [Level], b: [Level], marker_id: Int, 
   equal_steps_agree(join(a), join(b), a.size)
 }
 
+// Later readings, on any marker, leave the record so far as it was.
+pub proof fn later_levels_only_add(levels: [Level], later: [Level]) {
+  require levels.is_prefix_of(later), join(levels) returns _, join(later) returns _
+
+  claim every i in 0..levels.size { join(later)[i] == join(levels)[i] }
+
+  equal_steps_agree(join(levels), join(later)[..levels.size], levels.size)
+}
+
 proof fn equal_steps_agree(a: [Point], b: [Point], count: Int) {
   require 0 <= count <= a.size, a.size == b.size
   require if a.size > 0 { a[0].settlement == b[0].settlement }
