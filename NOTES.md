@@ -7,7 +7,7 @@ Each has the answer that the service gives today.
 2. **What if a marker is lost before it can be read beside its replacement?** The readings are still joined with no movement, and the waiting period goes on. But nobody measured what the pier did in between, so it has to be steady for a whole window after that.
 3. **What is "nearly stopped sinking"?** The pier's highest and lowest positions in a recent window are within the engineer's tolerance. No settlement curve is fitted, and no future settlement is predicted.
 4. **What is "sinking unevenly"?** The difference between two neighbors has changed by more than the engineer's tolerance in that window. Differences that built up before a steady window don't count. Once a pair is uneven, it stays so until a whole window has been steady, even if a marker is lost or the readings stop.
-5. **Does a pier just outside a stretch matter?** Only if it's known to be sinking unevenly against the stretch's end pier, which holds the stretch back.
+5. **Does a pier just outside a stretch matter?** Only if it's known to be sinking unevenly against the stretch's end pier, which holds the stretch back. Losing its marker or leaving it unread doesn't lift that hold, so a pier that's never read again holds the stretch for good. A pier that's added between the two does lift it, since they're no longer neighbors.
 6. **Can a pier qualify with no load recorded?** No, since nobody has said what it carries.
 
 ## Rules that must always hold
@@ -16,7 +16,7 @@ Each has the answer that the service gives today.
 3. Replacing a marker never appears as movement.
 4. A correction to a reference point changes just the heights that were measured from that point, on or after the correction's date.
 5. An original reading is never overwritten or deleted.
-6. A stretch is never called ready while one of its piers doesn't qualify, or is sinking unevenly against a neighbor. Nor can further readings, markers or loads make it ready before its earliest date.
+6. A stretch is never called ready while one of its piers doesn't qualify, or is sinking unevenly against a neighbor. Nor can readings or loads that are dated after a report, on any marker, make it ready before that report's earliest date.
 7. Only surveyors enter heights, only site managers record loads, and only engineers set waiting periods and tolerances.
 
 ## Other rules

@@ -91,18 +91,24 @@ A report is for today, or for an earlier day with `?on=2026-07-31`. On 5,000 pie
 
 ## What's proved, and what's tested
 
-**Proved,** of the functions that apply the rules:
-- Given a pier's record and the day of its latest load, it qualifies exactly when it has waited the whole period under that load with no long gap, isn't overdue, and has been steady for a window with no blind join.
-- No further readings or loads can make a pier qualify before its earliest date.
-- The joined record moves exactly as each marker does, and not at all from one marker to the next. How high a marker was fixed makes no difference to it, and later readings leave it as it was.
+**Proved,** of the functions that apply the rules, for each call that returns:
 - Given its reference point's corrections, a height is changed by just the latest that had taken effect on its day.
-- Neighbors are compared on just the days that one of them was read, and that both records cover outside any long gap or blind join. Between two readings, a pier is taken to be on the straight line, to within a hundredth. Every gap and blind join between two compared days is marked.
+- Given a pier's corrected heights in order, its joined record moves exactly as each marker does, and not at all from one marker to the next. How high a marker was fixed makes no difference to it, and later readings leave it as it was.
+- Given a pier's record and the day of its latest load, it qualifies exactly when it has waited the whole period under that load with no long gap, isn't overdue, and has been steady for a window with no blind join.
+- Neighbors are compared on just the days that one of them was read, and that both records cover outside any long gap or blind join. Between two readings, a pier is taken to be on the straight line, to within a hundredth. No window spans a gap or a blind join in either record.
 - Given their records, neighbors are called even or uneven exactly as above. They're never called even if, on two days of their last window when both were read, the readings show one moving too far against the other.
-- No further readings or markers can make neighbors even before their earliest date, or stop them being uneven. That date is no later than the end of the first window that their records don't rule out.
-- Given what was found for its piers and neighbors, a stretch is ready exactly as above, and its date is exactly the latest of its piers', its own pairs' and those of any uneven pair across an end.
-- Given the joined records and latest loads of a row of piers, each pier of a ready stretch qualifies, and isn't uneven against either neighbor. No readings, markers or loads from the day of a report on can make a stretch ready before the date that it was given.
-- Every route but `/healthz` asks for a token. A signed-in caller is admitted as an engineer, a surveyor or a site manager exactly when that's their role.
+- A pair's date is no later than the report's day, or the end of the first window that their records don't rule out, whichever is later.
+- Given the records and latest loads of a row of piers, a stretch is ready exactly as above. Its date is exactly the latest of its piers', its own pairs' and those of any uneven pair across an end.
+- No readings or loads that are dated after a report's day, on any marker, can beat one of its earliest dates. Before that date a pier can't qualify, a pair can't be even or stop being uneven, and a stretch can't be ready. This doesn't cover an entry that's dated on or before that day, a withdrawal, or a change to the criteria or the piers, any of which can bring a date forward.
 
-**Checked by the database** on each write, and tested: a reading, load or correction can't be deleted, or changed except to withdraw it once. A marker has one standing reading a day, and isn't read on a later day than its replacement's first.
+It's also proved that every route but `/healthz` asks for a token, and that a signed-in caller is admitted as an engineer, a surveyor or a site manager exactly when that's their role.
 
-**Only tested:** fetching the right readings, loads, corrections and criteria for those functions, and writing their answers into a report; which hold is named; that a pier or a pair can reach its earliest date; which role may write what; and simultaneous and retried writes.
+**Checked by the database** on each write, and tested: a reading, load or correction can't be deleted, or changed except to withdraw it once. A reference point keeps its registered height. A marker has one standing reading a day, and isn't read on a later day than its replacement's first.
+
+**Checked on every call:** that a record is in order of day.
+
+**Only tested:**
+- Fetching the right piers, readings, loads, corrections and criteria for those functions, finding a stretch's ends, and writing the answers into a report. So are which holds, piers and pairs a report names, and its figures and windows. For all of that, every kind of report is set beside a plain model (src/model.tests), on drawn histories with withdrawals, corrections, replaced markers and each earlier `on`. A script does 5,000 piers.
+- That a pier or a pair can reach its earliest date. For a pair, that's tried when both were read on the report's day.
+- Whose token is whose, and which role may write which table. That test finds the routes for itself, so it covers new ones.
+- Simultaneous and retried writes.
