@@ -91,8 +91,6 @@ pub proof fn later_levels_only_add(levels: [Level], later: [Level]) {
   require levels.is_prefix_of(later), join(levels) returns _, join(later) returns _
 
   claim every i in 0..levels.size { join(later)[i] == join(levels)[i] }
-
-  equal_steps_agree(join(levels), join(later)[..levels.size], levels.size)
 }
 
 proof fn equal_steps_agree(a: [Point], b: [Point], count: Int) {
