@@ -193,5 +193,24 @@ test "a neighbor that loses its marker, or isn't read, doesn't free a stretch be
   })
 }
 
+test "a neighbor that's read too seldom is still named if its marker shows it sinking unevenly" {
+  with_server(() => {
+    crew = Site()
+    (inside, beyond) = (crew.add_pier("P1", 0), crew.add_pier("P2", 32_700))
+    (still, sinking) = (crew.add_marker(inside, "A"), crew.add_marker(beyond, "A"))
+    _ = crew.add_stretch("East", inside, inside)
+    for pier in [inside, beyond] { _ = crew.load(pier, march_1(-84)) }
+    for day in -84..=0 by 7 { _ = crew.read(still, march_1(day), 5_100_000) }
+
+    // Each visit is a day late, and finds that the pier has sunk by another 21 mm.
+    for day in -84..=0 by 21 { _ = crew.read(sinking, march_1(day), 5_100_000 - 100 * day) }
+
+    expect readiness_of(crew, 1) == ("[]", "[[1,2]]", "{march_1(30)}")
+    report = crew.engineer.get("/viaducts/1/report")
+    expect report.text_at("uneven_neighbors.0.compared_from") == "{march_1(-42)}"
+    expect report.int_at("uneven_neighbors.0.difference") == 4200
+  })
+}
+
 // Returns the date this many days after 2026-01-01.
 fn in_2026(days_later: Int) -> Date { march_1(days_later - 424) }
