@@ -65,6 +65,35 @@ proof fn readings_are_compared(
   prove differences.is_compared(first, second, day, criteria.max_gap_days)
 }
 
+// If their own readings show that, with neither marker lost in between, the piers are called
+// uneven, however seldom they were read. Their last window reaches back to a day that's compared.
+pub proof fn parted_piers_are_uneven(
+  first: [Point],
+  second: [Point],
+  criteria: Criteria,
+  today: DayNumber,
+  earlier: DayNumber,
+  later: DayNumber,
+) {
+  require is_in_order(first), is_in_order(second), first.size > 0, second.size > 0, earlier < later
+
+  spec end = min(first[first.size - 1].day, second[second.size - 1].day)
+
+  require every day in earlier + 1..=end - criteria.window_days {
+    not differences.is_compared(first, second, day, criteria.max_gap_days)
+  }
+
+  require every point in first + second {
+    not (point.is_blind_join and earlier < point.day <= later)
+  }
+
+  require read_apart(first, second, earlier) is some(was)
+    and read_apart(first, second, later) is some(now)
+    and max(now - was, was - now) > criteria.max_difference
+
+  claim compare(first, second, criteria, today).verdict == :uneven
+}
+
 // ## Further readings
 
 // No readings from today on, whatever their markers, can make a pair even before its earliest day,
