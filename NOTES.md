@@ -6,7 +6,7 @@ Each has the answer that the service gives today.
 1. **Does a long gap disqualify a pier for good?** No. The waiting period starts again at the first reading after the gap. A pier whose last reading is too old doesn't qualify either.
 2. **What if a marker is lost before it can be read beside its replacement?** The readings are still joined with no movement, and the waiting period goes on. But nobody measured what the pier did in between, so it has to be steady for a whole window after that.
 3. **What is "nearly stopped sinking"?** The pier's highest and lowest positions in a recent window are within the engineer's tolerance. No settlement curve is fitted, and no future settlement is predicted.
-4. **What is "sinking unevenly"?** The difference between two neighbors has changed by more than the engineer's tolerance in that window. Differences that built up before a steady window don't count. Once a pair is uneven, it stays so until a whole window has been steady, even if a marker is lost or the readings stop.
+4. **What is "sinking unevenly"?** The difference between two neighbors has changed by more than the engineer's tolerance in that window. Differences that built up before a steady window don't count. What was measured across a long gap does, however long the gap, since nobody knows when in it the pier moved. Once a pair is uneven, it stays so until a whole window has been steady, even if a marker is lost or the readings stop.
 5. **Does a pier just outside a stretch matter?** Only if it's known to be sinking unevenly against the stretch's end pier, which holds the stretch back. Losing its marker or leaving it unread doesn't lift that hold, so a pier that's never read again holds the stretch for good. A pier that's added between the two does lift it, since they're no longer neighbors.
 6. **Can a pier qualify with no load recorded?** No, since nobody has said what it carries.
 
@@ -22,8 +22,8 @@ Each has the answer that the service gives today.
 ## Other rules
 - A reading on the day of a load counts as under that load. A load dated before the latest one restarts nothing.
 - A window reaches back to the last reading that's at least `window_days` before its end, so it may be longer than that.
-- Neighbors that were read on different days are compared by drawing a straight line between each one's readings, to a whole hundredth. Nothing is compared during a long gap or a blind join in either one's record, and no window spans one. So those make an even pair unknown again, and leave an uneven pair uneven. A new load changes neither.
-- A pair that's still uneven after a gap or a blind join is reported with the window in which it was uneven.
+- Neighbors that were read on different days are compared by drawing a straight line between each one's readings, to a whole hundredth. Nothing is compared during a long gap or a blind join in either one's record, and no steady window spans one. So a pair is no longer even after one, and an uneven pair stays uneven. A new load changes neither.
+- An uneven pair is reported with the last window in which it moved too far. That may span a long gap, or be from before a gap or a blind join.
 - An uneven pair's earliest date is the first on which it could stop being uneven. That's the report's own day if one pier is behind with its readings, and its next could show that they had a steady window before the other's blind join.
 - Corrections don't add up. Each gives the reference point's true height until the next, and a point has one standing correction a day. Reference points are shared by all viaducts.
 - A marker that has no standing readings has no effect, so one that was added by mistake can be left.

@@ -53,7 +53,7 @@ An engineer gives each viaduct five `criteria`. A pier qualifies when nothing be
 | `still_moving` | Its highest and lowest positions in the last `window_days` are more than `max_movement` apart. |
 | `blind_join` | In that window, a marker was replaced without both being read on one day. |
 
-Neighbors are piers that are next to each other by chainage. They're `uneven` once one has moved against the other by more than `max_difference`, and until they've kept within that for a whole window with no long gap or blind join. They're `even` if such a window reaches the last day that both records cover, neither has had a gap or a blind join since, and neither is overdue. Otherwise they're `unknown`.
+Neighbors are piers that are next to each other by chainage. They're `uneven` once one has moved against the other by more than `max_difference` in a window, which may reach back across a long gap but stops at a blind join. They stay so until they've kept within that for a whole window with neither. They're `even` if such a window reaches the last day that both records cover, neither has had a gap or a blind join since, and neither is overdue. Otherwise they're `unknown`.
 
 A stretch is ready when all of its piers qualify, all of the neighbors within it are even, and neither end is uneven against the pier beyond. An `earliest_date` is a best case, in which readings keep coming, no load changes and nothing moves any more.
 
@@ -95,8 +95,8 @@ A report is for today, or for an earlier day with `?on=2026-07-31`. On 5,000 pie
 - Given its reference point's corrections, a height is changed by just the latest that had taken effect on its day.
 - Given a pier's corrected heights in order, its joined record moves exactly as each marker does, and not at all from one marker to the next. How high a marker was fixed makes no difference to it, and later readings leave it as it was.
 - Given a pier's record and the day of its latest load, it qualifies exactly when it has waited the whole period under that load with no long gap, isn't overdue, and has been steady for a window with no blind join.
-- Neighbors are compared on just the days that one of them was read, and that both records cover outside any long gap or blind join. Between two readings, a pier is taken to be on the straight line, to within a hundredth. No window spans a gap or a blind join in either record.
-- Given their records, neighbors are called even or uneven exactly as above. They're never called even if, on two days of their last window when both were read, the readings show one moving too far against the other.
+- Neighbors are compared on just the days that one of them was read, and that both records cover outside any long gap or blind join. Between two readings, a pier is taken to be on the straight line, to within a hundredth. No steady window spans a gap or a blind join in either record.
+- Given their records, neighbors are called even or uneven exactly as above. They're never called even if, on two days of their last window when both were read, the readings show one moving too far against the other. If no marker was lost between those days they're called uneven, however seldom they were read.
 - A pair's date is no later than the report's day, or the end of the first window that their records don't rule out, whichever is later.
 - Given the records and latest loads of a row of piers, a stretch is ready exactly as above. Its date is exactly the latest of its piers', its own pairs' and those of any uneven pair across an end.
 - No readings or loads that are dated after a report's day, on any marker, can beat one of its earliest dates. Before that date a pier can't qualify, a pair can't be even or stop being uneven, and a stretch can't be ready. This doesn't cover an entry that's dated on or before that day, a withdrawal, or a change to the criteria or the piers, any of which can bring a date forward.

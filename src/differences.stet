@@ -24,6 +24,16 @@ pub spec fn covers(points: [Point], from: Int, to: Int, max_gap_days: Int) -> Bo
     }
 }
 
+// True if no marker was lost in `from..=to`. How far the pier moved from one of those days to the
+// other is then known, even if there's a long gap between them.
+pub spec fn is_measured(points: [Point], from: Int, to: Int) -> Bool {
+  every i in 1..points.size {
+    if points[i].is_blind_join and points[i - 1].day < points[i].day {
+      points[i].day <= from or to < points[i].day
+    }
+  }
+}
+
 pub spec fn is_read_on(points: [Point], day: Int) -> Bool {
   any point in points { point.day == day }
 }
@@ -152,6 +162,20 @@ fn point_on(points: [Point], day: DayNumber, max_gap_days: Days) -> Point? {
 
 fn is_break(before: Point, after: Point, max_gap_days: Days) -> Bool {
   after.day - before.day > if after.is_blind_join { 0 } else { max_gap_days }
+}
+
+// Returns the day of the record's last blind join on or before `day`, if it has one.
+pub fn rejoined_on(points: [Point], day: DayNumber) -> DayNumber? {
+  proved require is_in_order(points)
+  claim every from: DayNumber {
+    is_measured(points, from, day) == not (result is some(joined) and from < joined)
+  }
+
+  for at in reverse 1..points.partition_point(point => point.day <= day) {
+    if points[at].is_blind_join and points[at - 1].day < points[at].day { return points[at].day }
+  }
+
+  none
 }
 
 // Returns the position of the first point after the record's last break, or 0 if it has none.

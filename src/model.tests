@@ -202,6 +202,11 @@ fn Pair.covers(self, from: Int, to: Int) -> Bool {
   covers(@first, from, to, @rules) and covers(@second, from, to, @rules)
 }
 
+// True if neither pier lost a marker in that time, though there may be a long gap.
+fn Pair.is_measured(self, from: Int, to: Int) -> Bool {
+  not (@first + @second).any(visit => visit.is_blind and from < visit.day <= to)
+}
+
 fn sunk_on(visits: [Visit], day: Int) -> Int {
   before = visits.last_where(visit => visit.day <= day) else panic("the record covers the day")
   after = visits.first_where(visit => visit.day > day) else return before.sunk
@@ -222,23 +227,25 @@ fn Pair.line(self, first: PierLine, second: PierLine, on: Int) -> PairLine {
     Visit { day, sunk: sunk_on(@first, day) - sunk_on(@second, day), is_blind: false }
   })
 
-  // Every span that both records cover is tried.
-  var last_steady: Int? = none, last_uneven: Int? = none
+  // Every day's window is tried, and every span that both records cover.
+  var last_steady: Int? = none, last_uneven: Int? = none, uneven_window = List<Visit>()
   for to in days {
-    for from in days {
-      if from > to or not @covers(from, to) { continue }
-      if not is_within(apart, from, to, @rules) {
-        last_uneven = to
-      } else if to - from >= @rules.window_days {
-        last_steady = to
-      }
+    measured = window(apart.filter(each => each.day <= to and @is_measured(each.day, to)), @rules)
+    if spread(measured) is some(moved) and moved > @rules.max_difference {
+      last_uneven = to
+      uneven_window = measured
+    }
+
+    for from in days.filter(day => to - day >= @rules.window_days) {
+      if @covers(from, to) and is_within(apart, from, to, @rules) { last_steady = to }
     }
   }
 
   is_uneven = last_uneven is some(day) and not (last_steady is some(steady) and steady >= day)
   latest = days.last().map(day => if @is_unbroken_since(day) { day } else { none }) else none
   is_even = latest is some(day) and last_steady == day and on - day <= @rules.max_gap_days
-  shown = match if is_uneven { last_uneven } else { latest } {
+  shown = match latest {
+    _ if is_uneven => uneven_window
     some(to) => window(apart.filter(each => each.day <= to and @covers(each.day, to)), @rules)
     none => []
   }

@@ -4,7 +4,7 @@ part proofs/neighbors
 import json { Json }
 import time { DayNumber }
 import ./criteria { Criteria }
-import ./differences { covers, has_break_at, is_read_on, is_side_by_side, is_uncut }
+import ./differences { covers, has_break_at, is_measured, is_read_on, is_side_by_side, is_uncut }
 import ./runs { continues, ends_by, is_in_order }
 import ./settlement { Point }
 
@@ -38,10 +38,20 @@ pub spec fn is_within(apart: [Point], from: Int, to: Int, tolerance: Int) -> Boo
   }
 }
 
-// True if one pier had been seen to move too far against the other by `apart[to]`.
-pub spec fn has_diverged(apart: [Point], to: Int, criteria: Criteria) -> Bool {
-  any from in 0..to {
-    is_uncut(apart, from, to) and not is_within(apart, from, to, criteria.max_difference)
+// True if one pier was seen to move too far against the other in the window that ends at
+// `apart[to]`. That may reach back across a long gap, but not a blind join.
+pub spec fn has_diverged(
+  apart: [Point],
+  first: [Point],
+  second: [Point],
+  to: Int,
+  criteria: Criteria,
+) -> Bool {
+  to < apart.size and any from in 0..to {
+    apart[to].day - apart[from + 1].day < criteria.window_days
+      and is_measured(first, apart[from].day, apart[to].day)
+      and is_measured(second, apart[from].day, apart[to].day)
+      and not is_within(apart, from, to, criteria.max_difference)
   }
 }
 
@@ -51,9 +61,9 @@ pub spec fn has_steadied(apart: [Point], since: Int, criteria: Criteria) -> Bool
   }
 }
 
-pub spec fn is_uneven(apart: [Point], criteria: Criteria) -> Bool {
+pub spec fn is_uneven(apart: [Point], first: [Point], second: [Point], criteria: Criteria) -> Bool {
   any to in 0..apart.size {
-    has_diverged(apart, to, criteria) and not has_steadied(apart, to, criteria)
+    has_diverged(apart, first, second, to, criteria) and not has_steadied(apart, to, criteria)
   }
 }
 
@@ -112,7 +122,7 @@ pub fn compare(
 ) -> Comparison {
   require is_in_order(first), is_in_order(second)
   spec found = differences.between(first, second, criteria.max_gap_days)
-  claim (result.verdict == :uneven) == is_uneven(found, criteria)
+  claim (result.verdict == :uneven) == is_uneven(found, first, second, criteria)
   claim (result.verdict == :even) == is_even(found, first, second, criteria, today)
 
   // The date is put off no longer than it has to be. `nothing_clears_sooner` has the other side.
@@ -144,12 +154,12 @@ pub fn compare(
   )
   steady = apart[start].day
   even_on = max(usable, steady) + criteria.window_days
-  if uneven_run(apart, criteria) is some(run) {
+  if uneven_window(apart, first, second, criteria) is some(window) {
     may_have_settled = could_catch_up(first, second, steady, criteria, today)
       or could_catch_up(second, first, steady, criteria, today)
     return Comparison {
       verdict: :uneven,
-      recent: runs.window(run, criteria.window_days),
+      recent: window,
       earliest_day: if may_have_settled { today } else { max(today, even_on) },
     }
   }
@@ -187,26 +197,55 @@ fn steady_from(apart: [Point], criteria: Criteria) -> Int {
   cut + runs.steady_from(apart[cut..], criteria.max_difference)
 }
 
-// If the piers are uneven, returns the run of differences that shows it. A run that's steady but
-// shorter than a window shows nothing, so the one before it decides.
-fn uneven_run(apart: [Point], criteria: Criteria) -> [Point]? {
-  proved require is_in_order(apart)
-  claim (result is not none) == is_uneven(apart, criteria)
+// If the piers are uneven, returns the last window that shows it. One that's steady but has a
+// break, or is cut short, shows nothing, so an earlier one decides.
+fn uneven_window(apart: [Point], first: [Point], second: [Point], criteria: Criteria) -> [Point]? {
+  proved require is_in_order(apart), is_in_order(first), is_in_order(second)
+  claim (result is not none) == is_uneven(apart, first, second, criteria)
 
-  var end = apart.size
-  while end > 0 {
-    // What's been passed over is whole runs, and none of them decides anything.
-    invariant end == 0 or end == apart.size or apart[end].is_blind_join
-    invariant every to in end..apart.size { not has_diverged(apart, to, criteria) }
-    invariant not has_steadied(apart, end, criteria)
+  for to in reverse 0..apart.size {
+    invariant every later in to..apart.size {
+      not has_diverged(apart, first, second, later, criteria)
+    }
 
-    (cut, steady) = (runs.measured_from(apart[..end]), steady_from(apart[..end], criteria))
-    if apart[end - 1].day - apart[steady].day >= criteria.window_days { return none }
-    if steady > cut { return apart[cut..end] }
-    end = cut
+    invariant not has_steadied(apart, to, criteria)
+
+    steady = steady_from(apart[..to + 1], criteria)
+    if apart[to].day - apart[steady].day >= criteria.window_days { return none }
+    window = apart[window_from(apart, first, second, to, criteria)..to + 1]
+    if runs.steady_from(window, criteria.max_difference) > 0 { return window }
   }
 
   none
+}
+
+// Returns where the window that ends at `apart[to]` starts. A blind join cuts it short.
+fn window_from(
+  apart: [Point],
+  first: [Point],
+  second: [Point],
+  to: Int,
+  criteria: Criteria,
+) -> Int {
+  proved require is_in_order(apart), is_in_order(first), is_in_order(second), 0 <= to < apart.size
+  claim 0 <= result <= to
+  claim has_diverged(apart, first, second, to, criteria)
+    == not is_within(apart, result, to, criteria.max_difference)
+
+  day = apart[to].day
+  measured_since = max(
+    differences.rejoined_on(first, day) else apart[0].day,
+    differences.rejoined_on(second, day) else apart[0].day,
+  )
+
+  var from = to
+  while from > 0
+      and day - apart[from].day < criteria.window_days
+      and apart[from - 1].day >= measured_since {
+    from -= 1
+  }
+
+  from
 }
 
 // Some of `ahead`'s readings from before its last break may be later than any of `behind`'s. This

@@ -59,6 +59,18 @@ test "nothing is made up across a long gap" {
   expect outcome(still(), record([(0, 0), (60, 0)]), 60) == (:unknown, 0, 90)
 }
 
+test "what was measured on either side of a long gap counts, as far back as the window reaches" {
+  expect outcome(still(), record([(0, 0), (60, 50)]), 60) == (:unknown, 0, 90)
+  expect outcome(still(), record([(0, 0), (60, 51)]), 60) == (:uneven, 51, 90)
+  expect outcome(still(), record([(15, 0), (37, 26), (60, 51)]), 60) == (:uneven, 51, 90)
+  expect outcome(still(), record([(0, 0), (30, 26), (60, 51)]), 60) == (:unknown, 0, 90)
+}
+
+test "a marker that's lost during the neighbor's long gap isn't taken for a difference" {
+  lost = with_blind_join([(0, 0), (15, 500), (30, 500), (45, 1000), (60, 1500)], at: 2)
+  expect outcome(lost, record([(0, 0), (60, 2000)]), 60) == (:unknown, 0, 90)
+}
+
 fn with_blind_join(rows: [(DayNumber, Int)], at: Int) -> List<Point> {
   var points = record(rows)
   points[at].is_blind_join = true

@@ -183,9 +183,12 @@ test "a neighbor that loses its marker, or isn't read, doesn't free a stretch be
     for day in [resumed, resumed + 29] {
       query = "?on={in_2026(day)}"
       expect readiness_of(crew, 1, query) == ("[]", "[[1,2]]", "{in_2026(resumed + 30)}")
+
+      // A marker that was kept shows how far the pier sank while nobody was reading it.
+      (compared_to, difference) = if is_lost { (60, 600) } else { (day - day % 10, 98_800) }
       pair = crew.engineer.get("/viaducts/1/report{query}")
-      expect pair.text_at("uneven_neighbors.0.compared_to") == "2026-03-02"
-      expect pair.int_at("uneven_neighbors.0.difference") == 600
+      expect pair.text_at("uneven_neighbors.0.compared_to") == "{in_2026(compared_to)}"
+      expect pair.int_at("uneven_neighbors.0.difference") == difference
     }
 
     cleared = in_2026(resumed + 30)

@@ -92,6 +92,37 @@ pub proof fn parted_piers_are_uneven(
     and max(now - was, was - now) > criteria.max_difference
 
   claim compare(first, second, criteria, today).verdict == :uneven
+
+  spec apart = differences.between(first, second, criteria.max_gap_days)
+  read_days_are_compared(apart, first, second, criteria.max_gap_days, earlier)
+  read_days_are_compared(apart, first, second, criteria.max_gap_days, later)
+  spec from = apart.find_where(point => point.day == earlier) else 0
+  spec to = apart.find_where(point => point.day == later) else 0
+  prove from < to and not is_within(apart, from, to, criteria.max_difference)
+  prove every point in apart { point.day <= end }
+  prove apart[from + 1].day > end - criteria.window_days
+  prove is_measured(first, earlier, later) and is_measured(second, earlier, later)
+  prove has_diverged(apart, first, second, to, criteria)
+  prove not has_steadied(apart, to, criteria)
+}
+
+proof fn read_days_are_compared(
+  apart: [Point],
+  first: [Point],
+  second: [Point],
+  max_gap_days: Int,
+  day: Int,
+) {
+  require is_in_order(first),
+    is_in_order(second),
+    is_side_by_side(apart, first, second, max_gap_days)
+  require read_apart(first, second, day) is not none
+
+  claim any point in apart {
+    point.day == day and read_apart(first, second, day) == point.settlement
+  }
+
+  prove differences.is_compared(first, second, day, max_gap_days)
 }
 
 // ## Further readings
@@ -139,7 +170,9 @@ pub proof fn nothing_clears_sooner(
   }
 
   if now.verdict == :uneven and then.verdict != :uneven {
-    needs_a_new_window(apart, later_apart, criteria)
+    needs_a_new_window(
+      apart, first, second, later_apart, later_first, later_second, criteria, today,
+    )
     prove every to in apart.size..later_apart.size {
       every from in 0..to {
         if is_steady_window(later_apart, from, to, criteria) { later >= now.earliest_day }
@@ -218,8 +251,22 @@ proof fn lies_on_one_side(
   claim if today - last > criteria.max_gap_days and to > last { from >= today }
 }
 
-proof fn needs_a_new_window(apart: [Point], later: [Point], criteria: Criteria) {
-  require begins_with(later, apart), is_uneven(apart, criteria), not is_uneven(later, criteria)
+proof fn needs_a_new_window(
+  apart: [Point],
+  first: [Point],
+  second: [Point],
+  later: [Point],
+  later_first: [Point],
+  later_second: [Point],
+  criteria: Criteria,
+  today: Int,
+) {
+  require is_in_order(later_first), continues(later_first, first, today)
+  require is_in_order(later_second), continues(later_second, second, today)
+  require begins_with(later, apart),
+    every point in apart { differences.both_reach(first, second, point.day) }
+  require is_uneven(apart, first, second, criteria),
+    not is_uneven(later, later_first, later_second, criteria)
 
   claim has_steadied(later, apart.size, criteria)
 
@@ -230,6 +277,15 @@ proof fn needs_a_new_window(apart: [Point], later: [Point], criteria: Criteria) 
           == is_within(apart, from, to, criteria.max_difference)
         and is_steady_window(later, from, to, criteria)
           == is_steady_window(apart, from, to, criteria)
+    }
+  }
+
+  prove every to in 0..apart.size {
+    every from in 0..to {
+      is_measured(later_first, apart[from].day, apart[to].day)
+          == is_measured(first, apart[from].day, apart[to].day)
+        and is_measured(later_second, apart[from].day, apart[to].day)
+          == is_measured(second, apart[from].day, apart[to].day)
     }
   }
 }

@@ -11,6 +11,8 @@ pub proof fn ready_is_settled(found: Findings, first: Int, last: Int, i: Int) {
   claim if i > 0 {
     not neighbors.is_uneven(
       differences.between(found.records[i - 1].points, record.points, gap),
+      found.records[i - 1].points,
+      record.points,
       found.criteria,
     )
   }
@@ -18,6 +20,8 @@ pub proof fn ready_is_settled(found: Findings, first: Int, last: Int, i: Int) {
   claim if i + 1 < found.piers.size {
     not neighbors.is_uneven(
       differences.between(record.points, found.records[i + 1].points, gap),
+      record.points,
+      found.records[i + 1].points,
       found.criteria,
     )
   }
