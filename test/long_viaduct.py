@@ -19,6 +19,7 @@ ADMIN_TOKEN = os.urandom(16).hex()
 SINKING = [50, 2501]  # These are at the ends of the batches in which the server reads piers.
 RELOADED = 1234
 MISSED = 4321
+CROWD = 24
 
 
 def call(token, path, body=None):
@@ -124,8 +125,10 @@ def main():
     check_report(report)
     assert report_on("stretches/25")["stretch"] == report["stretches"][24]
     assert report_on(f"piers/{MISSED}")["pier"] == report["piers"][MISSED - 1]
-    with concurrent.futures.ThreadPoolExecutor(4) as pool:
-        assert all(other == report for other in pool.map(report_on, ["viaducts/1"] * 4))
+
+    # More people ask for it at once than the server has connections to its database.
+    with concurrent.futures.ThreadPoolExecutor(CROWD) as pool:
+        assert all(other == report for other in pool.map(report_on, ["viaducts/1"] * CROWD))
 
     # Eight surveyors enter the next week's readings of neighboring piers at once.
     def read(pier):
