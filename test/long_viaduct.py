@@ -15,6 +15,7 @@ PIERS = 5000
 WEEKS = int(os.environ.get("WEEKS", 104))
 LAST_DAY = datetime.date(2024, 6, 1)
 ADMIN_TOKEN = os.urandom(16).hex()
+PSQL = ["psql", "-qXAt", "-v", "ON_ERROR_STOP=1", os.environ["DATABASE_URL"]]
 
 SINKING = [50, 2501]  # These are at the ends of the batches in which the server reads piers.
 RELOADED = 1234
@@ -82,8 +83,7 @@ def load_history():
       alter table reading enable trigger user;
       analyze pier, marker, reading, pier_load, correction, reference_point;
     """
-    psql = ["psql", "-qX", "-v", "ON_ERROR_STOP=1", os.environ["DATABASE_URL"]]
-    subprocess.run(psql, input=script, text=True, check=True)
+    subprocess.run(PSQL, input=script, text=True, check=True)
 
 
 def check_report(report):
@@ -106,6 +106,55 @@ def check_report(report):
     assert held == {
         "S1": days_on(7), "S13": days_on(110), "S25": days_on(7), "S26": days_on(7), "S44": days_on(40)
     }, held
+
+
+def check_long_history(token, criteria):
+    """Fifty piers are read daily for ten years, from a reference point that's corrected daily."""
+    call(token, "/viaducts", {"name": "Monitored", "criteria": criteria})
+    script = f"""
+      insert into pier (id, viaduct_id, name, chainage_mm)
+        select {PIERS} + n, 2, 'P' || n, n * 32700 from generate_series(1, 50) n;
+      insert into marker (id, pier_id, name) select id * 2, id, 'M' from pier where viaduct_id = 2;
+      insert into reference_point (id, name, height) values ({PIERS}, 'Sinking', 500000);
+      insert into correction (reference_id, day, height, recorded_by)
+        select {PIERS}, date '{days_on(-3650)}' + n, 500000 - n, 1 from generate_series(0, 3650) n;
+      alter table reading disable trigger user;
+      insert into reading (pier_id, marker_id, reference_id, day, height, recorded_by)
+        select id, id * 2, {PIERS}, date '{days_on(-3650)}' + n, 600000, 1
+        from pier, generate_series(0, 3650) n where viaduct_id = 2;
+      alter table reading enable trigger user;
+    """
+    subprocess.run(PSQL, input=script, text=True, check=True)
+    piers = call(token, "/viaducts/2/report")["piers"]
+    assert [pier["settlement"] for pier in piers] == [3650] * 50
+
+
+def check_many_stretches(token):
+    """Each of 500 more stretches takes in the whole viaduct, and by today every pier is overdue."""
+    script = f"""
+      insert into stretch (viaduct_id, name, from_pier_id, to_pier_id)
+        select 1, 'All ' || n, 1, {PIERS} from generate_series(1, 500) n;
+    """
+    subprocess.run(PSQL, input=script, text=True, check=True)
+    stretches = call(token, "/viaducts/1/report")["stretches"]
+    assert [len(each["held_by_piers"]) for each in stretches[-500:]] == [PIERS] * 500
+
+
+def check_others_are_served(token, manager):
+    """However long some reports take, the rest of the site goes on. A lock holds these ones up."""
+    for subject in ["viaducts/1", "stretches/1"]:
+        with concurrent.futures.ThreadPoolExecutor(CROWD + 1) as pool:
+            pipes = dict(stdin=subprocess.PIPE, stdout=subprocess.PIPE, text=True)
+            with subprocess.Popen(PSQL, **pipes) as holder:
+                print("begin; lock reading; select 'locked';", file=holder.stdin, flush=True)
+                assert holder.stdout.readline() == "locked\n"
+                reports = [pool.submit(call, token, f"/{subject}/report?on=2000-01-01") for _ in range(CROWD)]
+                time.sleep(1)
+                load = {"day": days_on(0), "stage": "deck cast"}
+                pool.submit(call, manager, "/piers/1/loads", load).result(timeout=10)
+                assert not any(report.done() for report in reports)
+
+            assert all(report.result()["on"] == "2000-01-01" for report in reports)
 
 
 def main():
@@ -141,6 +190,10 @@ def main():
     print(f"400 readings: {time.monotonic() - started:.2f} s")
     piers = call(token, "/viaducts/1/report")["piers"]
     assert sum(pier["last_read_on"] == days_on(7) for pier in piers) == 400
+
+    check_long_history(token, criteria)
+    check_many_stretches(token)
+    check_others_are_served(token, hire("site_manager"))
 
 
 server = subprocess.Popen([os.environ["PROGRAM"]], env={**os.environ, "ADMIN_TOKEN": ADMIN_TOKEN})
