@@ -87,7 +87,7 @@ Send `Authorization: Bearer TOKEN` and JSON. Any account may read everything, an
 | `GET /piers/:id/settlement` | Its corrected and joined record |
 | `GET /accounts`, `/viaducts`, `/references`, `/viaducts/:id/piers`, `/viaducts/:id/stretches`, `/references/:id/corrections`, `/piers/:id/markers`, `/piers/:id/readings`, `/piers/:id/loads` | What was entered, as `items`, up to 500 at a time. Pass a page's `next` as `?after=` |
 
-A report is for today, or for an earlier day with `?on=2026-07-31`. On 5,000 piers with two years of weekly readings, a viaduct's takes about 1.5 s. With twenty years' it takes 13 s, and a request is given up after 30.
+A report is for today, or for an earlier day with `?on=2026-07-31`. On 5,000 piers with two years of weekly readings, a viaduct's takes about 1.5 s. With twenty years' it takes 13 s. A server works on four reports of viaducts or stretches at a time, so that they don't hold up its other requests. Another waits for up to a minute and then gets 503, and a report is given up after two.
 
 ## What's proved, and what's tested
 

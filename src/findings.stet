@@ -9,6 +9,7 @@ import ./piers { Pier }
 import ./qualification { Hold }
 import ./runs { is_in_order }
 import ./settlement { Point }
+import ./workload
 
 pub data PierFinding {
   pier_id: Int,
@@ -95,6 +96,7 @@ pub fn examine(edit tx: Tx, line: [Pier], criteria: Criteria, on: Date) -> Findi
     ids = batch.map(pier => pier.id.value)
     (levels, loads) = (history.levels(edit tx, ids, on), history.latest_loads(edit tx, ids, on))
     for pier in batch {
+      workload.give_way()
       points = settlement.join(levels.get(pier.id.value) else [])
       found.add(pier, points, loads.get(pier.id.value))
     }

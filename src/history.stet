@@ -5,6 +5,7 @@ import server/db { Tx }
 import ./access
 import ./settlement { Correction, Level }
 import ./units { Height }
+import ./workload
 
 data ReadingRow is Row {
   pier_id: Int,
@@ -28,6 +29,7 @@ pub fn levels(edit tx: Tx, pier_ids: [Int], until: Date) -> Map<Int, List<Level>
 
   var by_pier = Map<Int, List<Level>>()
   for reading in readings {
+    workload.give_way()
     day = reading.day.day_number()
     height =
       settlement.corrected(reading.height, day, by_reference.get(reading.reference_id) else [])

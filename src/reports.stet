@@ -16,12 +16,15 @@ import ./readiness { Readiness }
 import ./settlement
 import ./stretches { Stretch }
 import ./viaducts
+import ./workload
 
 pub fn add_routes(edit router: http.Router<Text>) {
-  router.query("GET /piers/:id/settlement", show_settlement)
-  router.query("GET /piers/:id/report", report_on_pier)
-  router.query("GET /stretches/:id/report", report_on_stretch)
-  router.query("GET /viaducts/:id/report", report_on_viaduct)
+  router.with(workload.report_options, reports => {
+    reports.query("GET /piers/:id/settlement", show_settlement)
+    reports.query("GET /piers/:id/report", report_on_pier)
+    reports.read("GET /stretches/:id/report", report_on_stretch)
+    reports.read("GET /viaducts/:id/report", report_on_viaduct)
+  })
 }
 
 data SettlementPoint is Json {
@@ -71,6 +74,7 @@ data StretchFinding is Json { stretch_id: Int, name: Text, readiness: format.Fla
 
 // `found` is what was found for `line`.
 fn examine_stretch(stretch: Stretch, line: [Pier], found: Findings) -> StretchFinding {
+  workload.give_way()
   (first, last) = stretch.ends_in(line)
   StretchFinding {
     stretch_id: stretch.id.value,
@@ -87,7 +91,11 @@ data StretchReport is Json {
   piers: List<PierFinding>,
 }
 
-fn report_on_stretch(_: Reader, edit tx: Tx, id: Int, as_of: AsOf) -> StretchReport {
+fn report_on_stretch(_: Reader, id: Int, as_of: AsOf) -> StretchReport {
+  workload.in_turn(tx => stretch_report(edit tx, id, as_of))
+}
+
+fn stretch_report(edit tx: Tx, id: Int, as_of: AsOf) -> StretchReport {
   stretch = stretches.find(edit tx, id)
   (on, criteria) = (as_of.day(), viaducts.find(edit tx, stretch.viaduct_id).criteria)
   viaduct = piers.along(edit tx, stretch.viaduct_id)
@@ -114,7 +122,11 @@ data ViaductReport is Json {
   piers: List<PierFinding>,
 }
 
-fn report_on_viaduct(_: Reader, edit tx: Tx, id: Int, as_of: AsOf) -> ViaductReport {
+fn report_on_viaduct(_: Reader, id: Int, as_of: AsOf) -> ViaductReport {
+  workload.in_turn(tx => viaduct_report(edit tx, id, as_of))
+}
+
+fn viaduct_report(edit tx: Tx, id: Int, as_of: AsOf) -> ViaductReport {
   (on, criteria) = (as_of.day(), viaducts.find(edit tx, id).criteria)
   line = piers.along(edit tx, id)
   found = findings.examine(edit tx, line, criteria, on)

@@ -191,9 +191,9 @@ def main():
     piers = call(token, "/viaducts/1/report")["piers"]
     assert sum(pier["last_read_on"] == days_on(7) for pier in piers) == 400
 
+    check_others_are_served(token, hire("site_manager"))
     check_long_history(token, criteria)
     check_many_stretches(token)
-    check_others_are_served(token, hire("site_manager"))
 
 
 server = subprocess.Popen([os.environ["PROGRAM"]], env={**os.environ, "ADMIN_TOKEN": ADMIN_TOKEN})

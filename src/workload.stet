@@ -1,0 +1,25 @@
+// A report on many piers takes seconds, so it has to leave room for the site's other requests.
+import error
+import tasks
+import server/db { Tx }
+import server/http
+import server/marks
+import server/slots
+
+// A route with its own time limit may compute for all of it, and `cpu` only limits how long it goes
+// without giving way. The longest such step is writing out the reply.
+pub const report_options = http.Options { time_limit: 2m, cpu: 2s }
+
+// This is well under the 16 connections that a server has to its database.
+const max_long_reports = 4
+
+// Runs `report` on a snapshot of the database. It waits for its turn before it takes a connection.
+pub fn in_turn<R>(report: marks.Snapshot<Tx, R>) -> R {
+  slots.run_when_free("reports", () => max_long_reports, 1m, () => db.snapshot(report))
+    else fail error.unavailable("too many reports were ahead of this one")
+}
+
+// Call this between the steps of a report. It fails once the caller has left, or the time is up.
+pub fn give_way() {
+  if not tasks.yield_now() { fail error.unavailable("the report was given up") }
+}
