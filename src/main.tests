@@ -28,6 +28,12 @@ test "someone whose token is revoked is shut out, and is still on the list" {
   })
 }
 
+test "the first admin's token is a setting, so no route claims to replace or revoke it" {
+  with_server(() => {
+    expect admin().call(each("POST", "DELETE"), "/accounts/1/token", "").status() == 409
+  })
+}
+
 const writes: [(Str, Str, Str)] = [
   ("admin", "POST", "/accounts"),
   ("admin", "POST", "/accounts/9/token"),
