@@ -1,4 +1,5 @@
 // Scenes about the whole server. Each module's own are beside it.
+import sql
 import server/access_test { Customer }
 import server/request_search
 import server/scenarios { TestClient, anonymous }
@@ -31,6 +32,24 @@ test "someone whose token is revoked is shut out, and is still on the list" {
 test "the first admin's token is a setting, so no route claims to replace or revoke it" {
   with_server(() => {
     expect admin().call(each("POST", "DELETE"), "/accounts/1/token", "").status() == 409
+  })
+}
+
+test "whoever it belongs to, a token stops working just if the admin is told that it has" {
+  with_server(() => {
+    holders = [admin()] + Role.all.map(role => hire(role.name))
+    (ended, method) = (each(0..holders.size), each("POST", "DELETE"))
+    is_done = admin().call(method, "/accounts/{ended + 1}/token", "").status() < 300
+    for i, holder in holders {
+      expect holder.get("/viaducts").status() == if is_done and i == ended { 401 } else { 200 }
+    }
+  })
+}
+
+test "a token that's in the database can't sign anyone in as the first admin" {
+  stored: Sql = "update account set token_hash = sha256('a token from an older build')"
+  test_db.run(main, database.Migrations.steps, inserts: [stored], () => {
+    expect site.with_token("thief", "a token from an older build").get("/accounts").status() == 401
   })
 }
 
