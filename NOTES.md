@@ -32,4 +32,6 @@ Each has the answer that the service gives today.
 - A stretch may have just one pier, may overlap another, and takes in a pier that's added between its ends.
 - A pier can only be deleted while it has no marker or load, and isn't the end of a stretch.
 - A height is within 10 km of the datum, a period is 1 to 3,650 days, a tolerance is at most 1 m, and a chainage is 0 to 10,000 km.
+- Account 1's only token is `ADMIN_TOKEN`, so asking to replace or revoke it gets 409. Change the setting instead.
+- A revoked token is refused from then on, but a request that it began up to about 3 s before may still be saved.
 - No role includes another, so the admin can't enter readings, loads or criteria.
