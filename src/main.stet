@@ -21,14 +21,12 @@ import ./stretches
 import ./viaducts
 
 fn add_routes(edit router: http.Router<Text>) {
-  add_site_routes(edit router)
+  // Every route but the health check needs a token.
+  claim before http.Router.adds(_, route, _) {
+    route.entry is :credential | :staff or route.text == "GET /healthz"
+  }
+
   router.health("/healthz", () => true)
-}
-
-fn add_site_routes(edit router: http.Router<Text>) {
-  // Each of these needs a token.
-  claim before http.Router.adds(_, route, _) { route.entry is :credential | :staff }
-
   accounts.add_routes(edit router)
   viaducts.add_routes(edit router)
   piers.add_routes(edit router)
