@@ -9,6 +9,8 @@ Each has the answer that the service gives today.
 4. **What is "sinking unevenly"?** The difference between two neighbors has changed by more than the engineer's tolerance in that window. Differences that built up before a steady window don't count. What was measured across a long gap does, however long the gap, since nobody knows when in it the pier moved. Once a pair is uneven, it stays so until a whole window has been steady, even if a marker is lost or the readings stop.
 5. **Does a pier just outside a stretch matter?** Only if it's known to be sinking unevenly against the stretch's end pier, which holds the stretch back. Losing its marker or leaving it unread doesn't lift that hold, so a pier that's never read again holds the stretch for good. A pier that's added between the two does lift it, since they're no longer neighbors.
 6. **Can a pier qualify with no load recorded?** No, since nobody has said what it carries.
+7. **Do neighbors have to be compared under their latest loads?** No. They're compared up to the last day that both records cover, which may be `max_gap_days` ago. If that's as long as the waiting period, a stretch can be ready on a comparison from wholly before one pier's load. The alternative is to wait until both have been read for a window since it.
+8. **Do differences on either side of a blind join add up?** No, each side is judged by itself. So a pier beyond a stretch's end that moves by just under the tolerance on each of several lost markers is unknown, and doesn't hold the stretch. The alternative is to add up what was measured.
 
 ## Rules that must always hold
 1. A pier never qualifies until it has been watched for the whole waiting period since its latest load, and has nearly stopped moving.
