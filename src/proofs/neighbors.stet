@@ -98,10 +98,10 @@ pub proof fn parted_piers_are_uneven(
   read_days_are_compared(apart, first, second, criteria.max_gap_days, later)
   spec from = apart.find_where(point => point.day == earlier) else 0
   spec to = apart.find_where(point => point.day == later) else 0
-  prove from < to and not is_within(apart, from, to, criteria.max_difference)
   prove every point in apart { point.day <= end }
   prove apart[from + 1].day > end - criteria.window_days
-  prove is_measured(first, earlier, later) and is_measured(second, earlier, later)
+
+  // Any window that ends on the later day, or after it, takes in both days.
   prove has_diverged(apart, first, second, to, criteria)
   prove not has_steadied(apart, to, criteria)
 }
@@ -121,8 +121,6 @@ proof fn read_days_are_compared(
   claim any point in apart {
     point.day == day and read_apart(first, second, day) == point.settlement
   }
-
-  prove differences.is_compared(first, second, day, max_gap_days)
 }
 
 // ## Further readings

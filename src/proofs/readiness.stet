@@ -67,6 +67,7 @@ pub proof fn never_ready_sooner(now: Findings, then: Findings, first: Int, last:
   prove every i, pair in now.pairs {
     if counts(pair, i, first, last) { then.on >= pair.earliest_date }
   } by {
+    // Both reports' findings are the comparisons of their own records.
     prove findings.is_about_pair(
       pair,
       now.records[i].points,
