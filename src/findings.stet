@@ -9,7 +9,6 @@ import ./piers { Pier }
 import ./qualification { Hold }
 import ./runs { is_in_order }
 import ./settlement { Point }
-import ./workload
 
 pub data PierFinding {
   pier_id: Int,
@@ -86,21 +85,12 @@ pub spec fn is_about_pair(
       == neighbors.compare(first, second, criteria, today).earliest_day
 }
 
-// Piers are read this many at a time, so a long viaduct's readings needn't all fit in memory.
-const batch_size = 50
-
 // `line` is a row of neighboring piers, in order.
 pub fn examine(edit tx: Tx, line: [Pier], criteria: Criteria, on: Date) -> Findings {
   var found = Findings { criteria, on }
-  for batch in line.chunks(batch_size) {
-    ids = batch.map(pier => pier.id.value)
-    (levels, loads) = (history.levels(edit tx, ids, on), history.latest_loads(edit tx, ids, on))
-    for pier in batch {
-      workload.give_way()
-      points = settlement.join(levels.get(pier.id.value) else [])
-      found.add(pier, points, loads.get(pier.id.value))
-    }
-  }
+  history.read_along(edit tx, line, on, (pier, past) => {
+    found.add(pier, past.points, past.loaded_by(on.day_number()).map(day => date_of(day)))
+  })
 
   found
 }

@@ -1,11 +1,37 @@
 // Reads what stands on record about some piers, up to and including a day.
 import sql { Row }
-import time { Date }
+import time { Date, DayNumber }
 import server/db { Tx }
 import ./access
-import ./settlement { Correction, Level }
+import ./piers { Pier }
+import ./settlement { Correction, Level, Point }
 import ./units { Height }
 import ./workload
+
+// A pier's joined record, and the days of its loads.
+pub data History { pier_id: Int, points: List<Point>, loads: List<DayNumber> }
+
+// Returns the day of the pier's latest load on or before `day`.
+pub fn History.loaded_by(self, day: DayNumber) -> DayNumber? {
+  @loads.filter(load => load <= day).max()
+}
+
+// Piers are read this many at a time, so a long viaduct's readings needn't all fit in memory.
+const batch_size = 50
+
+// Calls `visit` with each of these piers in turn, and its history.
+pub fn read_along(edit tx: Tx, line: [Pier], until: Date, visit: fn(Pier, Frozen<History>)) {
+  for batch in line.chunks(batch_size) {
+    ids = batch.map(pier => pier.id.value)
+    (heights, loaded) = (levels(edit tx, ids, until), loads(edit tx, ids, until))
+    for pier in batch {
+      workload.give_way()
+      pier_id = pier.id.value
+      points = settlement.join(heights.get(pier_id) else [])
+      visit(pier, Frozen.of(History { pier_id, points, loads: loaded.get(pier_id) else [] }))
+    }
+  }
+}
 
 data ReadingRow is Row {
   pier_id: Int,
@@ -65,12 +91,17 @@ fn corrections(edit tx: Tx, reference_ids: [Int]) -> Map<Int, List<Correction>> 
 
 data LoadRow is Row { pier_id: Int, day: Date }
 
-// Returns the day of each pier's latest load. A pier that has none is left out.
-pub fn latest_loads(edit tx: Tx, pier_ids: [Int], until: Date) -> Map<Int, Date> {
+// Returns the days of each pier's loads. A pier that has none is left out.
+fn loads(edit tx: Tx, pier_ids: [Int], until: Date) -> Map<Int, List<DayNumber>> {
   rows = tx.all<LoadRow>("""
-    select distinct on (pier_id) pier_id, day from {access.loads()}
+    select distinct pier_id, day from {access.loads()}
     where pier_id = any({pier_ids}) and day <= {until} and withdrawn_at is null
-    order by pier_id, day desc
     """)
-  Map.of(rows, row => (row.pier_id, row.day))
+
+  var by_pier = Map<Int, List<DayNumber>>()
+  for row in rows {
+    by_pier.get_or_insert(row.pier_id, []).push(row.day.day_number())
+  }
+
+  by_pier
 }
