@@ -193,3 +193,14 @@ pub Stretches is row_ids.Table {
 
 pub fn stretches() -> sql.Rows<Stretches> { Stretches.rows().read_only() }
 pub fn stretches_for(_: Engineer) -> sql.Writable<Stretches, sql.Everyone> { Stretches.rows() }
+
+pub type SignOffs {}
+SignOffs is tables.Shared { name = "sign_off" }
+
+pub SignOffs is row_ids.Table {
+  Key = Int
+  fn column() -> row_ids.Column { SignOffs.whole().ids_in("id") }
+}
+
+pub fn sign_offs() -> sql.Rows<SignOffs> { SignOffs.rows().read_only() }
+pub fn sign_offs_for(_: Engineer) -> sql.Writable<SignOffs, sql.Everyone> { SignOffs.rows() }

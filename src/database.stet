@@ -178,5 +178,48 @@ pub Migrations is db.Schema {
           foreign key (viaduct_id, to_pier_id) references pier (viaduct_id, id))
         """,
     ),
+    // The criteria and the piers' waiting periods are in the report too. They have columns so that
+    // a sign-off can be judged without reading that.
+    db.step(
+      "create_sign_off",
+      """
+        create table sign_off (
+          id bigserial primary key,
+          stretch_id bigint not null references stretch,
+          day date not null,
+          note text not null,
+          report text not null,
+          waiting_days bigint not null,
+          max_gap_days bigint not null,
+          window_days bigint not null,
+          max_movement bigint not null,
+          max_difference bigint not null,
+          pier_ids bigint[] not null,
+          pier_waiting_days bigint[] not null,
+          recorded_by bigint not null references account,
+          recorded_at timestamptz not null default now(),
+          withdrawn_by bigint references account,
+          withdrawn_at timestamptz,
+          withdrawn_because text,
+          check (cardinality(pier_ids) = cardinality(pier_waiting_days)),
+          check (num_nulls(withdrawn_by, withdrawn_at, withdrawn_because) in (0, 3)));
+        create index sign_off_by_day on sign_off (stretch_id, day, id)
+        """,
+    ),
+    db_rules.on_delete("sign_off_is_kept", "sign_off", "false"),
+    db_rules.on_update(
+      "sign_off_is_only_withdrawn",
+      "sign_off",
+      """
+        old.withdrawn_at is null
+        and (new.id, new.stretch_id, new.day, new.note, new.report)
+          = (old.id, old.stretch_id, old.day, old.note, old.report)
+        and (new.waiting_days, new.max_gap_days, new.window_days)
+          = (old.waiting_days, old.max_gap_days, old.window_days)
+        and (new.max_movement, new.max_difference, new.pier_ids, new.pier_waiting_days)
+          = (old.max_movement, old.max_difference, old.pier_ids, old.pier_waiting_days)
+        and (new.recorded_by, new.recorded_at) = (old.recorded_by, old.recorded_at)
+        """,
+    ),
   ]
 }

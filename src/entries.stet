@@ -1,9 +1,10 @@
 // What the site's observations have in common. None is ever changed or deleted. One that's wrong is
-// withdrawn, and stays on record. Until then it *stands*.
+// withdrawn, and stays on record. Until then it *stands*. A sign-off is withdrawn in the same way.
 import error
 import json { Json }
 import sql { Row }
 import server/db { Tx }
+import ./units { Remark }
 
 pub data Entry {
   recorded_by: Int,
@@ -16,10 +17,7 @@ pub data Entry {
 pub Entry is Json
 pub Entry is Row
 
-type Reason = Text
-  where not it.is_blank() and it.char_count() <= 1000, "must have 1 to 1000 characters"
-
-pub data Withdrawal is Json { reason: Reason }
+pub data Withdrawal is Json { reason: Remark }
 
 pub fn withdraw<T: sql.Named>(
   edit tx: Tx,

@@ -9,6 +9,7 @@ import ./piers { Pier }
 import ./qualification { Hold }
 import ./runs { is_in_order }
 import ./settlement { Point }
+import ./units { Days }
 
 pub data PierFinding {
   pier_id: Int,
@@ -16,7 +17,7 @@ pub data PierFinding {
   qualifies: Bool,
   holds: List<Hold>,
   earliest_date: Date,
-  waiting_days: Int,
+  waiting_days: Days,
   loaded_on: Date?,
   observed_since: Date?,
   last_read_on: Date?,

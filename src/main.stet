@@ -17,6 +17,7 @@ import ./piers
 import ./readings
 import ./references
 import ./reports
+import ./sign_offs
 import ./stretches
 import ./viaducts
 
@@ -35,6 +36,7 @@ fn add_routes(edit router: http.Router<Text>) {
   reports.add_routes(edit router)
   loads.add_routes(edit router)
   stretches.add_routes(edit router)
+  sign_offs.add_routes(edit router)
 }
 
 // HOSTS lists the names that the server answers to, and DATABASE_URL names the database.

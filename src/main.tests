@@ -64,6 +64,7 @@ const writes: [(Str, Str, Str)] = [
   ("engineer", "DELETE", "/piers/9"),
   ("engineer", "POST", "/viaducts/9/stretches"),
   ("engineer", "DELETE", "/stretches/9"),
+  ("engineer", "POST", "/stretches/9/sign-offs"),
   ("surveyor", "POST", "/references"),
   ("surveyor", "POST", "/references/9/corrections"),
   ("surveyor", "POST", "/corrections/9/withdrawal"),
@@ -101,6 +102,11 @@ fn set_up_site(name: Str) -> Customer {
   second = crew.add_observed_pier("{name} 2", reference * 100_000 + 32_700, [0, 90])
   _ = crew.add_stretch(name, first, second)
   _ = crew.engineer.delete("/piers/{crew.add_pier("{name} 3", reference * 100_000 + 65_400)}")
+
+  // This one sank as its neighbor did, so that doesn't hold its stretch back.
+  settled = crew.add_observed_pier("{name} 4", reference * 100_000 + 98_100, [0, 90, 90, 90, 90])
+  stretch = crew.add_stretch("{name} settled", settled, settled).int_at("id")
+  expect crew.sign_off(stretch, march_1(0)).status() == 201
   Customer { people: [crew.engineer, crew.surveyor, crew.manager, admin()] }
 }
 
@@ -124,6 +130,7 @@ fn set_up_roles(name: Str) -> Customer {
     (not_engineers, "select * from viaduct"),
     (not_engineers, "select * from pier"),
     (not_engineers, "select * from stretch"),
+    (not_engineers, "select * from sign_off"),
     (not_surveyors, "select * from reference_point"),
     (not_surveyors, "select * from correction"),
     (not_surveyors, "select * from marker"),

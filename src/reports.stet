@@ -70,7 +70,7 @@ fn report_on_pier(_: Reader, edit tx: Tx, id: Int, as_of: AsOf) -> PierReport {
   PierReport { on, criteria, pier: findings.examine(edit tx, [pier], criteria, on).piers[0] }
 }
 
-data StretchFinding is Json { stretch_id: Int, name: Text, readiness: format.Flat<Readiness> }
+pub data StretchFinding is Json { stretch_id: Int, name: Text, readiness: format.Flat<Readiness> }
 
 // `found` is what was found for `line`.
 fn examine_stretch(stretch: Stretch, line: [Pier], found: Findings) -> StretchFinding {
@@ -83,7 +83,7 @@ fn examine_stretch(stretch: Stretch, line: [Pier], found: Findings) -> StretchFi
   }
 }
 
-data StretchReport is Json {
+pub data StretchReport is Json {
   on: Date,
   criteria: Criteria,
   stretch: StretchFinding,
@@ -92,25 +92,24 @@ data StretchReport is Json {
 }
 
 fn report_on_stretch(_: Reader, id: Int, as_of: AsOf) -> StretchReport {
-  workload.in_turn(tx => stretch_report(edit tx, id, as_of))
+  workload.in_turn(tx => {
+    stretch = stretches.find(edit tx, id)
+    stretch_report(edit tx, stretch, as_of.day())
+  })
 }
 
-fn stretch_report(edit tx: Tx, id: Int, as_of: AsOf) -> StretchReport {
-  stretch = stretches.find(edit tx, id)
-  (on, criteria) = (as_of.day(), viaducts.find(edit tx, stretch.viaduct_id).criteria)
+pub fn stretch_report(edit tx: Tx, stretch: Stretch, on: Date) -> StretchReport {
+  criteria = viaducts.find(edit tx, stretch.viaduct_id).criteria
   viaduct = piers.along(edit tx, stretch.viaduct_id)
-  (first, last) = stretch.ends_in(viaduct)
-
-  // The pier beyond each end is examined too, since it's a neighbor.
-  start = max(first - 1, 0)
-  line = viaduct[start..min(last + 2, viaduct.size)]
+  line = stretch.with_neighbors_in(viaduct)
+  (first, last) = stretch.ends_in(line)
   found = findings.examine(edit tx, line, criteria, on)
   StretchReport {
     on,
     criteria,
     stretch: examine_stretch(stretch, line, found),
     neighbors: found.pairs,
-    piers: found.piers[first - start..last - start + 1],
+    piers: found.piers[first..last + 1],
   }
 }
 

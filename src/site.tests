@@ -68,6 +68,11 @@ pub fn Site.add_stretch(self, name: Str, from_pier: Int, to_pier: Int) -> Reply 
   @engineer.post("/viaducts/1/stretches", body.finish())
 }
 
+pub fn Site.sign_off(self, stretch: Int, day: Date, note: Str = "fit for track") -> Reply {
+  body = json.object().text("day", "{day}").text("note", note).finish()
+  @engineer.post("/stretches/{stretch}/sign-offs", body)
+}
+
 pub fn Site.add_reference(self, name: Str, height: Int) -> Int {
   body = json.object().text("name", name).int("height", height).finish()
   @surveyor.post("/references", body).int_at("id")

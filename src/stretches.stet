@@ -43,6 +43,12 @@ pub fn Stretch.ends_in(self, line: [Pier]) -> (Int, Int) {
   (min(from, to), max(from, to))
 }
 
+// Returns its piers in `line`, and the one beyond each end, since that's a neighbor.
+pub fn Stretch.with_neighbors_in(self, line: [Pier]) -> [Pier] {
+  (first, last) = @ends_in(line)
+  line[max(first - 1, 0)..min(last + 2, line.size)]
+}
+
 fn position_of(pier_id: Int, line: [Pier]) -> Int {
   line.find_where(pier => pier.id.value == pier_id)
     else panic("a stretch's piers are in its viaduct")
@@ -71,6 +77,7 @@ fn check_end(edit tx: Tx, viaduct_id: Int, field: Str, pier_id: Int) {
   _ = error.check_field(field, pier, "isn't a pier of this viaduct")
 }
 
+// A foreign key refuses this, with 409, once the stretch has been signed off.
 fn remove_stretch(engineer: Engineer, edit tx: Tx, id: Int) {
   tx.must_change("delete from {access.stretches_for(engineer)} where id = {id}")
 }

@@ -8,6 +8,9 @@ pub type Paging = owned.Wanted<500>
 pub type Name = Text
   where not it.is_blank() and it.char_count() <= 100, "must have 1 to 100 characters"
 
+pub type Remark = Text
+  where not it.is_blank() and it.char_count() <= 1000, "must have 1 to 1000 characters"
+
 // Within 10 km of the datum.
 pub type Height = Int where -1_000_000_000 <= it <= 1_000_000_000
 

@@ -1,0 +1,115 @@
+// The routes by which engineers sign off a stretch, and by which anyone reads what they signed.
+import error
+import format
+import json { Json, RawJson }
+import sql { Row }
+import time { Date }
+import server/db { Page, Tx }
+import server/http { Created }
+import server/row
+import server/row_ids { Id }
+import server/verbs { Verbs }
+import ./access { Engineer, Reader, SignOffs }
+import ./calendar
+import ./criteria { Criteria }
+import ./entries { Entry }
+import ./lapses { Lapse, Terms }
+import ./readiness { Readiness }
+import ./reports { StretchReport }
+import ./standings
+import ./stretches
+import ./units { Paging, Remark }
+import ./workload
+
+pub fn add_routes(edit router: http.Router<Text>) {
+  router.query("GET /stretches/:id/sign-offs", list_sign_offs)
+  router.with(workload.report_options, long => {
+    long.change_after("POST /stretches/:id/sign-offs", approve, add_sign_off)
+  })
+}
+
+data SignOff is Json, Row {
+  id: Id<SignOffs>,
+  stretch_id: Int,
+  day: Date,
+  note: Remark,
+  entry: Entry,
+}
+
+SignOff is row_ids.Searchable { skip entry }
+
+// The report is kept as text, so that it reads the same whatever later reports come to have.
+data SignOffInFull is Json { sign_off: format.Flat<SignOff>, report: RawJson }
+SignOffInFull is row_ids.Searchable { skip report }
+
+data NewSignOff is Json { day: Date, note: Remark }
+
+fn list_sign_offs(_: Reader, edit tx: Tx, id: Int, paging: Paging) -> Page<SignOff> {
+  _ = stretches.find(edit tx, id)
+  tx.page<SignOff>(access.sign_offs().where("stretch_id = {id}"), "day, id", paging.page())
+}
+
+data Approved { new: NewSignOff, report: StretchReport }
+
+// This is as much work as two reports, so it takes its turn with them, ahead of the transaction
+// that saves it. An entry that arrives in between counts as coming just after the sign-off, and may
+// lapse it like any other.
+fn approve(_: Engineer, take _key: http.CallKey, id: Int, new: NewSignOff) -> Approved {
+  workload.in_turn(tx => {
+    stretch = stretches.find(edit tx, id)
+    calendar.check_has_come("day", new.day)
+    report = reports.stretch_report(edit tx, stretch, new.day)
+    readiness = report.stretch.readiness.value
+    if not readiness.is_ready { fail not_ready(readiness) }
+
+    terms = Terms {
+      day: new.day.day_number(),
+      criteria: report.criteria,
+      waiting_days: Map.of(report.piers, pier => (pier.pier_id, pier.waiting_days)),
+    }
+
+    found = standings.lapses_on(edit tx, stretch, terms, calendar.today())
+    if not found.is_empty() { fail would_lapse(found) }
+    Approved { new, report }
+  })
+}
+
+fn not_ready(readiness: Readiness) -> error.Error {
+  (piers, pairs) = (readiness.held_by_piers.size, readiness.held_by_pairs.size)
+  error.conflict(
+    "the stretch isn't ready on that day, but is held by {piers} pier(s) and {pairs} pair(s)",
+    code: "not_ready",
+  )
+}
+
+// A reason may apply to thousands of piers, so this names just the first.
+fn would_lapse(found: [Lapse]) -> error.Error {
+  var why: error.Sentence = "that sign-off wouldn't stand today"
+  for lapse in found {
+    why = "{why}; {lapse.reason} at pier {lapse.pier_ids[0]}"
+    if lapse.pier_ids.size > 1 { why = "{why} and {lapse.pier_ids.size - 1} more" }
+  }
+
+  error.conflict(why, code: "would_lapse")
+}
+
+fn add_sign_off(engineer: Engineer, edit tx: Tx, approved: Approved) -> Created<SignOffInFull> {
+  Approved { new, report } = approved
+  stretch = stretches.find(edit tx, report.stretch.stretch_id)
+  Criteria { waiting_days, max_gap_days, window_days, max_movement, max_difference } =
+    report.criteria
+  pier_ids = report.piers.map(pier => pier.pier_id)
+  pier_waiting_days = report.piers.map(pier => pier.waiting_days)
+  saved = json.encode_raw(report)
+  added = row.required(tx.execute_one<SignOff>("""
+    insert into {access.sign_offs_for(engineer)}
+      (stretch_id, day, note, report, recorded_by, pier_ids, pier_waiting_days,
+        waiting_days, max_gap_days, window_days, max_movement, max_difference)
+    values
+      ({stretch.id}, {new.day}, {new.note}, {saved.text()}, {engineer.account_id},
+        {pier_ids}::bigint[], {pier_waiting_days}::bigint[],
+        {waiting_days}, {max_gap_days}, {window_days}, {max_movement}, {max_difference})
+    returning *
+    """))
+  Created(SignOffInFull { sign_off: format.Flat(added), report: saved })
+}

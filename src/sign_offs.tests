@@ -1,0 +1,160 @@
+import keys { KeyChecks }
+import tasks
+import server/scenarios
+import server/test_db
+import ./site { Site, hire, is_refused, march_1, with_server }
+
+with scenarios, Keys, KeyChecks = site.test_keys()
+
+// Today is day 100.
+fn day(number: Int) -> Date { march_1(number - 100) }
+
+// Stretch 1 runs from P1 to P2, and P3 is beyond it. Each was loaded on day 0, and was still until
+// day 80. A pier's marker has its id.
+fn settled_site() -> Site {
+  crew = Site {
+    engineer: hire("engineer"),
+    surveyor: hire("surveyor"),
+    manager: hire("site_manager"),
+  }
+
+  _ = crew.engineer.post("/viaducts", site.viaduct_json("North"))
+  _ = crew.engineer.patch("/viaducts/1", `{"criteria":{"max_gap_days":30}}`)
+  for name in ["BM1", "BM2"] { _ = crew.add_reference(name, 0) }
+  for pier in 1..=3 {
+    _ = crew.add_marker(crew.add_pier("P{pier}", (pier - 1) * 30_000), "A")
+    _ = crew.load(pier, day(0))
+  }
+
+  for number in 0..=80 by 10 { read(crew, [1, 2, 3], number, 100_000) }
+  expect crew.add_stretch("S", 1, 2).status() == 201
+  crew
+}
+
+fn signed_site() -> Site {
+  crew = settled_site()
+  expect crew.sign_off(1, day(70)).status() == 201
+  crew
+}
+
+// P1 is read from BM1, and the others from BM2.
+fn read(crew: Site, piers: [Int], number: Int, height: Int) {
+  for pier in piers {
+    expect crew.read(pier, day(number), height, min(pier, 2)).status() == 201
+  }
+}
+
+fn count_sign_offs(crew: Site) -> Int {
+  crew.manager.get("/stretches/1/sign-offs").int_at("items.size")
+}
+
+test "only an engineer signs off, for a day that has come and on which the stretch is ready" {
+  with_server(() => {
+    crew = settled_site()
+    early = crew.sign_off(1, day(50))
+    expect early.status() == 409 and early.text_at("code") == "not_ready"
+    expect early.contains("held by 2 pier(s) and 0 pair(s)")
+    expect crew.sign_off(1, day(101)).status() == 400
+    expect crew.sign_off(1, Date { year: 1899, month: 12, day: 31 }).status() == 400
+    expect Site { ..copy crew, engineer: crew.surveyor }.sign_off(1, day(70)).status() == 403
+    expect crew.sign_off(2, day(70)).status() == 404
+    expect crew.manager.get("/stretches/2/sign-offs").status() == 404
+    expect count_sign_offs(crew) == 0
+
+    expect crew.sign_off(1, day(70)).status() == 201 and count_sign_offs(crew) == 1
+    expect crew.engineer.delete("/stretches/1").status() == 409
+  })
+}
+
+test "a note has 1 to 1,000 characters" {
+  with_server(() => {
+    crew = settled_site()
+    for note in ["", " ", "墩".repeat(1001)] {
+      expect crew.sign_off(1, day(70), note).status() == 400
+    }
+
+    expect crew.sign_off(1, day(70), "墩".repeat(1000)).text_at("note") == "墩".repeat(1000)
+  })
+}
+
+test "a sign-off saves who signed, and the stretch's whole report for its day" {
+  with_server(() => {
+    crew = settled_site()
+    report = crew.engineer.get("/stretches/1/report?on={day(70)}").body
+    signed = crew.sign_off(1, day(70))
+    expect signed.json_at("report") == report and signed.int_at("entry.recorded_by") == 2
+    expect crew.manager.get("/stretches/1/sign-offs").json_at("items.0")
+      == `{"id":1,"stretch_id":1,"day":"2027-01-30","note":"fit for track","entry":`
+        + "{signed.json_at("entry")}}"
+  })
+}
+
+test "a sign-off that wouldn't stand today is refused, and says why" {
+  with_server(() => {
+    crew = settled_site()
+    _ = crew.load(2, day(85))
+    read(crew, [1, 2, 3], 90, 99_899)
+    refused = crew.sign_off(1, day(70))
+    expect refused.status() == 409 and refused.text_at("code") == "would_lapse"
+    expect refused.text_at("error")
+      == "that sign-off wouldn't stand today; new_load at pier 2; moved at pier 1 and 1 more"
+    expect count_sign_offs(crew) == 0
+  })
+}
+
+test "a retried sign-off is saved once, and gets its first answer even if it has lapsed since" {
+  with_server(() => {
+    crew = settled_site()
+    retrying = Site { ..copy crew, engineer: crew.engineer.with_header("idempotency-key", "one") }
+    replies = tasks.map_index(3, _ => retrying.sign_off(1, day(70)).body)
+    _ = crew.load(2, day(85))
+    again = retrying.sign_off(1, day(70))
+    expect again.status() == 201 and replies.all(body => body == again.body)
+    expect count_sign_offs(crew) == 1
+  })
+}
+
+test "of a sign-off and its stretch's deletion that arrive at once, just one is saved" {
+  with_server(() => {
+    crew = settled_site()
+    signer = each(0, 1)
+    statuses = tasks.map_index(2, i => {
+      if i == signer { return crew.sign_off(1, day(70)).status() }
+      crew.engineer.delete("/stretches/1").status()
+    })
+
+    outcome = (statuses[signer], statuses[1 - signer], test_db.rows("select id from sign_off").size)
+    expect outcome == (201, 409, 1) or outcome == (404, 204, 0)
+  })
+}
+
+test "the database lets nothing that a sign-off saved be changed or deleted" {
+  with_server(() => {
+    _ = signed_site().add_stretch("Spare", 3, 3)
+    withdrawn: Sql = "withdrawn_by = 1, withdrawn_at = now(), withdrawn_because = 'a slip'"
+    changes: List<Sql> = [
+      "id = 9",
+      "stretch_id = 2",
+      "day = day - 1",
+      "note = 'unfit'",
+      "report = 'null'",
+      "waiting_days = 1",
+      "max_gap_days = 1",
+      "window_days = 1",
+      "max_movement = 1",
+      "max_difference = 1",
+      "pier_ids = array[1, 3]",
+      "pier_waiting_days = array[60, 1]",
+      "recorded_by = 1",
+      "recorded_at = 'epoch'",
+    ]
+
+    for change in changes {
+      expect is_refused("update sign_off set {withdrawn}, {change}")
+    }
+
+    expect is_refused("delete from sign_off")
+    expect not is_refused("update sign_off set {withdrawn}")
+    expect is_refused("update sign_off set withdrawn_because = 'another slip'")
+  })
+}
