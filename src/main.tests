@@ -65,6 +65,7 @@ const writes: [(Str, Str, Str)] = [
   ("engineer", "POST", "/viaducts/9/stretches"),
   ("engineer", "DELETE", "/stretches/9"),
   ("engineer", "POST", "/stretches/9/sign-offs"),
+  ("engineer", "POST", "/sign-offs/9/withdrawal"),
   ("surveyor", "POST", "/references"),
   ("surveyor", "POST", "/references/9/corrections"),
   ("surveyor", "POST", "/corrections/9/withdrawal"),

@@ -54,9 +54,9 @@ fn show_settlement(_: Reader, edit tx: Tx, id: Int) -> SettlementReport {
 }
 
 // A report on an earlier day leaves out the readings and loads that are dated after it.
-data AsOf is http.Query { on: Date? }
+pub data AsOf is http.Query { on: Date? }
 
-fn AsOf.day(self) -> Date {
+pub fn AsOf.day(self) -> Date {
   day = @on else return calendar.today()
   calendar.check_has_come("on", day)
   day

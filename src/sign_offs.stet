@@ -12,11 +12,11 @@ import server/verbs { Verbs }
 import ./access { Engineer, Reader, SignOffs }
 import ./calendar
 import ./criteria { Criteria }
-import ./entries { Entry }
+import ./entries { Entry, Withdrawal }
 import ./lapses { Lapse, Terms }
 import ./readiness { Readiness }
-import ./reports { StretchReport }
-import ./standings
+import ./reports { AsOf, StretchReport }
+import ./standings { Standing }
 import ./stretches
 import ./units { Paging, Remark }
 import ./workload
@@ -25,7 +25,10 @@ pub fn add_routes(edit router: http.Router<Text>) {
   router.query("GET /stretches/:id/sign-offs", list_sign_offs)
   router.with(workload.report_options, long => {
     long.change_after("POST /stretches/:id/sign-offs", approve, add_sign_off)
+    long.read("GET /sign-offs/:id", show_sign_off)
   })
+
+  router.change("POST /sign-offs/:id/withdrawal", withdraw_sign_off)
 }
 
 data SignOff is Json, Row {
@@ -39,7 +42,12 @@ data SignOff is Json, Row {
 SignOff is row_ids.Searchable { skip entry }
 
 // The report is kept as text, so that it reads the same whatever later reports come to have.
-data SignOffInFull is Json { sign_off: format.Flat<SignOff>, report: RawJson }
+data SignOffInFull is Json {
+  sign_off: format.Flat<SignOff>,
+  standing: format.Flat<Standing>,
+  report: RawJson,
+}
+
 SignOffInFull is row_ids.Searchable { skip report }
 
 data NewSignOff is Json { day: Date, note: Remark }
@@ -47,6 +55,20 @@ data NewSignOff is Json { day: Date, note: Remark }
 fn list_sign_offs(_: Reader, edit tx: Tx, id: Int, paging: Paging) -> Page<SignOff> {
   _ = stretches.find(edit tx, id)
   tx.page<SignOff>(access.sign_offs().where("stretch_id = {id}"), "day, id", paging.page())
+}
+
+data Saved is Row { sign_off: SignOff, report: json.AsText<RawJson> }
+
+fn show_sign_off(_: Reader, id: Int, as_of: AsOf) -> SignOffInFull {
+  workload.in_turn(tx => {
+    Saved { sign_off, report } = error.found(tx.find<Saved>(access.sign_offs(), id))
+    standing = standings.of_sign_off(edit tx, id, as_of.day())
+    SignOffInFull {
+      sign_off: format.Flat(sign_off),
+      standing: format.Flat(standing),
+      report: report.value,
+    }
+  })
 }
 
 data Approved { new: NewSignOff, report: StretchReport }
@@ -111,5 +133,10 @@ fn add_sign_off(engineer: Engineer, edit tx: Tx, approved: Approved) -> Created<
         {waiting_days}, {max_gap_days}, {window_days}, {max_movement}, {max_difference})
     returning *
     """))
-  Created(SignOffInFull { sign_off: format.Flat(added), report: saved })
+  standing = format.Flat(Standing.of([]))
+  Created(SignOffInFull { sign_off: format.Flat(added), standing, report: saved })
+}
+
+fn withdraw_sign_off(engineer: Engineer, edit tx: Tx, id: Int, withdrawal: Withdrawal) {
+  entries.withdraw(edit tx, access.sign_offs_for(engineer), id, engineer.account_id, withdrawal)
 }

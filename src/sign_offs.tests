@@ -158,3 +158,142 @@ test "the database lets nothing that a sign-off saved be changed or deleted" {
     expect is_refused("update sign_off set withdrawn_because = 'another slip'")
   })
 }
+
+// Returns the first sign-off's status on a day, or else its lapses.
+fn status_on(crew: Site, number: Int) -> Text {
+  query = if number == 100 { "" } else { "?on={day(number)}" }
+  reply = crew.manager.get("/sign-offs/1{query}")
+  lapses = List.filled_by(Size(reply.int_at("lapses.size")), i => {
+    "{reply.text_at("lapses.{i}.reason")} {reply.json_at("lapses.{i}.pier_ids")}"
+  })
+
+  expect (reply.text_at("status") == "lapsed") == not lapses.is_empty()
+  if lapses.is_empty() { reply.text_at("status") } else { lapses.join("; ") }
+}
+
+test "a sign-off reads back as it was signed, on any day from its own until today" {
+  with_server(() => {
+    crew = settled_site()
+    signed = crew.sign_off(1, day(70))
+    expect hire("viewer").get("/sign-offs/1").body == signed.body
+    expect status_on(crew, 70) == "stands" and status_on(crew, 100) == "stands"
+    for number in [69, 101] {
+      expect crew.manager.get("/sign-offs/1?on={day(number)}").status() == 400
+    }
+
+    expect crew.manager.get("/sign-offs/2").status() == 404
+  })
+}
+
+test "a new load lapses a sign-off from its day, until it's withdrawn" {
+  with_server(() => {
+    crew = signed_site()
+    load = crew.load(2, day(85)).int_at("id")
+    expect status_on(crew, 84) == "stands"
+    expect status_on(crew, 85) == "new_load [2]" and status_on(crew, 100) == "new_load [2]"
+    expect crew.sign_off(1, day(70)).status() == 409
+    _ = crew.manager.post("/loads/{load}/withdrawal", `{"reason":"wrong pier"}`)
+    expect status_on(crew, 100) == "stands"
+  })
+}
+
+test "a late correction undermines a sign-off, whatever the tolerances have become" {
+  with_server(() => {
+    crew = signed_site()
+    saved = crew.manager.get("/sign-offs/1").json_at("report")
+    _ = crew.correct(1, day(65), -101)
+    for number in [90, 100] { read(crew, [1, 2, 3], number, 100_000) }
+    expect crew.manager.get("/stretches/1/report").json_at("stretch.is_ready") == "true"
+    expect status_on(crew, 100) == "basis_changed [1,2]"
+
+    looser = `{"criteria":{"max_movement":500,"max_difference":500}}`
+    expect crew.engineer.patch("/viaducts/1", looser).status() == 200
+    expect status_on(crew, 100) == "basis_changed [1,2]"
+
+    reply = crew.manager.get("/sign-offs/1")
+    expect reply.json_at("report") == saved and reply.json_at("report.stretch.is_ready") == "true"
+    expect reply.int_at("report.piers.0.settlement") == 0
+    expect reply.int_at("report.criteria.max_movement") == 100
+    expect reply.int_at("report.criteria.max_difference") == 50
+  })
+}
+
+test "piers that have moved too far lapse a sign-off, even once they've come back" {
+  with_server(() => {
+    crew = signed_site()
+    for (number, height) in [(90, 99_900), (95, 99_899), (100, 100_000)] {
+      read(crew, [1, 2, 3], number, height)
+    }
+
+    expect status_on(crew, 94) == "stands"
+    expect status_on(crew, 95) == "moved [1,2]" and status_on(crew, 100) == "moved [1,2]"
+  })
+}
+
+test "a pier beyond the end that sinks unevenly lapses a sign-off" {
+  with_server(() => {
+    crew = signed_site()
+    for (number, height) in [(90, 99_950), (100, 99_949)] {
+      read(crew, [1, 2], number, 100_000)
+      read(crew, [3], number, height)
+    }
+
+    expect status_on(crew, 99) == "stands" and status_on(crew, 100) == "uneven [2,3]"
+    _ = crew.load(1, day(95))
+    expect status_on(crew, 100) == "new_load [1]; uneven [2,3]"
+  })
+}
+
+test "a blind join lapses a sign-off, until the old marker's last reading is entered" {
+  with_server(() => {
+    crew = signed_site()
+    _ = crew.read(crew.add_marker(1, "B"), day(90), 140_000)
+    expect status_on(crew, 100) == "not_watched [1]"
+    read(crew, [1], 90, 100_000)
+    expect status_on(crew, 100) == "stands"
+  })
+}
+
+test "a sign-off lapses if its piers change, but not if the waiting period does" {
+  with_server(() => {
+    crew = signed_site()
+    added = crew.add_pier("P4", 15_000)
+    expect status_on(crew, 100) == "piers_changed [4]"
+    _ = crew.engineer.delete("/piers/{added}")
+    expect status_on(crew, 100) == "stands"
+
+    _ = crew.engineer.patch("/viaducts/1", `{"criteria":{"waiting_days":200}}`)
+    expect crew.manager.get("/stretches/1/report").json_at("stretch.is_ready") == "false"
+    expect status_on(crew, 100) == "stands"
+  })
+}
+
+test "a sign-off keeps each pier's own waiting period, and notices one that's moved out" {
+  with_server(() => {
+    crew = settled_site()
+    _ = crew.engineer.patch("/piers/3", `{"chainage_mm":15000,"waiting_days":30}`)
+    _ = crew.load(3, day(40))
+    expect crew.sign_off(1, day(70)).status() == 201
+    _ = crew.engineer.patch("/piers/3", `{"waiting_days":null}`)
+    expect status_on(crew, 100) == "stands"
+    _ = crew.load(2, day(40))
+    expect status_on(crew, 100) == "basis_changed [2]"
+    _ = crew.engineer.patch("/piers/3", `{"chainage_mm":60000}`)
+    expect status_on(crew, 100) == "piers_changed [3]"
+  })
+}
+
+test "a sign-off is withdrawn once, for every day, and still keeps its stretch" {
+  with_server(() => {
+    crew = signed_site()
+    _ = crew.load(2, day(85))
+    statuses = tasks.map_index(3, _ => {
+      crew.engineer.post("/sign-offs/1/withdrawal", `{"reason":"wrong stretch"}`).status()
+    })
+
+    expect statuses.sorted() == [204, 409, 409]
+    expect status_on(crew, 70) == "withdrawn" and status_on(crew, 100) == "withdrawn"
+    expect crew.manager.get("/sign-offs/1").text_at("entry.withdrawn_because") == "wrong stretch"
+    expect crew.engineer.delete("/stretches/1").status() == 409
+  })
+}
