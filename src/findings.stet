@@ -3,7 +3,7 @@ import json { Json }
 import time { Date, DayNumber }
 import server/db { Tx }
 import ./criteria { Criteria }
-import ./history
+import ./history { History }
 import ./neighbors { Verdict }
 import ./piers { Pier }
 import ./qualification { Hold }
@@ -86,10 +86,17 @@ pub spec fn is_about_pair(
       == neighbors.compare(first, second, criteria, today).earliest_day
 }
 
-// `line` is a row of neighboring piers, in order.
-pub fn examine(edit tx: Tx, line: [Pier], criteria: Criteria, on: Date) -> Findings {
+// `line` is a row of neighboring piers, in order. `visit` is shown each one's history in passing.
+pub fn examine(
+  edit tx: Tx,
+  line: [Pier],
+  criteria: Criteria,
+  on: Date,
+  visit: fn(Frozen<History>),
+) -> Findings {
   var found = Findings { criteria, on }
   history.read_along(edit tx, line, on, (pier, past) => {
+    visit(past)
     found.add(pier, past.points, past.loaded_by(on.day_number()).map(day => date_of(day)))
   })
 

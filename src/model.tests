@@ -61,7 +61,11 @@ pub data StretchLine is Json {
   earliest_date: Date,
   held_by_piers: List<Int>,
   held_by_pairs: List<[Int; 2]>,
+  sign_off: SignOffLine? = none,
 }
+
+pub data LapseLine is Json { reason: Text, pier_ids: List<Int> }
+pub data SignOffLine is Json { id: Int, day: Date, status: Text, lapses: List<LapseLine> }
 
 pub data Report { piers: List<PierLine>, pairs: List<PairLine>, stretches: List<StretchLine> }
 

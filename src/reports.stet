@@ -14,6 +14,7 @@ import ./history
 import ./piers { Pier }
 import ./readiness { Readiness }
 import ./settlement
+import ./standings { SignOffFinding }
 import ./stretches { Stretch }
 import ./viaducts
 import ./workload
@@ -67,20 +68,41 @@ data PierReport is Json { on: Date, criteria: Criteria, pier: PierFinding }
 fn report_on_pier(_: Reader, edit tx: Tx, id: Int, as_of: AsOf) -> PierReport {
   pier = piers.find(edit tx, id)
   (on, criteria) = (as_of.day(), viaducts.find(edit tx, pier.viaduct_id).criteria)
-  PierReport { on, criteria, pier: findings.examine(edit tx, [pier], criteria, on).piers[0] }
+  found = findings.examine(edit tx, [pier], criteria, on, _ => {})
+  PierReport { on, criteria, pier: found.piers[0] }
 }
 
-pub data StretchFinding is Json { stretch_id: Int, name: Text, readiness: format.Flat<Readiness> }
+pub data StretchFinding {
+  stretch_id: Int,
+  name: Text,
+  readiness: format.Flat<Readiness>,
+  sign_off: SignOffFinding?,
+}
 
-// `found` is what was found for `line`.
-fn examine_stretch(stretch: Stretch, line: [Pier], found: Findings) -> StretchFinding {
-  workload.give_way()
-  (first, last) = stretch.ends_in(line)
-  StretchFinding {
-    stretch_id: stretch.id.value,
-    name: stretch.name,
-    readiness: format.Flat(readiness.of_stretch(found, first, last)),
-  }
+pub StretchFinding is Json { writes_null = true }
+
+// `line` is a row of neighbors that takes in these stretches, and any pier beyond their ends.
+fn examine(
+  edit tx: Tx,
+  wanted: [Stretch],
+  line: [Pier],
+  criteria: Criteria,
+  on: Date,
+) -> (Findings, List<StretchFinding>) {
+  var sign_offs = standings.latest(edit tx, wanted, line, on)
+  found = findings.examine(edit tx, line, criteria, on, past => sign_offs.add(past))
+  of_stretches = wanted.map(stretch => {
+    workload.give_way()
+    (first, last) = stretch.ends_in(line)
+    StretchFinding {
+      stretch_id: stretch.id.value,
+      name: stretch.name,
+      readiness: format.Flat(readiness.of_stretch(found, first, last)),
+      sign_off: sign_offs.of_stretch(stretch.id.value),
+    }
+  })
+
+  (found, of_stretches)
 }
 
 pub data StretchReport is Json {
@@ -103,11 +125,11 @@ pub fn stretch_report(edit tx: Tx, stretch: Stretch, on: Date) -> StretchReport 
   viaduct = piers.along(edit tx, stretch.viaduct_id)
   line = stretch.with_neighbors_in(viaduct)
   (first, last) = stretch.ends_in(line)
-  found = findings.examine(edit tx, line, criteria, on)
+  (found, of_stretches) = examine(edit tx, [stretch], line, criteria, on)
   StretchReport {
     on,
     criteria,
-    stretch: examine_stretch(stretch, line, found),
+    stretch: of_stretches[0],
     neighbors: found.pairs,
     piers: found.piers[first..last + 1],
   }
@@ -128,12 +150,11 @@ fn report_on_viaduct(_: Reader, id: Int, as_of: AsOf) -> ViaductReport {
 fn viaduct_report(edit tx: Tx, id: Int, as_of: AsOf) -> ViaductReport {
   (on, criteria) = (as_of.day(), viaducts.find(edit tx, id).criteria)
   line = piers.along(edit tx, id)
-  found = findings.examine(edit tx, line, criteria, on)
+  (found, of_stretches) = examine(edit tx, stretches.of_viaduct(edit tx, id), line, criteria, on)
   ViaductReport {
     on,
     criteria,
-    stretches: stretches.of_viaduct(edit tx, id)
-      .map(stretch => examine_stretch(stretch, line, found)),
+    stretches: of_stretches,
     uneven_neighbors: found.pairs.filter(pair => pair.verdict == :uneven),
     piers: found.piers,
   }

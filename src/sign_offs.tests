@@ -2,6 +2,7 @@ import keys { KeyChecks }
 import tasks
 import server/scenarios
 import server/test_db
+import ./model { SignOffLine }
 import ./site { Site, hire, is_refused, march_1, with_server }
 
 with scenarios, Keys, KeyChecks = site.test_keys()
@@ -159,7 +160,14 @@ test "the database lets nothing that a sign-off saved be changed or deleted" {
   })
 }
 
-// Returns the first sign-off's status on a day, or else its lapses.
+// Returns the sign-off that the stretch's report shows, which its viaduct's has to show too.
+fn reported(crew: Site, query: Str = "") -> SignOffLine? {
+  own = crew.manager.get("/stretches/1/report{query}").json_at("stretch.sign_off")
+  expect crew.manager.get("/viaducts/1/report{query}").json_at("stretches.0.sign_off") == own
+  json.decode_strict<SignOffLine?>(own)
+}
+
+// Returns the only sign-off's status on a day, or else its lapses. The reports have to agree.
 fn status_on(crew: Site, number: Int) -> Text {
   query = if number == 100 { "" } else { "?on={day(number)}" }
   reply = crew.manager.get("/sign-offs/1{query}")
@@ -167,6 +175,7 @@ fn status_on(crew: Site, number: Int) -> Text {
     "{reply.text_at("lapses.{i}.reason")} {reply.json_at("lapses.{i}.pier_ids")}"
   })
 
+  expect reported(crew, query) == json.decode<SignOffLine>(reply.body)
   expect (reply.text_at("status") == "lapsed") == not lapses.is_empty()
   if lapses.is_empty() { reply.text_at("status") } else { lapses.join("; ") }
 }
@@ -295,5 +304,37 @@ test "a sign-off is withdrawn once, for every day, and still keeps its stretch" 
     expect status_on(crew, 70) == "withdrawn" and status_on(crew, 100) == "withdrawn"
     expect crew.manager.get("/sign-offs/1").text_at("entry.withdrawn_because") == "wrong stretch"
     expect crew.engineer.delete("/stretches/1").status() == 409
+  })
+}
+
+test "reports show a sign-off from its day on, and are otherwise as they were" {
+  with_server(() => {
+    crew = settled_site()
+    was = crew.manager.get("/viaducts/1/report").body
+    _ = crew.sign_off(1, day(70))
+    expect reported(crew, "?on={day(69)}") is none
+    shown = `"sign_off":{"id":1,"day":"2027-01-30","status":"stands","lapses":[]}`
+    expect was.contains(`"sign_off":null`)
+    expect crew.manager.get("/viaducts/1/report").body == was.replace(`"sign_off":null`, shown)
+  })
+}
+
+test "reports show the last sign-off that was entered, even if it's older or withdrawn" {
+  with_server(() => {
+    crew = signed_site()
+    expect crew.sign_off(1, day(60)).status() == 201
+    expect reported(crew) == SignOffLine { id: 2, day: day(60), status: "stands", lapses: [] }
+
+    for status in [204, 409] {
+      expect crew.engineer.post("/sign-offs/2/withdrawal", `{"reason":"a slip"}`).status() == status
+    }
+
+    expect reported(crew) == SignOffLine { id: 2, day: day(60), status: "withdrawn", lapses: [] }
+    expect crew.manager.get("/sign-offs/1").text_at("status") == "stands"
+
+    page = crew.manager.get("/stretches/1/sign-offs?limit=1")
+    rest = crew.manager.get("/stretches/1/sign-offs?after={page.text_at("next").percent_encode()}")
+    expect count_sign_offs(crew) == 2
+    expect page.int_at("items.0.id") == 2 and rest.int_at("items.0.id") == 1
   })
 }

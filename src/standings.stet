@@ -1,16 +1,18 @@
 // Applies the rules on lapses to what's on record.
 import error
+import format
 import json { Json }
 import sql { Row }
 import time { Date }
 import server/db { Tx }
 import ./access
 import ./criteria { Criteria }
-import ./history
+import ./history { History }
 import ./lapses { Lapse, Review, Terms }
 import ./piers { Pier }
 import ./stretches { Stretch }
 import ./units { Days }
+import ./workload
 
 pub type Status = stands | lapsed | withdrawn
 
@@ -65,4 +67,54 @@ pub fn lapses_on(edit tx: Tx, stretch: Stretch, take terms: Terms, on: Date) -> 
   var review = start_review(terms, stretch, line, on)
   history.read_along(edit tx, line, on, (_, past) => review.add(past))
   review.lapses()
+}
+
+// ## In a report
+
+pub data SignOffFinding is Json { id: Int, day: Date, standing: format.Flat<Standing> }
+
+// One that was withdrawn has no review.
+data Pending { id: Int, day: Date, review: Review? }
+
+// The sign-offs that a report shows. They're all reviewed in its one pass along the piers, so no
+// reading is fetched again, however the stretches overlap.
+pub type Latest { by_stretch: Map<Int, Pending> }
+
+// Finds the last that was entered for each of these stretches, of those dated on or before `on`.
+pub fn latest(edit tx: Tx, wanted: [Stretch], line: [Pier], on: Date) -> Latest {
+  ids = wanted.map(stretch => stretch.id.value)
+  rows = tx.all<Signed>("""
+    select distinct on (stretch_id) id, stretch_id, day, withdrawn_at, pier_ids, pier_waiting_days,
+      waiting_days, max_gap_days, window_days, max_movement, max_difference
+    from {access.sign_offs()} where stretch_id = any({ids}) and day <= {on}
+    order by stretch_id, id desc
+    """)
+
+  var by_stretch = Map<Int, Pending>()
+  for signed in rows {
+    workload.give_way()
+    stretch = wanted[ids.find(signed.stretch_id) else panic("only these were asked for")]
+    review = if signed.withdrawn_at is none {
+      start_review(signed.terms(), stretch, line, on)
+    } else {
+      none
+    }
+
+    by_stretch[signed.stretch_id] = Pending { id: signed.id, day: signed.day, review }
+  }
+
+  Latest { by_stretch }
+}
+
+// Call this with the history of each pier of the line, in order.
+pub fn Latest.add(edit self, past: Frozen<History>) {
+  for _, edit pending in @by_stretch {
+    if edit pending.review is some(review) { review.add(past) }
+  }
+}
+
+pub fn Latest.of_stretch(self, stretch_id: Int) -> SignOffFinding? {
+  pending = try @by_stretch.get(stretch_id)
+  standing = pending.review.map(review => Standing.of(review.lapses())) else Standing.withdrawn()
+  SignOffFinding { id: pending.id, day: pending.day, standing: format.Flat(standing) }
 }
