@@ -2,8 +2,10 @@
 // ties are common, and a month has time for piers to qualify and to be held back again.
 import json
 import random { Rng }
+import server/db { Db }
 import server/scenarios { TestClient }
-import ./model { Correction, Diary, Load, Pier, Reading, Rules }
+import server/test_db
+import ./model { Correction, Diary, Load, Pier, Reading, Rules, SignOff }
 import ./site { Site, march_1, viaduct_json }
 
 pub const first_day = -27
@@ -18,19 +20,37 @@ pub fn draw(seed: u64) -> Diary {
     }
   }
 
-  rules = Rules {
+  rules = draw_rules(edit rng)
+
+  // Ids aren't in order of chainage.
+  var piers = [1, 2, 3, 4].map(id => draw_pier(edit rng, id, corrections))
+  rng.shuffle(edit piers)
+  stretches = [(0, 0), (1, 1), (3, 3), (2, 1), (rng.below(4), rng.below(4))]
+  var diary = Diary { rules, piers, corrections, stretches: copy stretches[..] }
+  for _ in 0..8 { diary.sign_offs.push(draw_sign_off(edit rng, diary)) }
+  diary
+}
+
+fn draw_rules(edit rng: Rng) -> Rules {
+  Rules {
     waiting_days: rng.between(2, 8),
     max_gap_days: rng.between(2, 6),
     window_days: rng.between(1, 5),
     max_movement: rng.between(0, 8),
     max_difference: rng.between(0, 4),
   }
+}
 
-  // Ids aren't in order of chainage.
-  var piers = [1, 2, 3, 4].map(id => draw_pier(edit rng, id, corrections))
-  rng.shuffle(edit piers)
-  stretches = [(0, 0), (1, 1), (3, 3), (2, 1), (rng.below(4), rng.below(4))]
-  Diary { rules, piers, corrections, stretches: copy stretches[..] }
+// It was signed under other criteria, and perhaps on entries or piers that have changed since.
+fn draw_sign_off(edit rng: Rng, diary: Diary) -> SignOff {
+  (stretch_id, rules) = (rng.between(1, diary.stretches.size), draw_rules(edit rng))
+  tries = rng.sample(range_days(), 3).map(day => diary.proposed(stretch_id, day, rules))
+  var signed =
+    copy (tries.first_where(each => diary.lapses(each, each.day).is_empty()) else tries[0])
+  if rng.chance(0.1) { signed.waiting_days[rng.between(1, 5)] = rng.between(1, 12) }
+  if rng.chance(0.1) { _ = signed.waiting_days.swap_remove(rng.between(1, 4)) }
+  signed.is_withdrawn = rng.chance(0.1)
+  signed
 }
 
 fn range_days() -> List<Int> { List.filled_by(1 - first_day, i => first_day + i) }
@@ -95,6 +115,11 @@ pub fn enter(diary: Diary) -> Site {
     expect crew.add_stretch("S{i + 1}", diary.piers[from].id, diary.piers[to].id).status() == 201
   }
 
+  for i, signed in diary.sign_offs {
+    insert_sign_off(signed)
+    if signed.is_withdrawn { withdraw(crew.engineer, "sign-offs", i + 1) }
+  }
+
   // A pier of another viaduct is nobody's neighbor, whatever its chainage.
   _ = crew.engineer.post("/viaducts", viaduct_json("South"))
   expect crew.engineer.post("/viaducts/2/piers", `{"name":"Q","chainage_mm":40000}`).status() == 201
@@ -116,6 +141,22 @@ fn enter_pier(crew: Site, pier: Pier) {
   for each in pier.loads {
     id = crew.load(pier.id, march_1(each.day)).int_at("id")
     if not each.stands { withdraw(crew.manager, "loads", id) }
+  }
+}
+
+// The route would refuse most of these, since they've lapsed by today.
+fn insert_sign_off(signed: SignOff) {
+  Rules { waiting_days, max_gap_days, window_days, max_movement, max_difference } = signed.rules
+  with db.Pool = db.new_pool(), Db = test_db.of_scene() {
+    _ = db.execute(db.unchecked("""
+      insert into sign_off
+        (stretch_id, day, note, report, recorded_by, pier_ids, pier_waiting_days,
+          waiting_days, max_gap_days, window_days, max_movement, max_difference)
+      values
+        ({signed.stretch_id}, {march_1(signed.day)}, 'drawn', 'null', 2,
+          {signed.waiting_days.keys()}::bigint[], {signed.waiting_days.values()}::bigint[],
+          {waiting_days}, {max_gap_days}, {window_days}, {max_movement}, {max_difference})
+      """))
   }
 }
 

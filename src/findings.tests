@@ -2,8 +2,10 @@
 import keys { KeyChecks }
 import server/scenarios
 import ./diaries { first_day }
-import ./model { Diary, PairLine, PierLine, Report, Rules, StretchLine }
+import ./lapses { Reason }
+import ./model { Diary, PairLine, PierLine, Report, Rules, SignOffLine, StretchLine }
 import ./site { Site, march_1, with_server }
+import ./standings { Status }
 
 with scenarios, Keys, KeyChecks = site.test_keys()
 
@@ -69,6 +71,26 @@ fn check_settlement(crew: Site, diary: Diary, pier: model.Pier) {
   }
 }
 
+// Whatever the model says, a sign-off that has lapsed doesn't stand on any later day.
+fn check_sign_off(crew: Site, diary: Diary, id: Int) {
+  var has_lapsed = false
+  for on in diary.sign_offs[id - 1].day..=0 {
+    found = json.decode<SignOffLine>(crew.engineer.get("/sign-offs/{id}?on={march_1(on)}").body)
+    expect found == diary.sign_off_line(id, on)
+    expect not (has_lapsed and found.status == "stands")
+    has_lapsed = found.status == "lapsed"
+  }
+}
+
+fn check_signing(crew: Site, diary: Diary, stretch_id: Int, day: Int) {
+  would_stand = diary.lapses(diary.proposed(stretch_id, day, diary.rules), 0).is_empty()
+  reply = crew.sign_off(stretch_id, march_1(day))
+  expect reply.status() == if would_stand { 201 } else { 409 }
+  if would_stand {
+    expect crew.engineer.get("/sign-offs/{reply.int_at("id")}").text_at("status") == "stands"
+  }
+}
+
 fn check_history(seed: u64) {
   with_server(() => {
     diary = diaries.draw(seed)
@@ -86,6 +108,11 @@ fn check_history(seed: u64) {
       }
 
       earlier.push(report)
+    }
+
+    for id in 1..=diary.sign_offs.size { check_sign_off(crew, diary, id) }
+    for stretch_id in 1..=diary.stretches.size {
+      for day in [-5, -2, 0] { check_signing(crew, diary, stretch_id, day) }
     }
   })
 }
@@ -123,4 +150,27 @@ test "the chosen histories have every hold, every verdict and every state of a s
   expect Hold.all.all(hold => seen.has(hold.name))
   expect Verdict.all.all(verdict => seen.has(verdict.name))
   expect seen.has("ready") and seen.has("held from outside")
+}
+
+test "the chosen histories have every status of a sign-off, and every reason for a lapse" {
+  var seen = Set<Text>()
+  for seed in chosen_seeds {
+    diary = diaries.draw(seed)
+    for i, signed in diary.sign_offs {
+      for on in signed.day..=0 {
+        line = diary.sign_off_line(i + 1, on)
+        seen.add(line.status)
+        seen.extend(line.lapses.map(lapse => lapse.reason))
+      }
+    }
+
+    for stretch_id in 1..=diary.stretches.size {
+      if diary.lapses(diary.proposed(stretch_id, -2, diary.rules), 0).is_empty() {
+        seen.add("can be signed")
+      }
+    }
+  }
+
+  expect Status.all.all(status => seen.has(status.name)) and seen.has("can be signed")
+  expect Reason.all.all(reason => seen.has(reason.name))
 }

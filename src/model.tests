@@ -20,12 +20,22 @@ pub data Reading { marker: Int, reference: Int, day: Int, height: Int, stands: B
 pub data Load { day: Int, stands: Bool }
 pub data Pier { id: Int, waiting_days: Int?, readings: List<Reading>, loads: List<Load> }
 
+// `waiting_days` has the period of each pier that was signed for, by its id.
+pub data SignOff {
+  stretch_id: Int,
+  day: Int,
+  rules: Rules,
+  waiting_days: Map<Int, Int>,
+  is_withdrawn: Bool = false,
+}
+
 // `piers` is in order of chainage, and a stretch is the positions of its ends there.
 pub data Diary {
   rules: Rules,
   piers: List<Pier>,
   corrections: List<Correction>,
   stretches: List<(Int, Int)>,
+  sign_offs: List<SignOff> = [],
 }
 
 // ## What's reported
@@ -79,7 +89,9 @@ pub fn Diary.report(self, on: Int) -> Report {
   }
 
   for i, (from, to) in @stretches {
-    stretches.push(stretch_line(i + 1, piers[min(from, to)..max(from, to) + 1], pairs))
+    line = stretch_line(i + 1, piers[min(from, to)..max(from, to) + 1], pairs)
+    last = @sign_offs.find_last_where(each => each.stretch_id == i + 1 and each.day <= on)
+    stretches.push(StretchLine { ..line, sign_off: last.map(at => @sign_off_line(at + 1, on)) })
   }
 
   Report { piers, pairs, stretches }
@@ -221,15 +233,19 @@ fn Pair.days(self) -> List<Int> {
   Set.of((@first + @second).map(visit => visit.day)).keys().sorted()
 }
 
+fn Pair.apart(self) -> List<Visit> {
+  @days().filter(day => @covers(day, day)).map(day => {
+    Visit { day, sunk: sunk_on(@first, day) - sunk_on(@second, day), is_blind: false }
+  })
+}
+
 fn is_within(apart: [Visit], from: Int, to: Int, rules: Rules) -> Bool {
   (spread(apart.filter(each => from <= each.day <= to)) else 0) <= rules.max_difference
 }
 
 fn Pair.line(self, first: PierLine, second: PierLine, on: Int) -> PairLine {
-  days = @days().filter(day => @covers(day, day))
-  apart = days.map(day => {
-    Visit { day, sunk: sunk_on(@first, day) - sunk_on(@second, day), is_blind: false }
-  })
+  apart = @apart()
+  days = apart.map(each => each.day)
 
   // Every day's window is tried, and every span that both records cover.
   var last_steady: Int? = none, last_uneven: Int? = none, uneven_window = List<Visit>()
@@ -301,4 +317,88 @@ fn stretch_line(id: Int, piers: [PierLine], all_pairs: [PairLine]) -> StretchLin
     held_by_piers: piers.filter(pier => not pier.qualifies).map(pier => pier.pier_id),
     held_by_pairs: pairs.filter(pair => pair.verdict != "even").map(pair => pair.pier_ids),
   }
+}
+
+// ## Sign-offs
+
+pub fn Diary.piers_of(self, stretch_id: Int) -> [Pier] {
+  (from, to) = @stretches[stretch_id - 1]
+  @piers[min(from, to)..max(from, to) + 1]
+}
+
+// Returns what an engineer would sign, if these were the viaduct's rules.
+pub fn Diary.proposed(self, stretch_id: Int, day: Int, rules: Rules) -> SignOff {
+  waiting_days =
+    Map.of(@piers_of(stretch_id), pier => (pier.id, pier.waiting_days else rules.waiting_days))
+  SignOff { stretch_id, day, rules, waiting_days }
+}
+
+pub fn Diary.sign_off_line(self, id: Int, on: Int) -> SignOffLine {
+  signed = @sign_offs[id - 1]
+  day = march_1(signed.day)
+  if signed.is_withdrawn {
+    return SignOffLine { id, day, status: "withdrawn", lapses: [] }
+  }
+
+  lapses = @lapses(signed, on)
+  SignOffLine { id, day, status: if lapses.is_empty() { "stands" } else { "lapsed" }, lapses }
+}
+
+pub fn Diary.lapses(self, signed: SignOff, on: Int) -> List<LapseLine> {
+  SignOff { stretch_id, day, rules, waiting_days, .. } = signed
+  own = @piers_of(stretch_id)
+  ids = own.map(pier => pier.id)
+  changed = (ids + waiting_days.keys()).filter(id => ids.has(id) != waiting_days.has(id))
+  if not changed.is_empty() {
+    return [LapseLine { reason: "piers_changed", pier_ids: changed.sorted() }]
+  }
+
+  var as_signed = Diary { ..copy self, rules, sign_offs: [] }
+  for edit pier in as_signed.piers { pier.waiting_days = waiting_days.get(pier.id) }
+  basis = as_signed.report(day).stretches[stretch_id - 1]
+
+  var named = List<(Str, Int)>()
+  for id in basis.held_by_piers { named.push(("basis_changed", id)) }
+  for pair in basis.held_by_pairs {
+    for id in pair { named.push(("basis_changed", id)) }
+  }
+
+  for pier in own {
+    if pier.loads.any(load => load.stands and day < load.day <= on) {
+      named.push(("new_load", pier.id))
+    }
+
+    visits = @visits(pier, on)
+    is_overdue = visits.last() is some(last) and on - last.day > rules.max_gap_days
+    is_broken = any i in 1..visits.size {
+      visits[i].day > day and not covers(visits, visits[i - 1].day, visits[i].day, rules)
+    }
+
+    if is_overdue or is_broken { named.push(("not_watched", pier.id)) }
+    from = last_read(visits, day) else day
+    if (spread(visits.filter(each => each.day >= from)) else 0) > rules.max_movement {
+      named.push(("moved", pier.id))
+    }
+  }
+
+  for i in 1..@piers.size {
+    both = @piers[i - 1..i + 1]
+    if not both.any(pier => ids.has(pier.id)) { continue }
+    pair = Pair { first: @visits(both[0], on), second: @visits(both[1], on), rules }
+    from = [pair.first, pair.second].filter_map(visits => last_read(visits, day)).min() else day
+    if not is_within(pair.apart(), from, on, rules) {
+      for pier in both { named.push(("uneven", pier.id)) }
+    }
+  }
+
+  ["basis_changed", "new_load", "not_watched", "moved", "uneven"]
+    .map(reason => {
+      pier_ids = @piers.map(pier => pier.id).filter(id => named.has((reason, id))).sorted()
+      LapseLine { reason, pier_ids }
+    })
+    .filter(lapse => not lapse.pier_ids.is_empty())
+}
+
+fn last_read(visits: [Visit], day: Int) -> Int? {
+  visits.last_where(visit => visit.day <= day)?.day
 }
