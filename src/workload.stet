@@ -7,8 +7,9 @@ import server/marks
 import server/slots
 
 // A route with its own time limit may compute for all of it, and `cpu` only limits how long it goes
-// without giving way. The longest such step is writing out the reply.
-pub const report_options = http.Options { time_limit: 2m, cpu: 2s }
+// without giving way. The longest such step is writing out the reply. The usual memory is too
+// little if hundreds of lapsed sign-offs each name thousands of piers.
+pub const report_options = http.Options { time_limit: 2m, cpu: 2s, memory: 1 << 30 }
 
 // This is well under the 16 connections that a server has to its database.
 const max_long_reports = 4

@@ -23,9 +23,10 @@ MISSED = 4321
 CROWD = 24
 
 
-def call(token, path, body=None):
+def call(token, path, body=None, method=None):
     request = urllib.request.Request(
         os.environ["URL"] + path,
+        method=method,
         data=None if body is None else json.dumps(body).encode(),
         headers={"authorization": f"Bearer {token}", "content-type": "application/json"},
     )
@@ -196,9 +197,14 @@ def main():
     check_many_stretches(token)
 
 
-server = subprocess.Popen([os.environ["PROGRAM"]], env={**os.environ, "ADMIN_TOKEN": ADMIN_TOKEN})
-try:
-    main()
-finally:
-    server.terminate()
-    server.wait()
+def with_server(run):
+    server = subprocess.Popen([os.environ["PROGRAM"]], env={**os.environ, "ADMIN_TOKEN": ADMIN_TOKEN})
+    try:
+        run()
+    finally:
+        server.terminate()
+        server.wait()
+
+
+if __name__ == "__main__":
+    with_server(main)

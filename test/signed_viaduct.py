@@ -1,0 +1,129 @@
+#!/usr/bin/env python3
+"""Signs off the piers of long_viaduct.py in stretches of ten and of a hundred, and then all at once.
+Their readings go up to yesterday here, since a sign-off has to stand today. Set COPIES to add that
+many more signed stretches that each take in the whole viaduct."""
+import concurrent.futures
+import datetime
+import json
+import os
+import subprocess
+import time
+import urllib.error
+
+import long_viaduct
+from long_viaduct import CROWD, PIERS, PSQL, call, days_on, hire
+
+COPIES = int(os.environ.get("COPIES", 5))
+long_viaduct.LAST_DAY = datetime.date.today() - datetime.timedelta(days=1)
+
+
+def timed(token, path):
+    started = time.monotonic()
+    reply = call(token, path)
+    print(f"{path}: {time.monotonic() - started:.2f} s")
+    return reply
+
+
+def add_stretch(token, name, first, last):
+    return call(token, "/viaducts/1/stretches", dict(name=name, from_pier_id=first, to_pier_id=last))["id"]
+
+
+def sign(token, stretch):
+    """Returns the sign-off's id, or why it was refused. Neighboring stretches get different days."""
+    try:
+        body = {"day": days_on(-(stretch % 30)), "note": "fit for track"}
+        return call(token, f"/stretches/{stretch}/sign-offs", body)["id"]
+    except urllib.error.HTTPError as refusal:
+        assert refusal.code == 409, refusal
+        return json.load(refusal)["code"]
+
+
+def sign_all(token, stretches):
+    started = time.monotonic()
+    with concurrent.futures.ThreadPoolExecutor(8) as pool:
+        answers = list(pool.map(lambda stretch: sign(token, stretch), stretches))
+    print(f"{len(answers)} signings: {time.monotonic() - started:.2f} s")
+    return answers
+
+
+def copy_sign_off(sign_off, stretches):
+    """Signing each would take seconds. The copies leave out the report, which no status depends on."""
+    same = """note, recorded_by, pier_ids, pier_waiting_days,
+      waiting_days, max_gap_days, window_days, max_movement, max_difference"""
+    script = f"""
+      insert into sign_off (stretch_id, day, report, {same})
+        select stretch, day - stretch % 7, 'null', {same}
+        from sign_off, unnest(array{stretches}::int[]) stretch where id = {sign_off};
+    """
+    subprocess.run(PSQL, input=script, text=True, check=True)
+
+
+def lapses_in(report):
+    signed = [each for each in report["stretches"] if each["sign_off"]]
+    lapsed = [each for each in signed if each["sign_off"]["status"] != "stands"]
+    return len(signed), {each["name"]: each["sign_off"]["lapses"] for each in lapsed}
+
+
+def check_signing_leaves_room(token, manager):
+    """A lock holds up more signings than the server has connections, and a load is still saved."""
+    with concurrent.futures.ThreadPoolExecutor(CROWD + 1) as pool:
+        with subprocess.Popen(PSQL, stdin=subprocess.PIPE, stdout=subprocess.PIPE, text=True) as holder:
+            print("begin; lock reading; select 'locked';", file=holder.stdin, flush=True)
+            assert holder.stdout.readline() == "locked\n"
+            signings = [pool.submit(sign, token, 2) for _ in range(CROWD)]
+            time.sleep(1)
+            load = {"day": days_on(1), "stage": "deck cast"}
+            pool.submit(call, manager, "/piers/1/loads", load).result(timeout=10)
+            assert not any(signing.done() for signing in signings)
+
+        assert len({signing.result() for signing in signings}) == CROWD
+
+
+def check_all_can_lapse(token):
+    """Every pier turns out to have been loaded a month ago, and again today."""
+    script = f"""
+      insert into pier_load (pier_id, day, stage, recorded_by)
+        select id, date '{days_on(1)}' - ago, 'deck cast', 1 from pier, unnest(array[0, 30]) ago;
+    """
+    subprocess.run(PSQL, input=script, text=True, check=True)
+    signed, lapsed = lapses_in(timed(token, "/viaducts/1/report"))
+    everyone = list(range(1, PIERS + 1))
+    assert signed == len(lapsed) == 540 + COPIES
+    assert lapsed["All"][-1] == {"reason": "new_load", "pier_ids": everyone}
+
+
+def main():
+    long_viaduct.wait_until_up()
+    token, surveyor = hire("engineer"), hire("surveyor")
+    criteria = dict(waiting_days=180, max_gap_days=14, window_days=28, max_movement=100, max_difference=50)
+    call(token, "/viaducts", {"name": "Danyang-Kunshan", "criteria": criteria})
+    long_viaduct.load_history()
+    tens = [add_stretch(token, f"T{n}", n * 10 - 9, n * 10) for n in range(1, PIERS // 10 + 1)]
+    timed(token, "/viaducts/1/report")
+
+    refused = [n for n, answer in enumerate(sign_all(token, tens), 1) if answer == "not_ready"]
+    assert refused == [5, 6, 124, 250, 251, 433], refused
+    refused = [n for n, answer in enumerate(sign_all(token, range(1, 51)), 1) if answer == "not_ready"]
+    assert refused == [1, 13, 25, 26, 44], refused
+    assert lapses_in(timed(token, "/viaducts/1/report")) == (539, {})
+
+    # Piers 600 to 605 are read from this point, which turns out to have sunk in the last week.
+    call(surveyor, "/references/100/corrections", {"day": days_on(0), "height": 500000 - 401})
+    end = [{"reason": "moved", "pier_ids": [600]}, {"reason": "uneven", "pier_ids": [599, 600]}]
+    start = [{"reason": "moved", "pier_ids": [601, 602, 603, 604, 605]}, {"reason": "uneven", "pier_ids": [605, 606]}]
+    found = lapses_in(timed(token, "/viaducts/1/report"))
+    assert found == (539, {"S6": end, "S7": start, "T60": end, "T61": start}), found
+
+    loose = dict(waiting_days=30, max_gap_days=30, max_movement=1000, max_difference=1000)
+    call(token, "/viaducts/1", {"criteria": loose}, "PATCH")
+    [whole] = sign_all(token, [add_stretch(token, "All", 1, PIERS)])
+    signed = timed(token, f"/sign-offs/{whole}")
+    assert signed["status"] == "stands" and len(signed["report"]["piers"]) == PIERS
+    copy_sign_off(whole, [add_stretch(token, f"All {n}", 1, PIERS) for n in range(COPIES)])
+    assert lapses_in(timed(token, "/viaducts/1/report")) == (540 + COPIES, found[1])
+
+    check_signing_leaves_room(token, hire("site_manager"))
+    check_all_can_lapse(token)
+
+
+long_viaduct.with_server(main)
