@@ -13,7 +13,20 @@ pub data History { pier_id: Int, points: List<Point>, loads: List<DayNumber> }
 
 // Returns the day of the pier's latest load on or before `day`.
 pub fn History.loaded_by(self, day: DayNumber) -> DayNumber? {
+  claim result == latest_load(@loads, day)
+
   @loads.filter(load => load <= day).max()
+}
+
+pub spec fn latest_load(loads: [DayNumber], day: Int) -> DayNumber? {
+  claim (result is none) == every load in loads { load > day }
+  claim if result is some(latest) {
+    latest <= day and loads.has(latest) and every load in loads { load <= latest or load > day }
+  }
+
+  last = loads.last() else return none
+  before = latest_load(loads[..loads.size - 1], day)
+  if last > day or (before is some(other) and other > last) { before } else { last }
 }
 
 // Piers are read this many at a time, so a long viaduct's readings needn't all fit in memory.
