@@ -1,13 +1,17 @@
 // Decides whether a sign-off still stands. Throughout, `terms.day` is the day that was signed for,
 // and a history goes up to `today`, which is the day of the report.
+part proofs/lapses
+
 import json { Json }
 import time { DayNumber }
 import ./criteria { Criteria }
 import ./differences { has_break_at, is_compared, sunk_on }
+import ./findings { Findings, Record }
 import ./history { History, latest_load }
 import ./neighbors
 import ./qualification
-import ./runs { is_in_order, is_steady }
+import ./readiness
+import ./runs { continues, is_in_order, is_steady }
 import ./settlement { Point }
 import ./units { Days }
 

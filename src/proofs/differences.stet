@@ -110,7 +110,13 @@ pub proof fn only_grows(
   }
 }
 
-proof fn past_is_kept(points: [Point], later: [Point], max_gap_days: Int, today: Int, day: Int) {
+pub proof fn past_is_kept(
+  points: [Point],
+  later: [Point],
+  max_gap_days: Int,
+  today: Int,
+  day: Int,
+) {
   require is_in_order(points), is_in_order(later), continues(later, points, today)
   require points.size > 0, day <= points[points.size - 1].day
 
