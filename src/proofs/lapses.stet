@@ -30,30 +30,13 @@ pub proof fn stands_only_if_ready(review: Review, found: Findings, first: Int, l
 
   claim readiness.of_stretch(found, first, last).is_ready
 
-  prove every i in first..=last { found.piers[i].qualifies } by {
-    prove pier_stands(review.row[i], review.terms, review.today)
-    prove findings.is_about_pier(found.piers[i], found.records[i], found.on)
-  }
+  prove every i in first..=last { found.piers[i].qualifies }
 
   prove every i in max(first - 1, 0)..min(last + 1, found.pairs.size) {
     found.pairs[i].verdict != :uneven
       and (found.pairs[i].verdict == :even or not (first <= i < last))
   } by {
     prove pair_stands(review.row[i], review.row[i + 1], review.terms)
-    prove allowed(
-      found.records[i].points,
-      found.records[i + 1].points,
-      first <= i < last,
-      review.terms.day,
-      found.criteria,
-    )
-    prove findings.is_about_pair(
-      found.pairs[i],
-      found.records[i].points,
-      found.records[i + 1].points,
-      found.criteria,
-      found.on,
-    )
   }
 }
 
@@ -117,9 +100,6 @@ proof fn pair_stood(
   require terms.day <= today, pair_stands(later_first, later_second, terms)
 
   claim pair_stands(first, second, terms)
-
-  day_is_kept(first, later_first, today, terms.day)
-  day_is_kept(second, later_second, today, terms.day)
 
   // Each day that was compared still is, and has the same difference.
   spec gap = terms.criteria.max_gap_days
