@@ -40,10 +40,11 @@ Each has the answer that the service gives today.
 - A pier can only be deleted while it has no marker or load, and isn't the end of a stretch.
 - A stretch can only be signed off for a day on which it's ready, and only if that sign-off would stand today. It may be signed off again, even for the same day. One that has ever been signed off can't be deleted.
 - A sign-off is judged by the criteria and waiting periods that it saved, and by today's piers and standing entries. So a withdrawal, a backdated entry or a change to the piers can make one that has lapsed stand again.
+- A signing is checked against what was on record when its turn came. An entry that arrives while it's being checked counts as coming after it, and may lapse it at once.
 - Signing changes no readiness, hold or earliest date.
 - A sign-off's note, like a withdrawal's reason, can't be all spaces. A stretch's sign-offs are listed by day, and then as they were entered.
 - A saved report is the one from just before the signing, so its `sign_off` is an earlier one, or null.
 - A height is within 10 km of the datum, a period is 1 to 3,650 days, a tolerance is at most 1 m, and a chainage is 0 to 10,000 km.
 - Account 1's only token is `ADMIN_TOKEN`, so asking to replace or revoke it gets 409. Change the setting instead.
-- A revoked token is refused from then on, but a request that it began up to about 3 s before may still be saved.
+- A revoked token is refused from then on, but a request that it began up to about 3 s before may still be saved. So may a signing that was waiting for its turn or being checked, which can take up to two minutes.
 - No role includes another, so the admin can't enter readings, loads or criteria.

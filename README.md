@@ -1,6 +1,6 @@
 # Waiting for Piers to Settle
 
-An HTTP service that decides when a viaduct's piers have been observed long enough under an unchanged load. It joins readings across replaced markers, and applies dated corrections to the reference points. It reports which stretches are ready for engineering review, which neighbors are sinking unevenly, and the earliest date that each could qualify. Its data is in Postgres 14 or later.
+An HTTP service that decides when a viaduct's piers have been observed long enough under an unchanged load. It joins readings across replaced markers, and applies dated corrections to the reference points. It reports which stretches are ready for engineering review, which neighbors are sinking unevenly, and the earliest date that each could qualify. An engineer can sign off a stretch, and it says when that lapses. Its data is in Postgres 14 or later.
 
 Heights, movements and tolerances are whole hundredths of a millimeter, so `100` is 1 mm. Dates are in China Standard Time. [NOTES.md](NOTES.md) has the choices that were made where the spec is silent.
 
@@ -57,6 +57,23 @@ Neighbors are piers that are next to each other by chainage. They're `uneven` on
 
 A stretch is ready when all of its piers qualify, all of the neighbors within it are even, and neither end is uneven against the pier beyond. An `earliest_date` is a best case, in which readings keep coming, no load changes and nothing moves any more.
 
+## Sign-offs
+
+An engineer signs off a stretch for a day, and that saves the stretch's whole `report` for the day. It gets 409 with the code `not_ready` unless the stretch is ready on that day, or `would_lapse` unless the sign-off would stand today.
+
+Its `status` on a report's day is `stands`, `lapsed` or `withdrawn`. It's judged by the criteria and waiting periods that it saved, and by today's piers and standing entries, up to the report's day. `lapses` has each `reason` that applies, in this order, with the `pier_ids` concerned. "That day" is the sign-off's.
+
+| A `reason` | Why |
+|-|-|
+| `piers_changed` | A pier has joined or left the stretch. Nothing else is then checked. |
+| `basis_changed` | The stretch is no longer ready on that day. |
+| `new_load` | One of its piers has a load dated after that day. |
+| `not_watched` | One of its piers is overdue, or has a long gap or a blind join that ends after that day. |
+| `moved` | A pier's highest and lowest positions are more than `max_movement` apart, from its last reading on or before that day onward. |
+| `uneven` | The highest and lowest differences of a pair, within the stretch or across an end, are more than `max_difference` apart. Every day on which they're compared counts, even either side of a gap or a blind join, from the earlier of their last readings on or before that day. |
+
+In a report, each stretch's `sign_off` is the last that was entered of those dated on or before the report's day, even if it was withdrawn, or else null.
+
 ## Routes
 
 Send `Authorization: Bearer TOKEN` and JSON. Any account may read everything, and a `viewer` can only read. A write may carry an `Idempotency-Key`, so that a retry is safe.
@@ -69,6 +86,8 @@ Send `Authorization: Bearer TOKEN` and JSON. Any account may read everything, an
 | | `POST /viaducts/:id/piers`, `PATCH /piers/:id` | `name`, `chainage_mm`, and optionally its own `waiting_days` |
 | | `POST /viaducts/:id/stretches` | `name`, `from_pier_id`, `to_pier_id` |
 | | `DELETE /piers/:id`, `DELETE /stretches/:id` | |
+| | `POST /stretches/:id/sign-offs` | `day`, `note` |
+| | `POST /sign-offs/:id/withdrawal` | `reason` |
 | `site_manager` | `POST /piers/:id/loads` | `day`, `stage` |
 | | `POST /loads/:id/withdrawal` | `reason` |
 | `surveyor` | `POST /references` | `name`, `height` |
@@ -85,9 +104,10 @@ Send `Authorization: Bearer TOKEN` and JSON. Any account may read everything, an
 | `GET /stretches/:id/report` | One stretch, its piers, and every pair of neighbors that touches it |
 | `GET /piers/:id/report` | One pier |
 | `GET /piers/:id/settlement` | Its corrected and joined record |
-| `GET /accounts`, `/viaducts`, `/references`, `/viaducts/:id/piers`, `/viaducts/:id/stretches`, `/references/:id/corrections`, `/piers/:id/markers`, `/piers/:id/readings`, `/piers/:id/loads` | What was entered, as `items`, up to 500 at a time. Pass a page's `next` as `?after=` |
+| `GET /sign-offs/:id` | All that it saved, any withdrawal, and its `status` and `lapses`. It takes `?on=` as a report does, but not before its own day |
+| `GET /accounts`, `/viaducts`, `/references`, `/viaducts/:id/piers`, `/viaducts/:id/stretches`, `/references/:id/corrections`, `/piers/:id/markers`, `/piers/:id/readings`, `/piers/:id/loads`, `/stretches/:id/sign-offs` | What was entered, as `items`, up to 500 at a time. Pass a page's `next` as `?after=` |
 
-A report is for today, or for an earlier day with `?on=2026-07-31`. On 5,000 piers with two years of weekly readings, a viaduct's takes about 1.5 s. With twenty years' it takes 13 s. A server works on four reports of viaducts or stretches at a time, so that they don't hold up its other requests. Another waits for up to a minute and then gets 503, and a report is given up after two.
+A report is for today, or for an earlier day with `?on=2026-07-31`. On 5,000 piers with two years of weekly readings, a viaduct's takes about 1.5 s. With twenty years' it takes 13 s. Signing those two years off in 500 stretches adds under a second, but if each of the 500 takes in all 5,000 piers, the report takes 30 s or more and about 400 MB. A server works on four reports of viaducts or stretches at a time, so that they don't hold up its other requests, and making or reading a sign-off counts as one. Another waits for up to a minute and then gets 503, and a report is given up after two.
 
 ## What's proved, and what's tested
 
@@ -100,15 +120,19 @@ A report is for today, or for an earlier day with `?on=2026-07-31`. On 5,000 pie
 - A pair's date is no later than the report's day, or the end of the first window that their records don't rule out, whichever is later.
 - Given the records and latest loads of a row of piers, a stretch is ready exactly as above. Its date is exactly the latest of its piers', its own pairs' and those of any uneven pair across an end.
 - No readings or loads that are dated after a report's day, on any marker, can beat one of its earliest dates. Before that date a pier can't qualify, a pair can't be even or stop being uneven, and a stretch can't be ready. This doesn't cover an entry that's dated on or before that day, a withdrawal, or a change to the criteria or the piers, any of which can bring a date forward.
+- Given a sign-off's terms, and the records and loads of a row of piers, it has no lapses exactly when none of the reasons above applies.
+- It then has its stretch ready on its day, by the rule that reports use, on the criteria and waiting periods that were signed and the entries up to that day.
+- Once it has lapsed, no readings or loads that are dated after that report, on any marker, make it stand again. An earlier entry, a withdrawal or a change to the piers can.
 
 It's also proved that every route but `/healthz` asks for a token, and that a signed-in caller is admitted as an engineer, a surveyor or a site manager exactly when that's their role.
 
-**Checked by the database** on each write, and tested: a reading, load or correction can't be deleted, or changed except to withdraw it once. A reference point keeps its registered height. A marker has one standing reading a day, and isn't read on a later day than its replacement's first.
+**Checked by the database** on each write, and tested: a reading, load, correction or sign-off can't be deleted, or changed except to withdraw it once. Nor can a stretch that was signed off be deleted. A reference point keeps its registered height. A marker has one standing reading a day, and isn't read on a later day than its replacement's first.
 
 **Checked on every call:** that a record is in order of day.
 
 **Only tested:**
 - Fetching the right piers, readings, loads, corrections and criteria for those functions, finding a stretch's ends, and writing the answers into a report. So are which holds, piers and pairs a report names, and its figures and windows. For all of that, every kind of report is set beside a plain model (src/model.tests), on drawn histories with withdrawals, corrections, replaced markers and each earlier `on`. A script does 5,000 piers.
+- Refusing a sign-off, saving and fetching its terms, choosing the one that a report shows, and which reasons and piers its lapses name. The model covers those too, apart from the saved report, which has its own tests. A script signs off 5,000 piers.
 - That a pier or a pair can reach its earliest date. For a pair, that's tried when both were read on the report's day.
 - Whose token is whose, and which role may write which table. That test finds the routes for itself, so it covers new ones.
 - Simultaneous and retried writes.
