@@ -37,6 +37,7 @@ spec fn is_watched(points: [Point], since: Int, max_gap_days: Int, today: Int) -
     }
 }
 
+// True if no two differences are too far apart, from the earlier of the last readings by `since`.
 spec fn keep_together(first: [Point], second: [Point], since: Int, criteria: Criteria) -> Bool {
   start =
     min(as_of(first, since).last()?.day else since, as_of(second, since).last()?.day else since)
@@ -53,7 +54,8 @@ spec fn keep_together(first: [Point], second: [Point], since: Int, criteria: Cri
   }
 }
 
-spec fn allowed(
+// True if the pair lets its stretch be ready. One across an end only has to be not uneven.
+spec fn is_no_hold(
   first: [Point],
   second: [Point],
   is_within: Bool,
@@ -68,6 +70,7 @@ spec fn allowed(
     and (neighbors.compare(first, second, criteria, day).verdict == :even or not is_within)
 }
 
+// True if no reason applies to the pier itself, as none does to one outside the stretch.
 spec fn pier_stands(pier: History, terms: Terms, today: Int) -> Bool {
   opaque
   waiting_days = terms.waiting_days.get(pier.pier_id) else return true
@@ -84,7 +87,7 @@ spec fn pair_stands(first: History, second: History, terms: Terms) -> Bool {
     (terms.waiting_days.has(first.pier_id), terms.waiting_days.has(second.pier_id))
   if not has_first and not has_second { return true }
   (day, criteria) = (terms.day, terms.criteria)
-  allowed(
+  is_no_hold(
     as_of(first.points, day),
     as_of(second.points, day),
     has_first and has_second,
@@ -250,7 +253,7 @@ fn held_on(
   day: DayNumber,
   criteria: Criteria,
 ) -> Bool {
-  claim result == not allowed(as_of(first, day), as_of(second, day), is_within, day, criteria)
+  claim result == not is_no_hold(as_of(first, day), as_of(second, day), is_within, day, criteria)
 
   verdict = neighbors.compare(until(first, day), until(second, day), criteria, day).verdict
   if is_within { verdict != :even } else { verdict == :uneven }

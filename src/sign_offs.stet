@@ -117,7 +117,7 @@ fn would_lapse(found: [Lapse]) -> error.Error {
 
 fn add_sign_off(engineer: Engineer, edit tx: Tx, approved: Approved) -> Created<SignOffInFull> {
   Approved { new, report } = approved
-  stretch = stretches.find(edit tx, report.stretch.stretch_id)
+  stretch = stretches.find(edit tx, report.stretch.stretch_id)  // It may have been deleted since.
   Criteria { waiting_days, max_gap_days, window_days, max_movement, max_difference } =
     report.criteria
   pier_ids = report.piers.map(pier => pier.pier_id)
