@@ -1,10 +1,7 @@
 # Notes
 
 ## Open questions about the spec
-Each has the answer that the service gives today.
-
-1. **Where do `moved` and `uneven` start, if nothing had been read by a sign-off's day?** With the first readings after it. That takes withdrawn readings, so the sign-off has lapsed with `basis_changed` anyway. A pier with no readings at all isn't overdue.
-2. **Should a marker that's lost just beyond a stretch be able to lapse its sign-off?** It can. A pier's record has no movement across a blind join, and `uneven` compares both sides of one. So if the end pier sinks by more than `max_difference` meanwhile, the pair is `uneven`, though both may have sunk alike.
+None.
 
 ## Rules that must always hold
 1. A pier never qualifies until it has been watched for the whole waiting period since its latest load, and has nearly stopped moving.
@@ -17,6 +14,9 @@ Each has the answer that the service gives today.
 8. What a sign-off saved is never changed or deleted.
 9. A sign-off stands only while today's entries show its stretch ready on its day, by the criteria it was signed under.
 10. Once a report shows a sign-off lapsed, no reading or load dated after that report makes it stand again.
+11. A correction that the surveyor has already allowed for is never counted twice.
+12. A reading that's entered without `already_corrected` counts as worked out from its reference point's registered height, as every reading did before that field.
+13. Nothing is saved with a token that was revoked more than about 3 s earlier. That goes for every write, signings included.
 
 ## Other rules
 - A long gap doesn't disqualify a pier for good. Its waiting period starts again at the first reading after the gap.
@@ -32,6 +32,7 @@ Each has the answer that the service gives today.
 - An uneven pair is reported with the last window in which it moved too far. That may span a long gap, or be from before a gap or a blind join.
 - An uneven pair's earliest date is the first on which it could stop being uneven. That's the report's own day if one pier is behind with its readings, and its next could show that they had a steady window before the other's blind join.
 - Corrections don't add up. Each gives the reference point's true height until the next, and a point has one standing correction a day. Reference points are shared by all viaducts.
+- An `already_corrected` reading enters the record as it was typed. If a correction is later entered or withdrawn, and that changes the point's true height on the reading's day, the reading moves by just that change, as any other does.
 - A marker that has no standing readings has no effect, so one that was added by mistake can be left.
 - A reading, load, correction, sign-off or report can't be dated after today, or before 1900.
 - A report on an earlier day uses today's criteria, piers and withdrawals, so it may differ from the one that was given then. Earlier criteria are only kept in sign-offs.
@@ -40,11 +41,13 @@ Each has the answer that the service gives today.
 - A pier can only be deleted while it has no marker or load, and isn't the end of a stretch.
 - A stretch can only be signed off for a day on which it's ready, and only if that sign-off would stand today. It may be signed off again, even for the same day. One that has ever been signed off can't be deleted.
 - A sign-off is judged by the criteria and waiting periods that it saved, and by today's piers and standing entries. So a withdrawal, a backdated entry or a change to the piers can make one that has lapsed stand again.
+- If nothing had been read by a sign-off's day, `moved` and `uneven` start from the first readings after it. A pier with no readings at all isn't overdue.
+- A marker that's lost just beyond a stretch may lapse its sign-off as `uneven`, though both piers may have sunk alike.
 - A signing is checked against what was on record when its turn came. An entry that arrives while it's being checked counts as coming after it, and may lapse it at once.
 - Signing changes no readiness, hold or earliest date.
 - A sign-off's note, like a withdrawal's reason, can't be all spaces. A stretch's sign-offs are listed by day, and then as they were entered.
 - A saved report is the one from just before the signing, so its `sign_off` is an earlier one, or null.
 - A height is within 10 km of the datum, a period is 1 to 3,650 days, a tolerance is at most 1 m, and a chainage is 0 to 10,000 km.
 - Account 1's only token is `ADMIN_TOKEN`, so asking to replace or revoke it gets 409. Change the setting instead.
-- A revoked token is refused from then on, but a request that it began up to about 3 s before may still be saved. So may a signing that was waiting for its turn or being checked, which can take up to two minutes.
+- A revoked or replaced token is refused from then on. A write that it had begun, and that was held up until after that, gets 401 and saves nothing.
 - No role includes another, so the admin can't enter readings, loads or criteria.
