@@ -221,5 +221,20 @@ pub Migrations is db.Schema {
         and (new.recorded_by, new.recorded_at) = (old.recorded_by, old.recorded_at)
         """,
     ),
+    // `allowed_for` is how far above its registered height the surveyor took the reference point to
+    // be. An older build would count that twice, so it must not start.
+    db.step(
+      "add_already_corrected",
+      """
+        alter table reading
+          add column already_corrected boolean not null default false,
+          add column allowed_for bigint not null default 0
+        """,
+    ).block_rollback(),
+    db_rules.on_update(
+      "reading_keeps_what_it_allowed_for",
+      "reading",
+      "(new.already_corrected, new.allowed_for) = (old.already_corrected, old.allowed_for)",
+    ),
   ]
 }

@@ -24,6 +24,8 @@ test "the database lets no column of an entry change, even as it's withdrawn" {
     shared: List<Sql> = ["id = 9", "day = day - 1", "recorded_by = 1", "recorded_at = 'epoch'"]
     of_reading: List<Sql> = [
       "height = 0",
+      "already_corrected = true",
+      "allowed_for = 1",
       "reference_id = 2",
       "marker_id = 2",
       "pier_id = 2, marker_id = 3",
@@ -42,7 +44,7 @@ test "the database lets no column of an entry change, even as it's withdrawn" {
       expect is_refused("update correction set {withdrawn}, {change}")
     }
 
-    // Every reading from a reference point was worked out from this.
+    // Every reading from a reference point is corrected against this.
     expect is_refused("update reference_point set height = 0")
   })
 }

@@ -5,7 +5,7 @@ import server/db { Tx }
 import ./access
 import ./piers { Pier }
 import ./settlement { Correction, Level, Point }
-import ./units { Height }
+import ./units { Height, Shift }
 import ./workload
 
 // A pier's joined record, and the days of its loads.
@@ -52,6 +52,7 @@ data ReadingRow is Row {
   reference_id: Int,
   day: Date,
   height: Height,
+  allowed_for: Shift,
 }
 
 data CorrectionRow is Row { reference_id: Int, day: Date, registered: Height, actual: Height }
@@ -60,7 +61,7 @@ data CorrectionRow is Row { reference_id: Int, day: Date, registered: Height, ac
 // A pier with no readings is left out.
 pub fn levels(edit tx: Tx, pier_ids: [Int], until: Date) -> Map<Int, List<Level>> {
   readings = tx.all<ReadingRow>("""
-    select pier_id, marker_id, reference_id, day, height from {access.readings()}
+    select pier_id, marker_id, reference_id, day, height, allowed_for from {access.readings()}
     where pier_id = any({pier_ids}) and day <= {until} and withdrawn_at is null
     order by pier_id, day, marker_id
     """)
@@ -70,13 +71,19 @@ pub fn levels(edit tx: Tx, pier_ids: [Int], until: Date) -> Map<Int, List<Level>
   for reading in readings {
     workload.give_way()
     day = reading.day.day_number()
-    height =
-      settlement.corrected(reading.height, day, by_reference.get(reading.reference_id) else [])
+    of_reference = by_reference.get(reading.reference_id) else []
+    height = settlement.corrected(reading.height, reading.allowed_for, day, of_reference)
     by_pier.get_or_insert(reading.pier_id, [])
       .push(Level { day, marker_id: reading.marker_id, height })
   }
 
   by_pier
+}
+
+// Returns how far a reference point was above its registered height on a day, by what stands now.
+pub fn shift_of(edit tx: Tx, reference_id: Int, day: Date) -> Shift {
+  by_reference = corrections(edit tx, [reference_id])
+  settlement.shift_on(day.day_number(), by_reference.get(reference_id) else [])
 }
 
 fn corrections(edit tx: Tx, reference_ids: [Int]) -> Map<Int, List<Correction>> {

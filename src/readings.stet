@@ -10,6 +10,7 @@ import server/verbs { Verbs }
 import ./access { Markers, Reader, Readings, Surveyor }
 import ./calendar
 import ./entries { Entry, Withdrawal }
+import ./history
 import ./piers
 import ./references { Reference }
 import ./units { Height, Name, Paging }
@@ -41,19 +42,26 @@ fn add_marker(surveyor: Surveyor, edit tx: Tx, id: Int, new: NewMarker) -> Creat
   Created(added)
 }
 
-// `height` is as the surveyor entered it, with no correction.
+// `height` is as the surveyor entered it. If it's `already_corrected`, they worked it out from the
+// reference point's true height as that then stood, and otherwise from its registered height.
 data Reading is Json, Row {
   id: Id<Readings>,
   marker_id: Int,
   reference_id: Int,
   day: Date,
   height: Height,
+  already_corrected: Bool,
   entry: Entry,
 }
 
 Reading is row_ids.Searchable { skip entry }
 
-data NewReading is Json { reference_id: Int, day: Date, height: Height }
+data NewReading is Json {
+  reference_id: Int,
+  day: Date,
+  height: Height,
+  already_corrected: Bool = false,
+}
 
 fn list_readings(_: Reader, edit tx: Tx, id: Int, paging: Paging) -> Page<Reading> {
   _ = piers.find(edit tx, id)
@@ -67,11 +75,19 @@ fn add_reading(surveyor: Surveyor, edit tx: Tx, id: Int, new: NewReading) -> Cre
   _ = error.check_field("reference_id", reference, "isn't a reference point")
   calendar.check_has_come("day", new.day)
 
+  // This is saved, since the correction that they went by may later be withdrawn or overtaken.
+  allowed_for = if new.already_corrected {
+    history.shift_of(edit tx, new.reference_id, new.day)
+  } else {
+    0
+  }
+
   added = tx.execute_one<Reading>("""
     insert into {access.readings_for(surveyor)}
-      (pier_id, marker_id, reference_id, day, height, recorded_by)
+      (pier_id, marker_id, reference_id, day, height, already_corrected, allowed_for, recorded_by)
     values
-      ({marker.pier_id}, {id}, {new.reference_id}, {new.day}, {new.height}, {surveyor.account_id})
+      ({marker.pier_id}, {id}, {new.reference_id}, {new.day}, {new.height},
+        {new.already_corrected}, {allowed_for}, {surveyor.account_id})
     on conflict do nothing returning *
     """)
     else fail error.conflict("that day has a reading, so withdraw it first", code: "day_taken")

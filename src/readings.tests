@@ -1,7 +1,10 @@
 import keys { KeyChecks }
 import tasks
 import server/scenarios
-import ./site { Site, is_refused, march_1, with_server }
+import server/test_db
+import ./site { Site, hire, is_refused, march_1, with_server }
+import ./database
+import ./main
 
 with scenarios, Keys, KeyChecks = site.test_keys()
 
@@ -80,5 +83,202 @@ test "a retry saves a reading once, even if a reply is lost" {
     _ = simulate(only: [:lost_reply], () => crew.read(marker, march_1(0), 100))
     expect crew.read(marker, march_1(0), 100).status() == 201
     expect crew.engineer.get("/piers/1/readings").int_at("items.size") == 1
+  })
+}
+
+// ## Readings that are already corrected
+
+// Today is day 100.
+pub fn day(number: Int) -> Date { march_1(number - 100) }
+
+// Stretch 1 has just pier 1, which was loaded on day 0. Its marker was read at 600000 every ten
+// days until day 60. The reference point was then found to have sunk by 300 from day 65.
+pub fn corrected_site() -> Site {
+  crew = Site {
+    engineer: hire("engineer"),
+    surveyor: hire("surveyor"),
+    manager: hire("site_manager"),
+  }
+
+  _ = crew.engineer.post("/viaducts", site.viaduct_json("North"))
+  _ = crew.engineer.patch("/viaducts/1", `{"criteria":{"max_gap_days":30}}`)
+  _ = crew.add_reference("BM1", 500_000)
+  _ = crew.add_marker(crew.add_pier("P1", 0), "A")
+  _ = crew.add_stretch("S", 1, 1)
+  _ = crew.load(1, day(0))
+  for number in 0..=60 by 10 { _ = crew.read(1, day(number), 600_000) }
+  expect crew.correct(1, day(65), 499_700).status() == 201
+  crew
+}
+
+fn read_plain(crew: Site, number: Int, height: Int, marker: Int = 1) {
+  expect crew.read(marker, day(number), height).json_at("already_corrected") == "false"
+}
+
+fn read_flagged(crew: Site, number: Int, height: Int, marker: Int = 1) {
+  reply = crew.read(marker, day(number), height, already_corrected: true)
+  expect reply.status() == 201 and reply.int_at("height") == height
+  expect reply.json_at("already_corrected") == "true"
+}
+
+fn withdraw(crew: Site, entry: Str) {
+  expect crew.surveyor.post("/{entry}/withdrawal", `{"reason":"a slip"}`).status() == 204
+}
+
+data Listed is Json { height: Int, already_corrected: Bool }
+
+// Returns the list of readings after the first seven, which it checks.
+fn listed(crew: Site) -> List<(Int, Bool)> {
+  items = json.decode<List<Listed>>(crew.manager.get("/piers/1/readings").json_at("items"))
+  expect items[..7].all(item => item == Listed { height: 600_000, already_corrected: false })
+  items[7..].map(item => (item.height, item.already_corrected))
+}
+
+data Recorded is Json { corrected_height: Int, settlement: Int, is_blind_join: Bool }
+
+// Returns each corrected height and settlement after day 60. The record has no blind join.
+fn record(crew: Site) -> List<(Int, Int)> {
+  points = json.decode<List<Recorded>>(crew.manager.get("/piers/1/settlement").json_at("points"))
+  expect not points.any(point => point.is_blind_join)
+  points[7..].map(point => (point.corrected_height, point.settlement))
+}
+
+fn holds_on_day_70(crew: Site) -> Text {
+  crew.manager.get("/piers/1/report?on={day(70)}").json_at("pier.holds")
+}
+
+test "a reading that's already corrected enters the record as it was typed" {
+  with_server(() => {
+    crew = corrected_site()
+    read_flagged(crew, 70, 600_000)
+    expect listed(crew) == [(600_000, true)] and record(crew) == [(600_000, 0)]
+    expect crew.manager.get("/piers/1/report?on={day(70)}").json_at("pier.qualifies") == "true"
+  })
+}
+
+test "a reading that should have been flagged is withdrawn and entered again" {
+  with_server(() => {
+    crew = corrected_site()
+    id = crew.read(1, day(70), 600_000, already_corrected: false).int_at("id")
+    expect record(crew) == [(599_700, 300)] and holds_on_day_70(crew) == `["still_moving"]`
+
+    withdraw(crew, "readings/{id}")
+    read_flagged(crew, 70, 600_000)
+    expect record(crew) == [(600_000, 0)] and holds_on_day_70(crew) == "[]"
+    expect listed(crew) == [(600_000, false), (600_000, true)]
+  })
+}
+
+test "the two kinds of reading may be mixed on one marker" {
+  with_server(() => {
+    crew = corrected_site()
+    read_plain(crew, 70, 600_300)
+    read_flagged(crew, 80, 599_990)
+    read_plain(crew, 90, 600_280)
+    expect record(crew) == [(600_000, 0), (599_990, 10), (599_980, 20)]
+  })
+}
+
+test "a flagged reading from before any correction was worked out from the registered height" {
+  with_server(() => {
+    crew = corrected_site()
+    read_flagged(crew, 62, 599_995)
+    expect record(crew) == [(599_995, 5)]
+  })
+}
+
+test "a flagged reading allows for the correction of its own day, and not the latest" {
+  with_server(() => {
+    crew = corrected_site()
+    _ = crew.correct(1, day(75), 499_500)
+    read_flagged(crew, 70, 600_000)
+    read_flagged(crew, 80, 599_980)
+    expect record(crew) == [(600_000, 0), (599_980, 20)]
+  })
+}
+
+test "the two kinds of reading may be mixed across a replacement" {
+  with_server(() => {
+    crew = corrected_site()
+    read_plain(crew, 70, 600_300)
+    second = crew.add_marker(1, "B")
+    read_flagged(crew, 70, 640_000, second)
+    read_plain(crew, 80, 640_290, second)
+    expect record(crew) == [(600_000, 0), (640_000, 0), (639_990, 10)]
+  })
+}
+
+test "the flag is true or false, and changes nothing about who may enter what" {
+  with_server(() => {
+    crew = corrected_site()
+    for flag in [`"yes"`, "1", "0", `"true"`, "null"] {
+      body = `{"reference_id":1,"day":"2027-01-30","height":600000,"already_corrected":` + "{flag}}"
+      refused = crew.surveyor.post("/markers/1/readings", body)
+      expect refused.status() == 400 and refused.text_at("field") == "already_corrected"
+    }
+
+    by_engineer = Site { ..copy crew, surveyor: crew.engineer }
+    expect by_engineer.read(1, day(70), 600_000, already_corrected: true).status() == 403
+    expect crew.read(1, day(60), 600_000, already_corrected: true).status() == 409
+    expect crew.read(1, day(101), 600_000, already_corrected: true).status() == 400
+    expect crew.read(1, day(70), 1_000_000_001, already_corrected: true).status() == 400
+    expect listed(crew) == []
+  })
+}
+
+test "a flagged reading moves by just what its surveyor couldn't have allowed for" {
+  with_server(() => {
+    crew = corrected_site()
+    read_flagged(crew, 70, 600_000)
+    for number in [64, 71] { _ = crew.correct(1, day(number), 499_000) }
+    expect record(crew) == [(600_000, 0)]
+
+    overtaking = crew.correct(1, day(70), 499_650).int_at("id")
+    expect record(crew) == [(599_950, 50)]
+    for id in [1, 2, overtaking] { withdraw(crew, "corrections/{id}") }
+    expect record(crew) == [(600_300, -300)]
+
+    _ = crew.correct(1, day(66), 499_700)
+    expect record(crew) == [(600_000, 0)] and listed(crew) == [(600_000, true)]
+  })
+}
+
+test "a flagged reading may be at a height's limit, however large the correction" {
+  with_server(() => {
+    crew = Site()
+    (marker, limit) = (crew.add_marker(crew.add_pier("P1", 0), "A"), each(1, -1) * 1_000_000_000)
+    reference = crew.add_reference("BM2", limit)
+    _ = crew.correct(reference, day(70), -limit)
+    expect crew.read(marker, day(70), limit, reference, already_corrected: true).status() == 201
+    expect crew.manager.get("/piers/1/settlement").int_at("points.0.corrected_height") == limit
+  })
+}
+
+test "a flagged reading and a correction that arrive at once count as one after the other" {
+  with_server(() => {
+    crew = corrected_site()
+    reader = each(0, 1)
+    _ = tasks.map_index(2, i => {
+      if i == reader { return read_flagged(crew, 70, 600_000) }
+      expect crew.correct(1, day(68), 499_650).status() == 201
+    })
+
+    expect record(crew) == [(600_000, 0)] or record(crew) == [(599_950, 50)]
+  })
+}
+
+test "a reading from before there was a flag is false, and is still corrected" {
+  steps = database.Migrations.steps
+  old_rows: Sql = """
+    insert into viaduct values (1, 'North', 60, 30, 30, 100, 50);
+    insert into pier values (1, 1, 'P1', 0);
+    insert into marker values (1, 1, 'A');
+    insert into reference_point values (1, 'BM1', 500000);
+    insert into correction values (1, 1, '2027-01-25', 499700, 1);
+    insert into reading values (1, 1, 1, 1, '2027-01-30', 600300, 1)
+    """
+  test_db.run(main.main, steps[..20], inserts: [old_rows], () => {
+    expect site.admin().get("/piers/1/readings").json_at("items.0.already_corrected") == "false"
+    expect site.admin().get("/piers/1/settlement").int_at("points.0.corrected_height") == 600_000
   })
 }

@@ -20,7 +20,7 @@ pub fn add_routes(edit router: http.Router<Text>) {
   router.change("POST /corrections/:id/withdrawal", withdraw_correction)
 }
 
-// Surveyors always work their readings out from `height`, even once it has been corrected.
+// `height` is the one that it was registered with, even once it has been corrected.
 pub data Reference is Json, Row { id: Id<References>, name: Name, height: Height }
 data NewReference is Json { name: Name, height: Height }
 

@@ -1,19 +1,20 @@
 // Turns a pier's readings into one record of how far it has sunk.
 import time { DayNumber }
-import ./units { Height }
+import ./units { Height, Shift }
 
 // From `day` until its next correction, a reference point was at `actual` and not at `registered`.
 pub data Correction { day: DayNumber, registered: Height, actual: Height }
 
-// Returns a height that was measured on `day`, given the corrections to its reference point. They
-// may be in any order. Only the latest one that had taken effect counts, so they don't add up.
-pub fn corrected(height: Height, day: DayNumber, corrections: [Correction]) -> Int {
-  claim if corrections.all(each => each.day > day) { result == height }
+// Returns how far a reference point was above its registered height on `day`, given its
+// corrections. They may be in any order. Only the latest one that had taken effect counts, so they
+// don't add up.
+pub fn shift_on(day: DayNumber, corrections: [Correction]) -> Shift {
+  claim if corrections.all(each => each.day > day) { result == 0 }
   claim if corrections.any(each => each.day <= day) {
     any latest in corrections {
       latest.day <= day
         and corrections.all(other => other.day <= latest.day or other.day > day)
-        and result - latest.actual == height - latest.registered
+        and result == latest.actual - latest.registered
     }
   }
 
@@ -31,8 +32,28 @@ pub fn corrected(height: Height, day: DayNumber, corrections: [Correction]) -> I
     in_force = correction
   }
 
-  correction = in_force else return height
-  Int(height) + correction.actual - correction.registered
+  correction = in_force else return 0
+  Int(correction.actual) - correction.registered
+}
+
+// Returns a height that was measured on `day`, given the corrections to its reference point. The
+// surveyor took that point to be `allowed_for` above its registered height.
+pub fn corrected(
+  height: Height,
+  allowed_for: Shift,
+  day: DayNumber,
+  corrections: [Correction],
+) -> Int {
+  claim if corrections.all(each => each.day > day) { result == height - allowed_for }
+  claim if corrections.any(each => each.day <= day) {
+    any latest in corrections {
+      latest.day <= day
+        and corrections.all(other => other.day <= latest.day or other.day > day)
+        and result - latest.actual == height - (latest.registered + allowed_for)
+    }
+  }
+
+  Int(height) - allowed_for + shift_on(day, corrections)
 }
 
 // A marker's corrected height on one day.

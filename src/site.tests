@@ -87,8 +87,16 @@ pub fn Site.add_marker(self, pier: Int, name: Str) -> Int {
   @surveyor.post("/piers/{pier}/markers", json.object().text("name", name).finish()).int_at("id")
 }
 
-pub fn Site.read(self, marker: Int, day: Date, height: Int, reference: Int = 1) -> Reply {
-  body = json.object().int("reference_id", reference).text("day", "{day}").int("height", height)
+pub fn Site.read(
+  self,
+  marker: Int,
+  day: Date,
+  height: Int,
+  reference: Int = 1,
+  already_corrected: Bool? = none,
+) -> Reply {
+  var body = json.object().int("reference_id", reference).text("day", "{day}").int("height", height)
+  if already_corrected is some(is_so) { body = body.put("already_corrected", is_so) }
   @surveyor.post("/markers/{marker}/readings", body.finish())
 }
 

@@ -14,6 +14,9 @@ pub type Remark = Text
 // Within 10 km of the datum.
 pub type Height = Int where -1_000_000_000 <= it <= 1_000_000_000
 
+// How far one height is above another.
+pub type Shift = Int where -2_000_000_000 <= it <= 2_000_000_000
+
 pub type Days = Int where 1 <= it <= 3650
 pub type Tolerance = Int where 0 <= it <= 100_000
 
