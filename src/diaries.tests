@@ -28,7 +28,20 @@ pub fn draw(seed: u64) -> Diary {
   stretches = [(0, 0), (1, 1), (3, 3), (2, 1), (rng.below(4), rng.below(4))]
   var diary = Diary { rules, piers, corrections, stretches: copy stretches[..] }
   for _ in 0..8 { diary.sign_offs.push(draw_sign_off(edit rng, diary)) }
+  draw_flags(edit rng, edit diary)
   diary
+}
+
+// Some readings were worked out from the corrections of the time, which needn't be today's.
+fn draw_flags(edit rng: Rng, edit diary: Diary) {
+  for edit each in diary.corrections { each.stood = rng.chance(0.6) }
+  for edit pier in diary.piers {
+    for edit each in pier.readings {
+      if rng.chance(0.5) { continue }
+      each.already_corrected = true
+      each.height += model.known_to_have_moved(diary.corrections, each.reference, each.day)
+    }
+  }
 }
 
 fn draw_rules(edit rng: Rng) -> Rules {
@@ -93,22 +106,30 @@ fn draw_pier(edit rng: Rng, id: Int, corrections: [Correction]) -> Pier {
   Pier { id, waiting_days, readings, loads }
 }
 
-// What's withdrawn goes in first, and is withdrawn at once, so that it leaves its day free.
 pub fn enter(diary: Diary) -> Site {
   crew = Site()
   expect crew.engineer.patch("/viaducts/1", "\{\"criteria\":{json.encode(diary.rules)}}").status()
     == 200
   expect crew.add_reference("BM2", registered[1]) == 2
-  for each in diary.corrections.sorted_by(each => each.stands) {
-    height = registered[each.reference - 1] + each.moved
-    id = crew.correct(each.reference, march_1(each.day), height).int_at("id")
-    if not each.stands { withdraw(crew.surveyor, "corrections", id) }
+  var to_withdraw = List<Int>()
+  for each in diary.corrections.filter(each => each.stood or not each.stands) {
+    id = enter_correction(crew, each)
+    if not each.stood {
+      withdraw(crew.surveyor, "corrections", id)
+    } else if not each.stands {
+      to_withdraw.push(id)
+    }
   }
 
   for id in 1..=diary.piers.size {
     position = diary.piers.find_where(pier => pier.id == id) else panic("ids count from 1")
     expect crew.add_pier("P{id}", position * 32_700) == id
     enter_pier(crew, diary.piers[position])
+  }
+
+  for id in to_withdraw { withdraw(crew.surveyor, "corrections", id) }
+  for each in diary.corrections.filter(each => each.stands and not each.stood) {
+    _ = enter_correction(crew, each)
   }
 
   for i, (from, to) in diary.stretches {
@@ -126,6 +147,12 @@ pub fn enter(diary: Diary) -> Site {
   crew
 }
 
+fn enter_correction(crew: Site, correction: Correction) -> Int {
+  Correction { reference, day, moved, .. } = correction
+  crew.correct(reference, march_1(day), registered[reference - 1] + moved).int_at("id")
+}
+
+// A reading that's withdrawn goes in first, and is withdrawn at once, so that its day is left free.
 fn enter_pier(crew: Site, pier: Pier) {
   if pier.waiting_days is some(days) {
     expect crew.engineer.patch("/piers/{pier.id}", "\{\"waiting_days\":{days}}").status() == 200
@@ -133,7 +160,8 @@ fn enter_pier(crew: Site, pier: Pier) {
 
   markers = ["A", "B", "C", "D"].map(name => crew.add_marker(pier.id, name))
   for each in pier.readings.sorted_by(each => each.stands) {
-    id = crew.read(markers[each.marker], march_1(each.day), each.height, each.reference)
+    flag = if each.already_corrected { true } else { none }
+    id = crew.read(markers[each.marker], march_1(each.day), each.height, each.reference, flag)
       .int_at("id")
     if not each.stands { withdraw(crew.surveyor, "readings", id) }
   }

@@ -174,3 +174,19 @@ test "the chosen histories have every status of a sign-off, and every reason for
   expect Status.all.all(status => seen.has(status.name)) and seen.has("can be signed")
   expect Reason.all.all(reason => seen.has(reason.name))
 }
+
+test "the chosen histories have flagged readings whose corrections were kept, added and withdrawn" {
+  var seen = Set<(Bool, Bool)>()
+  for seed in chosen_seeds {
+    diary = diaries.draw(seed)
+    for reading in diary.piers.flat_map(pier => copy pier.readings) {
+      latest = diary.corrections
+        .filter(each => each.reference == reading.reference and each.day <= reading.day)
+        .max_by(each => each.day)
+        .map(each => (each.stood, each.stands))
+      if reading.stands and reading.already_corrected and latest is some(fate) { seen.add(fate) }
+    }
+  }
+
+  expect seen.size == 4
+}

@@ -14,9 +14,19 @@ pub data Rules is Json {
   max_difference: Int,
 }
 
-// `moved` is how far the reference point is above its registered height.
-pub data Correction { reference: Int, day: Int, moved: Int, stands: Bool }
-pub data Reading { marker: Int, reference: Int, day: Int, height: Int, stands: Bool }
+// `moved` is how far the reference point is above its registered height. `stood` is true if the
+// correction stood when the readings were entered.
+pub data Correction { reference: Int, day: Int, moved: Int, stands: Bool, stood: Bool = false }
+
+pub data Reading {
+  marker: Int,
+  reference: Int,
+  day: Int,
+  height: Int,
+  stands: Bool,
+  already_corrected: Bool = false,
+}
+
 pub data Load { day: Int, stands: Bool }
 pub data Pier { id: Int, waiting_days: Int?, readings: List<Reading>, loads: List<Load> }
 
@@ -109,8 +119,16 @@ pub fn reference_moved(corrections: [Correction], reference: Int, day: Int) -> I
     else 0
 }
 
+// Returns what a surveyor would have been told of that, when the readings were entered.
+pub fn known_to_have_moved(corrections: [Correction], reference: Int, day: Int) -> Int {
+  as_then = corrections.map(each => Correction { ..each, stands: each.stood })
+  reference_moved(as_then, reference, day)
+}
+
 pub fn Diary.height(self, reading: Reading) -> Int {
-  reading.height + reference_moved(@corrections, reading.reference, reading.day)
+  Reading { reference, day, height, already_corrected, .. } = reading
+  assumed = if already_corrected { known_to_have_moved(@corrections, reference, day) } else { 0 }
+  height + reference_moved(@corrections, reference, day) - assumed
 }
 
 // A pier has sunk by the total of what each of its markers has.
