@@ -24,68 +24,77 @@ pub const admin_id = 1
 
 data TokenOwner is Row { id: Int, role: Role }
 
+// Who signed in, and with which stored token. That's none for ADMIN_TOKEN.
+pub type Identity { pub readonly account_id: Int, token_hash: [u8; 32]? }
+
+// The library keeps idempotency keys under this, so they outlast a change of token.
+fn Identity.name(self) -> Text { "{@account_id}" }
+
 // The admin's token is a setting. Every other is stored, as its hash.
-pub fn sign_in(request: http.SignInRequest, admin_token: keys.Key) -> auth.SignIn<Text> {
+pub fn sign_in(request: http.SignInRequest, admin_token: keys.Key) -> auth.SignIn<Identity> {
   proof = auth.verify_key("ADMIN_TOKEN", request.bearer(), admin_token) catch e {
     return auth.key_unavailable(e)
   }
 
   if proof is not none {
-    return auth.by_proof_lookup(proof, _ => :found("{admin_id}", Int(Role.admin)))
+    admin = Identity { account_id: admin_id, token_hash: none }
+    return auth.by_proof_lookup_with_id(proof, _ => :found(admin, Int(Role.admin)), Identity.name)
   }
 
-  auth.by_hash(request.bearer(), hash => {
-    owner = Accounts.whole().find_by_token<TokenOwner>("token_hash", hash) else return :unknown
-    if owner.id == admin_id { return :unknown }  // so changing the setting always shuts it out
-    :found("{owner.id}", Int(owner.role))
-  })
+  auth.by_hash_with_id(request.bearer(), hash => find_owner(hash), Identity.name)
 }
 
-pub type Reader = SignedIn<Text>
-pub type Admin = Staff<Text>
+fn find_owner(hash: [u8; 32]) -> auth.LookupResult<Identity> {
+  owner = Accounts.whole().find_by_token<TokenOwner>("token_hash", hash) else return :unknown
+  if owner.id == admin_id { return :unknown }  // so changing the setting always shuts it out
+  :found(Identity { account_id: owner.id, token_hash: hash }, Int(owner.role))
+}
 
-// Returns the caller's account id, or fails with 403 if they have another role.
-fn account_in_role(caller: SignedIn<Text>, role: Role) -> Int {
+pub type Reader = SignedIn<Identity>
+pub type Admin = Staff<Identity>
+
+// Returns who the caller is, or fails with 403 if they have another role.
+fn in_role(caller: SignedIn<Identity>, role: Role) -> Identity {
   claim succeeds == (caller.role == Int(role))
 
   if caller.role != Int(role) { fail error.forbidden("this takes the role {role}") }
-  caller.id.to_int() else panic("sign_in gives each caller their account's number")
+  caller.id
 }
 
 fn roles_other_than(role: Role) -> List<Str> {
   Role.all.filter(other => other != role).map(other => other.name)
 }
 
-pub check Engineer { pub readonly account_id: Int }
+pub check Engineer { pub readonly identity: Identity }
 
-pub Engineer is verbs.Caller<Text> {
+pub Engineer is verbs.Caller<Identity> {
   checks = roles_other_than(:engineer)
-  fn admit(take by: SignedIn<Text>, _given: (), edit _tx: NoDatabase) -> Engineer {
+  fn admit(take by: SignedIn<Identity>, _given: (), edit _tx: NoDatabase) -> Engineer {
     claim succeeds == (by.role == Int(Role.engineer))
 
-    Engineer { account_id: account_in_role(by, :engineer) }
+    Engineer { identity: in_role(by, :engineer) }
   }
 }
 
-pub check Surveyor { pub readonly account_id: Int }
+pub check Surveyor { pub readonly identity: Identity }
 
-pub Surveyor is verbs.Caller<Text> {
+pub Surveyor is verbs.Caller<Identity> {
   checks = roles_other_than(:surveyor)
-  fn admit(take by: SignedIn<Text>, _given: (), edit _tx: NoDatabase) -> Surveyor {
+  fn admit(take by: SignedIn<Identity>, _given: (), edit _tx: NoDatabase) -> Surveyor {
     claim succeeds == (by.role == Int(Role.surveyor))
 
-    Surveyor { account_id: account_in_role(by, :surveyor) }
+    Surveyor { identity: in_role(by, :surveyor) }
   }
 }
 
-pub check SiteManager { pub readonly account_id: Int }
+pub check SiteManager { pub readonly identity: Identity }
 
-pub SiteManager is verbs.Caller<Text> {
+pub SiteManager is verbs.Caller<Identity> {
   checks = roles_other_than(:site_manager)
-  fn admit(take by: SignedIn<Text>, _given: (), edit _tx: NoDatabase) -> SiteManager {
+  fn admit(take by: SignedIn<Identity>, _given: (), edit _tx: NoDatabase) -> SiteManager {
     claim succeeds == (by.role == Int(Role.site_manager))
 
-    SiteManager { account_id: account_in_role(by, :site_manager) }
+    SiteManager { identity: in_role(by, :site_manager) }
   }
 }
 

@@ -7,13 +7,13 @@ import server/http { Created }
 import server/row
 import server/row_ids { Id }
 import server/verbs { Verbs }
-import ./access { Loads, Reader, SiteManager }
+import ./access { Identity, Loads, Reader, SiteManager }
 import ./calendar
 import ./entries { Entry, Withdrawal }
 import ./piers
 import ./units { Name, Paging }
 
-pub fn add_routes(edit router: http.Router<Text>) {
+pub fn add_routes(edit router: http.Router<Identity>) {
   router.query("GET /piers/:id/loads", list_loads)
   router.change("POST /piers/:id/loads", add_load)
   router.change("POST /loads/:id/withdrawal", withdraw_load)
@@ -34,11 +34,11 @@ fn add_load(manager: SiteManager, edit tx: Tx, id: Int, new: NewLoad) -> Created
   calendar.check_has_come("day", new.day)
   Created(row.required(tx.execute_one<Load>("""
     insert into {access.loads_for(manager)} (pier_id, day, stage, recorded_by)
-    values ({id}, {new.day}, {new.stage}, {manager.account_id})
+    values ({id}, {new.day}, {new.stage}, {manager.identity.account_id})
     returning *
     """)))
 }
 
 fn withdraw_load(manager: SiteManager, edit tx: Tx, id: Int, withdrawal: Withdrawal) {
-  entries.withdraw(edit tx, access.loads_for(manager), id, manager.account_id, withdrawal)
+  entries.withdraw(edit tx, access.loads_for(manager), id, manager.identity.account_id, withdrawal)
 }

@@ -6,11 +6,11 @@ import server/db { Page, Tx }
 import server/http { Created }
 import server/row_ids { Id }
 import server/verbs { Verbs }
-import ./access { Engineer, Piers, Reader }
+import ./access { Engineer, Identity, Piers, Reader }
 import ./units { Chainage, Days, Name, Paging }
 import ./viaducts
 
-pub fn add_routes(edit router: http.Router<Text>) {
+pub fn add_routes(edit router: http.Router<Identity>) {
   router.query("GET /viaducts/:id/piers", list_piers)
   router.change("POST /viaducts/:id/piers", add_pier)
   router.change("PATCH /piers/:id", change_pier)

@@ -7,7 +7,7 @@ import server/db { Page, Tx }
 import server/http { Created }
 import server/row_ids { Id }
 import server/verbs { Verbs }
-import ./access { Markers, Reader, Readings, Surveyor }
+import ./access { Identity, Markers, Reader, Readings, Surveyor }
 import ./calendar
 import ./entries { Entry, Withdrawal }
 import ./history
@@ -15,7 +15,7 @@ import ./piers
 import ./references { Reference }
 import ./units { Height, Name, Paging }
 
-pub fn add_routes(edit router: http.Router<Text>) {
+pub fn add_routes(edit router: http.Router<Identity>) {
   router.query("GET /piers/:id/markers", list_markers)
   router.change("POST /piers/:id/markers", add_marker)
   router.query("GET /piers/:id/readings", list_readings)
@@ -87,7 +87,7 @@ fn add_reading(surveyor: Surveyor, edit tx: Tx, id: Int, new: NewReading) -> Cre
       (pier_id, marker_id, reference_id, day, height, already_corrected, allowed_for, recorded_by)
     values
       ({marker.pier_id}, {id}, {new.reference_id}, {new.day}, {new.height},
-        {new.already_corrected}, {allowed_for}, {surveyor.account_id})
+        {new.already_corrected}, {allowed_for}, {surveyor.identity.account_id})
     on conflict do nothing returning *
     """)
     else fail error.conflict("that day has a reading, so withdraw it first", code: "day_taken")
@@ -95,5 +95,11 @@ fn add_reading(surveyor: Surveyor, edit tx: Tx, id: Int, new: NewReading) -> Cre
 }
 
 fn withdraw_reading(surveyor: Surveyor, edit tx: Tx, id: Int, withdrawal: Withdrawal) {
-  entries.withdraw(edit tx, access.readings_for(surveyor), id, surveyor.account_id, withdrawal)
+  entries.withdraw(
+    edit tx,
+    access.readings_for(surveyor),
+    id,
+    surveyor.identity.account_id,
+    withdrawal,
+  )
 }

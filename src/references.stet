@@ -7,12 +7,12 @@ import server/db { Page, Tx }
 import server/http { Created }
 import server/row_ids { Id }
 import server/verbs { Verbs }
-import ./access { Corrections, Reader, References, Surveyor }
+import ./access { Corrections, Identity, Reader, References, Surveyor }
 import ./calendar
 import ./entries { Entry, Withdrawal }
 import ./units { Height, Name, Paging }
 
-pub fn add_routes(edit router: http.Router<Text>) {
+pub fn add_routes(edit router: http.Router<Identity>) {
   router.read("GET /references", list_references)
   router.change("POST /references", add_reference)
   router.query("GET /references/:id/corrections", list_corrections)
@@ -71,7 +71,7 @@ fn add_correction(
   calendar.check_has_come("day", new.day)
   added = tx.execute_one<Correction>("""
     insert into {access.corrections_for(surveyor)} (reference_id, day, height, recorded_by)
-    values ({id}, {new.day}, {new.height}, {surveyor.account_id})
+    values ({id}, {new.day}, {new.height}, {surveyor.identity.account_id})
     on conflict do nothing returning *
     """)
   Created(
@@ -81,5 +81,11 @@ fn add_correction(
 }
 
 fn withdraw_correction(surveyor: Surveyor, edit tx: Tx, id: Int, withdrawal: Withdrawal) {
-  entries.withdraw(edit tx, access.corrections_for(surveyor), id, surveyor.account_id, withdrawal)
+  entries.withdraw(
+    edit tx,
+    access.corrections_for(surveyor),
+    id,
+    surveyor.identity.account_id,
+    withdrawal,
+  )
 }

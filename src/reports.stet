@@ -6,7 +6,7 @@ import time { Date }
 import server/db { Tx }
 import server/http
 import server/verbs { Verbs }
-import ./access { Reader }
+import ./access { Identity, Reader }
 import ./calendar
 import ./criteria { Criteria }
 import ./findings { Findings, PairFinding, PierFinding }
@@ -19,7 +19,7 @@ import ./stretches { Stretch }
 import ./viaducts
 import ./workload
 
-pub fn add_routes(edit router: http.Router<Text>) {
+pub fn add_routes(edit router: http.Router<Identity>) {
   router.with(workload.report_options, reports => {
     reports.query("GET /piers/:id/settlement", show_settlement)
     reports.query("GET /piers/:id/report", report_on_pier)

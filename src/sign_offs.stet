@@ -9,7 +9,7 @@ import server/http { Created }
 import server/row
 import server/row_ids { Id }
 import server/verbs { Verbs }
-import ./access { Engineer, Reader, SignOffs }
+import ./access { Engineer, Identity, Reader, SignOffs }
 import ./calendar
 import ./criteria { Criteria }
 import ./entries { Entry, Withdrawal }
@@ -21,7 +21,7 @@ import ./stretches
 import ./units { Paging, Remark }
 import ./workload
 
-pub fn add_routes(edit router: http.Router<Text>) {
+pub fn add_routes(edit router: http.Router<Identity>) {
   router.query("GET /stretches/:id/sign-offs", list_sign_offs)
   router.with(workload.report_options, long => {
     long.change_after("POST /stretches/:id/sign-offs", approve, add_sign_off)
@@ -128,7 +128,7 @@ fn add_sign_off(engineer: Engineer, edit tx: Tx, approved: Approved) -> Created<
       (stretch_id, day, note, report, recorded_by, pier_ids, pier_waiting_days,
         waiting_days, max_gap_days, window_days, max_movement, max_difference)
     values
-      ({stretch.id}, {new.day}, {new.note}, {saved.text()}, {engineer.account_id},
+      ({stretch.id}, {new.day}, {new.note}, {saved.text()}, {engineer.identity.account_id},
         {pier_ids}::bigint[], {pier_waiting_days}::bigint[],
         {waiting_days}, {max_gap_days}, {window_days}, {max_movement}, {max_difference})
     returning *
@@ -138,5 +138,11 @@ fn add_sign_off(engineer: Engineer, edit tx: Tx, approved: Approved) -> Created<
 }
 
 fn withdraw_sign_off(engineer: Engineer, edit tx: Tx, id: Int, withdrawal: Withdrawal) {
-  entries.withdraw(edit tx, access.sign_offs_for(engineer), id, engineer.account_id, withdrawal)
+  entries.withdraw(
+    edit tx,
+    access.sign_offs_for(engineer),
+    id,
+    engineer.identity.account_id,
+    withdrawal,
+  )
 }

@@ -6,12 +6,12 @@ import server/db { Page, Tx }
 import server/http { Created }
 import server/row_ids { Id }
 import server/verbs { Verbs }
-import ./access { Engineer, Reader, Stretches }
+import ./access { Engineer, Identity, Reader, Stretches }
 import ./piers { Pier }
 import ./units { Name, Paging }
 import ./viaducts
 
-pub fn add_routes(edit router: http.Router<Text>) {
+pub fn add_routes(edit router: http.Router<Identity>) {
   router.query("GET /viaducts/:id/stretches", list_stretches)
   router.change("POST /viaducts/:id/stretches", add_stretch)
   router.change("DELETE /stretches/:id", remove_stretch)

@@ -6,11 +6,11 @@ import server/db { Page, Tx }
 import server/http { Created }
 import server/row_ids { Id }
 import server/verbs { Verbs }
-import ./access { Engineer, Reader, Viaducts }
+import ./access { Engineer, Identity, Reader, Viaducts }
 import ./criteria { Criteria }
 import ./units { Name, Paging }
 
-pub fn add_routes(edit router: http.Router<Text>) {
+pub fn add_routes(edit router: http.Router<Identity>) {
   router.read("GET /viaducts", list_viaducts)
   router.change("POST /viaducts", add_viaduct)
   router.change("PATCH /viaducts/:id", change_viaduct)
