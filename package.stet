@@ -8,3 +8,7 @@ limits src/main.stet
   // One file says which rows a statement can reach. Plain SQL can reach any (stet doc POSTGRES).
   only src/access may use server/tables
   nobody may use db.unchecked
+
+  // One file adds the routes that save, and it checks that their caller's token still stands.
+  only src/writes may use verbs.Verbs.change, verbs.Verbs.change_after
+  nobody may use verbs.Verbs.change_then, verbs.Verbs.write, verbs.Verbs.write_stream

@@ -7,6 +7,7 @@ import json { Json }
 import keys
 import sql { Row }
 import server/auth
+import server/db { Tx }
 import server/http { SignedIn, Staff }
 import server/row_ids { Id }
 import server/tables
@@ -51,7 +52,15 @@ fn find_owner(hash: [u8; 32]) -> auth.LookupResult<Identity> {
 }
 
 pub type Reader = SignedIn<Identity>
-pub type Admin = Staff<Identity>
+
+pub check Admin { identity: Identity }
+
+pub Admin is verbs.Caller<Identity> {
+  checks = roles_other_than(:admin)
+  fn admit(take by: Staff<Identity>, _given: (), edit _tx: NoDatabase) -> Admin {
+    Admin { identity: by.id }
+  }
+}
 
 // Returns who the caller is, or fails with 403 if they have another role.
 fn in_role(caller: SignedIn<Identity>, role: Role) -> Identity {
@@ -96,6 +105,38 @@ pub SiteManager is verbs.Caller<Identity> {
 
     SiteManager { identity: in_role(by, :site_manager) }
   }
+}
+
+// A caller who may save something.
+pub trait Writer: verbs.Caller<Identity> { who(self) -> Identity }
+
+pub Admin is Writer {
+  fn who(self) -> Identity { @identity }
+}
+
+pub Engineer is Writer {
+  fn who(self) -> Identity { @identity }
+}
+
+pub Surveyor is Writer {
+  fn who(self) -> Identity { @identity }
+}
+
+pub SiteManager is Writer {
+  fn who(self) -> Identity { @identity }
+}
+
+// Fails with 401 if their token had been revoked when the transaction began.
+pub fn Identity.check_token(self, edit tx: Tx) {
+  hash = @token_hash else return
+  holder = tx.find<TokenOwner>(Accounts.rows().where("token_hash = {hash}"), @account_id)
+  if holder is none { fail error.new(401, "that token has been revoked") }
+}
+
+// Keeps their token from being revoked until the commit. If that has happened since the transaction
+// began, it conflicts and is run again, since a serializable one can't lock a row that has changed.
+pub fn Identity.hold_token(self, edit tx: Tx) {
+  tx.execute("select id from {Accounts.rows()} where id = {@account_id} for share")
 }
 
 // ## Tables

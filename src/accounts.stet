@@ -9,14 +9,15 @@ import server/row
 import server/verbs { Verbs }
 import ./access { Account, Admin, Identity, Reader, Role }
 import ./units { Name, Paging }
+import ./writes
 
 pub fn add_routes(edit router: http.Router<Identity>) {
   router.read("GET /accounts", list_accounts)
-  router.change("POST /accounts", add_account)
+  writes.change(edit router, "POST /accounts", add_account)
 
   // A token is never stored, so a retry can't be sent the same one. It gets a new one.
-  router.change("POST /accounts/:id/token", replace_token, key: :ignored)
-  router.change("DELETE /accounts/:id/token", revoke_token)
+  writes.change(edit router, "POST /accounts/:id/token", replace_token, key: :ignored)
+  writes.change(edit router, "DELETE /accounts/:id/token", revoke_token)
 }
 
 fn list_accounts(_: Reader, paging: Paging) -> Page<Account> {

@@ -12,11 +12,12 @@ import ./calendar
 import ./entries { Entry, Withdrawal }
 import ./piers
 import ./units { Name, Paging }
+import ./writes
 
 pub fn add_routes(edit router: http.Router<Identity>) {
   router.query("GET /piers/:id/loads", list_loads)
-  router.change("POST /piers/:id/loads", add_load)
-  router.change("POST /loads/:id/withdrawal", withdraw_load)
+  writes.change(edit router, "POST /piers/:id/loads", add_load)
+  writes.change(edit router, "POST /loads/:id/withdrawal", withdraw_load)
 }
 
 data Load is Json, Row { id: Id<Loads>, pier_id: Int, day: Date, stage: Name, entry: Entry }

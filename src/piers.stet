@@ -9,12 +9,13 @@ import server/verbs { Verbs }
 import ./access { Engineer, Identity, Piers, Reader }
 import ./units { Chainage, Days, Name, Paging }
 import ./viaducts
+import ./writes
 
 pub fn add_routes(edit router: http.Router<Identity>) {
   router.query("GET /viaducts/:id/piers", list_piers)
-  router.change("POST /viaducts/:id/piers", add_pier)
-  router.change("PATCH /piers/:id", change_pier)
-  router.change("DELETE /piers/:id", remove_pier)
+  writes.change(edit router, "POST /viaducts/:id/piers", add_pier)
+  writes.change(edit router, "PATCH /piers/:id", change_pier)
+  writes.change(edit router, "DELETE /piers/:id", remove_pier)
 }
 
 // A pier that has its own `waiting_days`, as one on rock might, uses that in place of the

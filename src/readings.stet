@@ -14,13 +14,14 @@ import ./history
 import ./piers
 import ./references { Reference }
 import ./units { Height, Name, Paging }
+import ./writes
 
 pub fn add_routes(edit router: http.Router<Identity>) {
   router.query("GET /piers/:id/markers", list_markers)
-  router.change("POST /piers/:id/markers", add_marker)
+  writes.change(edit router, "POST /piers/:id/markers", add_marker)
   router.query("GET /piers/:id/readings", list_readings)
-  router.change("POST /markers/:id/readings", add_reading)
-  router.change("POST /readings/:id/withdrawal", withdraw_reading)
+  writes.change(edit router, "POST /markers/:id/readings", add_reading)
+  writes.change(edit router, "POST /readings/:id/withdrawal", withdraw_reading)
 }
 
 // Each of a pier's markers replaces the one before it, in the order of their ids.

@@ -11,13 +11,14 @@ import ./access { Corrections, Identity, Reader, References, Surveyor }
 import ./calendar
 import ./entries { Entry, Withdrawal }
 import ./units { Height, Name, Paging }
+import ./writes
 
 pub fn add_routes(edit router: http.Router<Identity>) {
   router.read("GET /references", list_references)
-  router.change("POST /references", add_reference)
+  writes.change(edit router, "POST /references", add_reference)
   router.query("GET /references/:id/corrections", list_corrections)
-  router.change("POST /references/:id/corrections", add_correction)
-  router.change("POST /corrections/:id/withdrawal", withdraw_correction)
+  writes.change(edit router, "POST /references/:id/corrections", add_correction)
+  writes.change(edit router, "POST /corrections/:id/withdrawal", withdraw_correction)
 }
 
 // `height` is the one that it was registered with, even once it has been corrected.

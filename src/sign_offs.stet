@@ -20,15 +20,16 @@ import ./standings { Standing }
 import ./stretches
 import ./units { Paging, Remark }
 import ./workload
+import ./writes
 
 pub fn add_routes(edit router: http.Router<Identity>) {
   router.query("GET /stretches/:id/sign-offs", list_sign_offs)
   router.with(workload.report_options, long => {
-    long.change_after("POST /stretches/:id/sign-offs", approve, add_sign_off)
+    writes.change_after(edit long, "POST /stretches/:id/sign-offs", approve, add_sign_off)
     long.read("GET /sign-offs/:id", show_sign_off)
   })
 
-  router.change("POST /sign-offs/:id/withdrawal", withdraw_sign_off)
+  writes.change(edit router, "POST /sign-offs/:id/withdrawal", withdraw_sign_off)
 }
 
 data SignOff is Json, Row {

@@ -10,11 +10,12 @@ import ./access { Engineer, Identity, Reader, Stretches }
 import ./piers { Pier }
 import ./units { Name, Paging }
 import ./viaducts
+import ./writes
 
 pub fn add_routes(edit router: http.Router<Identity>) {
   router.query("GET /viaducts/:id/stretches", list_stretches)
-  router.change("POST /viaducts/:id/stretches", add_stretch)
-  router.change("DELETE /stretches/:id", remove_stretch)
+  writes.change(edit router, "POST /viaducts/:id/stretches", add_stretch)
+  writes.change(edit router, "DELETE /stretches/:id", remove_stretch)
 }
 
 // It has its two end piers, and whichever are between them at the time of a report.

@@ -9,11 +9,12 @@ import server/verbs { Verbs }
 import ./access { Engineer, Identity, Reader, Viaducts }
 import ./criteria { Criteria }
 import ./units { Name, Paging }
+import ./writes
 
 pub fn add_routes(edit router: http.Router<Identity>) {
   router.read("GET /viaducts", list_viaducts)
-  router.change("POST /viaducts", add_viaduct)
-  router.change("PATCH /viaducts/:id", change_viaduct)
+  writes.change(edit router, "POST /viaducts", add_viaduct)
+  writes.change(edit router, "PATCH /viaducts/:id", change_viaduct)
 }
 
 pub data Viaduct is Json, Row { id: Id<Viaducts>, name: Name, criteria: Criteria }
