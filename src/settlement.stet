@@ -56,6 +56,19 @@ pub fn corrected(
   Int(height) - allowed_for + shift_on(day, corrections)
 }
 
+// A height that was worked out from the corrections that stood `then` is as it was typed, until
+// they change. After that it has moved just as far as a plain reading of that day has.
+pub proof fn allowance_counts_once(
+  height: Height,
+  day: DayNumber,
+  then: [Correction],
+  now: [Correction],
+) {
+  claim corrected(height, shift_on(day, then), day, then) == height
+  claim corrected(height, shift_on(day, then), day, now) - height
+    == corrected(height, 0, day, now) - corrected(height, 0, day, then)
+}
+
 // A marker's corrected height on one day.
 pub data Level { day: DayNumber, marker_id: Int, height: Int }
 
