@@ -109,7 +109,7 @@ def check_report(report):
     }, held
 
 
-def check_long_history(token, criteria):
+def check_long_history(token, surveyor, criteria):
     """Fifty piers are read daily for ten years, from a reference point that's corrected daily."""
     call(token, "/viaducts", {"name": "Monitored", "criteria": criteria})
     script = f"""
@@ -128,6 +128,10 @@ def check_long_history(token, criteria):
     subprocess.run(PSQL, input=script, text=True, check=True)
     piers = call(token, "/viaducts/2/report")["piers"]
     assert [pier["settlement"] for pier in piers] == [3650] * 50
+
+    reading = {"reference_id": PIERS, "day": days_on(1), "height": 600000 - 3651, "already_corrected": True}
+    call(surveyor, f"/markers/{(PIERS + 1) * 2}/readings", reading)
+    assert call(token, f"/piers/{PIERS + 1}/report")["pier"]["settlement"] == 3651
 
 
 def check_many_stretches(token):
@@ -180,9 +184,12 @@ def main():
     with concurrent.futures.ThreadPoolExecutor(CROWD) as pool:
         assert all(other == report for other in pool.map(report_on, ["viaducts/1"] * CROWD))
 
-    # Eight surveyors enter the next week's readings of neighboring piers at once.
+    # Eight surveyors enter the next week's readings of neighboring piers at once. Half of them have
+    # allowed for the correction, and all find that nothing has moved.
     def read(pier):
         reading = {"reference_id": pier // 6, "day": days_on(7), "height": 640500}
+        if pier % 2:
+            reading.update(height=640200, already_corrected=True)
         call(surveyor, f"/markers/{pier * 2 + 1}/readings", reading)
 
     started = time.monotonic()
@@ -191,9 +198,10 @@ def main():
     print(f"400 readings: {time.monotonic() - started:.2f} s")
     piers = call(token, "/viaducts/1/report")["piers"]
     assert sum(pier["last_read_on"] == days_on(7) for pier in piers) == 400
+    assert all(pier["settlement"] == 20 * (WEEKS - 10) for pier in piers if pier["pier_id"] not in SINKING)
 
     check_others_are_served(token, hire("site_manager"))
-    check_long_history(token, criteria)
+    check_long_history(token, surveyor, criteria)
     check_many_stretches(token)
 
 

@@ -11,7 +11,7 @@ import time
 import urllib.error
 
 import long_viaduct
-from long_viaduct import CROWD, PIERS, PSQL, call, days_on, hire
+from long_viaduct import ADMIN_TOKEN, CROWD, PIERS, PSQL, call, days_on, hire
 
 COPIES = int(os.environ.get("COPIES", 5))
 long_viaduct.LAST_DAY = datetime.date.today() - datetime.timedelta(days=1)
@@ -79,6 +79,27 @@ def check_signing_leaves_room(token, manager):
         assert len({signing.result() for signing in signings}) == CROWD
 
 
+def check_revoked_signings(token):
+    """A lock holds up signings, most of them waiting for their turn, and their token is replaced."""
+    account = call(ADMIN_TOKEN, "/accounts", {"name": "a leaver", "role": "engineer"})["id"]
+    before = call(token, "/stretches/3/sign-offs")
+    for lock, count in [("reading", CROWD), ("sign_off in share mode", 4)]:
+        own = call(ADMIN_TOKEN, f"/accounts/{account}/token", {})["token"]
+        body = {"day": days_on(0), "note": "fit for track"}
+        with concurrent.futures.ThreadPoolExecutor(count + 1) as pool:
+            with subprocess.Popen(PSQL, stdin=subprocess.PIPE, stdout=subprocess.PIPE, text=True) as holder:
+                print(f"begin; lock {lock}; select 'locked';", file=holder.stdin, flush=True)
+                assert holder.stdout.readline() == "locked\n"
+                signings = [pool.submit(call, own, "/stretches/3/sign-offs", body) for _ in range(count)]
+                time.sleep(2)
+                pool.submit(call, ADMIN_TOKEN, f"/accounts/{account}/token", {}).result(timeout=10)
+                assert not any(signing.done() for signing in signings)
+
+            assert [signing.exception().code for signing in signings] == [401] * count
+
+    assert call(token, "/stretches/3/sign-offs") == before
+
+
 def check_all_can_lapse(token):
     """Every pier turns out to have been loaded a month ago, and again today."""
     script = f"""
@@ -122,6 +143,7 @@ def main():
     copy_sign_off(whole, [add_stretch(token, f"All {n}", 1, PIERS) for n in range(COPIES)])
     assert lapses_in(timed(token, "/viaducts/1/report")) == (540 + COPIES, found[1])
 
+    check_revoked_signings(token)
     check_signing_leaves_room(token, hire("site_manager"))
     check_all_can_lapse(token)
 
