@@ -10,7 +10,7 @@ Heights, movements and tolerances are whole hundredths of a millimeter, so `100`
     export ADMIN_TOKEN=$(openssl rand -hex 16)
     kit/bin/with-database tmp/main &
 
-That serves http://127.0.0.1:8080 on a development database. For production, `stet release` builds it into out/. Run that with `DATABASE_URL`, `ADMIN_TOKEN`, and `HOST`, `PORT` and `HOSTS` (the names that it answers to). It creates its own tables.
+That serves http://127.0.0.1:8080 on a development database. For production, `stet release` builds it into out/. Run that with `DATABASE_URL`, `ADMIN_TOKEN`, and `HOST`, `PORT` and `HOSTS` (the names that it answers to). It creates its own tables. When you upgrade from a build that has no `already_corrected`, stop that one first, since it would count such a reading's correction twice. It won't start again afterward.
 
 Once it's listening, this observes one pier whose marker is replaced halfway through:
 
@@ -93,10 +93,19 @@ Send `Authorization: Bearer TOKEN` and JSON. Any account may read everything, an
 | `surveyor` | `POST /references` | `name`, `height` |
 | | `POST /references/:id/corrections` | `day`, and the point's true `height` from that day on |
 | | `POST /piers/:id/markers`, which replaces the pier's last marker | `name` |
-| | `POST /markers/:id/readings` | `reference_id`, `day`, `height` |
+| | `POST /markers/:id/readings` | `reference_id`, `day`, `height`, and optionally `already_corrected` |
 | | `POST /readings/:id/withdrawal`, `POST /corrections/:id/withdrawal` | `reason` |
 
-**Always work a reading out from the height that its reference point was registered with,** since the service adds the correction. A wrong reading, load or correction is withdrawn and entered again, and the original stays on record.
+**Say which height of its reference point a reading was worked out from,** or a correction will be counted twice, or not at all. The two kinds may be mixed freely.
+
+| `already_corrected` | `height` was worked out from | The pier's record gets |
+|-|-|-|
+| `false`, or left out | The height that the point was registered with | `height`, with that day's correction added |
+| `true` | The point's true height on the reading's day, as the service has it when the reading is entered. That's the registered height if no correction applies to that day | `height`, as it was typed |
+
+So **enter a correction before the readings that allow for it.** If one is entered or withdrawn afterward, and that changes the point's true height on a reading's day, either kind moves by just that change. The reply and the pier's list show `height` as it was typed, beside `already_corrected`. Any other value for that, even null, gets 400.
+
+A wrong reading, load or correction is withdrawn and entered again, and the original stays on record. A reading that's entered again as `already_corrected` goes by the corrections that stand then.
 
 | Read | What it has |
 |-|-|
@@ -112,7 +121,8 @@ A report is for today, or for an earlier day with `?on=2026-07-31`. On 5,000 pie
 ## What's proved, and what's tested
 
 **Proved,** of the functions that apply the rules, for each call that returns:
-- Given its reference point's corrections, a height is changed by just the latest that had taken effect on its day.
+- Given its reference point's corrections, a height is changed by just the latest that had taken effect on its day, less what the surveyor had allowed for.
+- Given the corrections that stood when it was entered, a reading that allowed for them is at the height that was typed. If they change, it moves exactly as far as a plain reading of that day and point does.
 - Given a pier's corrected heights in order, its joined record moves exactly as each marker does, and not at all from one marker to the next. How high a marker was fixed makes no difference to it, and later readings leave it as it was.
 - Given a pier's record and the day of its latest load, it qualifies exactly when it has waited the whole period under that load with no long gap, isn't overdue, and has been steady for a window with no blind join.
 - Neighbors are compared on just the days that one of them was read, and that both records cover outside any long gap or blind join. Between two readings, a pier is taken to be on the straight line, to within a hundredth. No steady window spans a gap or a blind join in either record.
@@ -126,13 +136,15 @@ A report is for today, or for an earlier day with `?on=2026-07-31`. On 5,000 pie
 
 It's also proved that every route but `/healthz` asks for a token, and that a signed-in caller is admitted as an engineer, a surveyor or a site manager exactly when that's their role.
 
-**Checked by the database** on each write, and tested: a reading, load, correction or sign-off can't be deleted, or changed except to withdraw it once. Nor can a stretch that was signed off be deleted. A reference point keeps its registered height. A marker has one standing reading a day, and isn't read on a later day than its replacement's first.
+**Checked by the database** on each write, and tested: a reading, load, correction or sign-off can't be deleted, or changed except to withdraw it once. That includes what a reading allowed for. Nor can a stretch that was signed off be deleted. A reference point keeps its registered height. A marker has one standing reading a day, and isn't read on a later day than its replacement's first.
 
 **Checked on every call:** that a record is in order of day.
 
 **Only tested:**
 - Fetching the right piers, readings, loads, corrections and criteria for those functions, finding a stretch's ends, and writing the answers into a report. So are which holds, piers and pairs a report names, and its figures and windows. For all of that, every kind of report is set beside a plain model (src/model.tests), on drawn histories with withdrawals, corrections, replaced markers and each earlier `on`. A script does 5,000 piers.
+- Saving what a reading allowed for, which is nothing unless it's `already_corrected`. The drawn histories mix both kinds, with corrections that are entered or withdrawn after them.
 - Refusing a sign-off, saving and fetching its terms, choosing the one that a report shows, and which reasons and piers its lapses name. The model covers those too, apart from the saved report, which has its own tests. A script signs off 5,000 piers.
 - That a pier or a pair can reach its earliest date. For a pair, that's tried when both were read on the report's day.
 - Whose token is whose, and which role may write which table. That test finds the routes for itself, so it covers new ones.
+- That nothing is saved with a revoked token. Each write is held up for ten seconds while its token is revoked, and gets 401. The compiler checks that a route that saves is added through src/writes.stet, which has the check.
 - Simultaneous and retried writes.
