@@ -146,5 +146,5 @@ It's also proved that every route but `/healthz` asks for a token, and that a si
 - Refusing a sign-off, saving and fetching its terms, choosing the one that a report shows, and which reasons and piers its lapses name. The model covers those too, apart from the saved report, which has its own tests. A script signs off 5,000 piers.
 - That a pier or a pair can reach its earliest date. For a pair, that's tried when both were read on the report's day.
 - Whose token is whose, and which role may write which table. That test finds the routes for itself, so it covers new ones.
-- That nothing is saved with a revoked token. Each write is held up for ten seconds while its token is revoked, and gets 401. The compiler checks that a route that saves is added through src/writes.stet, which has the check.
+- That nothing is saved with a revoked token. Each write is held up for ten seconds while its token is revoked, and gets 401. The check is in src/writes.stet, and package.stet keeps other modules from adding a route by the library's own `change` or `write`.
 - Simultaneous and retried writes.
