@@ -53,7 +53,7 @@ An engineer gives each viaduct five `criteria`. A pier qualifies when nothing be
 | `still_moving` | Its highest and lowest positions in the last `window_days` are more than `max_movement` apart. |
 | `blind_join` | In that window, a marker was replaced without both being read on one day. |
 
-Neighbors are piers that are next to each other by chainage. They're `uneven` once one has moved against the other by more than `max_difference` in a window, which may reach back across a long gap but stops at a blind join. They stay so until they've kept within that for a whole window with neither. They're `even` if such a window reaches the last day that both records cover, neither has had a gap or a blind join since, and neither is overdue. Otherwise they're `unknown`.
+Neighbors are piers that are next to each other by chainage. They're `uneven` once one has moved against the other by more than `max_difference` in a window, which may reach back across a long gap but stops at a blind join. They stay so until they've kept within that for a whole window with no long gap or blind join. They're `even` if such a window reaches the last day that both records cover, neither has had a gap or a blind join since, and neither is overdue. Otherwise they're `unknown`.
 
 A stretch is ready when all of its piers qualify, all of the neighbors within it are even, and neither end is uneven against the pier beyond. An `earliest_date` is a best case, in which readings keep coming, no load changes and nothing moves any more.
 
@@ -120,31 +120,45 @@ A report is for today, or for an earlier day with `?on=2026-07-31`. On 5,000 pie
 
 ## What's proved, and what's tested
 
-**Proved,** of the functions that apply the rules, for each call that returns:
-- Given its reference point's corrections, a height is changed by just the latest that had taken effect on its day, less what the surveyor had allowed for.
-- Given the corrections that stood when it was entered, a reading that allowed for them is at the height that was typed. If they change, it moves exactly as far as a plain reading of that day and point does.
-- Given a pier's corrected heights in order, its joined record moves exactly as each marker does, and not at all from one marker to the next. How high a marker was fixed makes no difference to it, and later readings leave it as it was.
-- Given a pier's record and the day of its latest load, it qualifies exactly when it has waited the whole period under that load with no long gap, isn't overdue, and has been steady for a window with no blind join.
-- Neighbors are compared on just the days that one of them was read, and that both records cover outside any long gap or blind join. Between two readings, a pier is taken to be on the straight line, to within a hundredth. No steady window spans a gap or a blind join in either record.
-- Given their records, neighbors are called even or uneven exactly as above. They're never called even if, on two days of their last window when both were read, the readings show one moving too far against the other. If no marker was lost between those days they're called uneven, however seldom they were read.
-- A pair's date is no later than the report's day, or the end of the first window that their records don't rule out, whichever is later.
-- Given the records and latest loads of a row of piers, a stretch is ready exactly as above. Its date is exactly the latest of its piers', its own pairs' and those of any uneven pair across an end.
-- No readings or loads that are dated after a report's day, on any marker, can beat one of its earliest dates. Before that date a pier can't qualify, a pair can't be even or stop being uneven, and a stretch can't be ready. This doesn't cover an entry that's dated on or before that day, a withdrawal, or a change to the criteria or the piers, any of which can bring a date forward.
-- Given a sign-off's terms, and the records and loads of a row of piers, it has no lapses exactly when none of the reasons above applies.
-- It then has its stretch ready on its day, by the rule that reports use, on the criteria and waiting periods that were signed and the entries up to that day.
-- Once it has lapsed, no readings or loads that are dated after that report, on any marker, make it stand again. An earlier entry, a withdrawal or a change to the piers can.
+**Proved,** of the functions that apply the rules, whenever they give an answer. Each proof takes it that they were handed the right piers, entries and criteria, which is only tested.
 
-It's also proved that every route but `/healthz` asks for a token, and that a signed-in caller is admitted as an engineer, a surveyor or a site manager exactly when that's their role.
+Heights:
+- A height is changed by just the latest correction that had taken effect on its day, less what the surveyor had allowed for.
+- An `already_corrected` reading is at the height that was typed, as long as the corrections stay as they were when it was entered. If they change, it moves as far as a plain reading of that day and point does. So a correction that's entered after a reading that allowed for it is still counted twice.
+- A pier's record moves exactly as each marker does, and not at all from one marker to the next. How high a marker was fixed makes no difference to it, and later readings leave it as it was.
+
+Piers, neighbors and stretches:
+- A pier qualifies exactly when it has waited the whole period under its latest load with no long gap, isn't overdue, and has been steady for a window with no blind join.
+- Neighbors are compared on just the days that one of them was read, and that both records cover outside any long gap or blind join. So what one does after the other's last reading isn't counted yet. Between two readings, a pier is taken to be on the straight line, to within a hundredth.
+- Neighbors are called even or uneven exactly as in [The rules](#the-rules). No steady window spans a gap or a blind join in either record.
+- Take two days on which both neighbors were read, in the last window that their records share. If those readings show one moving too far against the other, they're never called even. If no marker was lost in between, they're called uneven, however seldom they were read.
+- A stretch is ready exactly as in [The rules](#the-rules).
+
+Earliest dates:
+- No later readings or loads can beat an earliest date. Before it, a pier can't qualify, a pair can't be even or stop being uneven, and a stretch can't be ready.
+- A pair's date isn't put off beyond the first day on which a steady window could be complete, or the report's day if that's later.
+- A stretch's date is the latest of its piers', its own pairs' and those of any uneven pair across an end.
+
+Sign-offs:
+- A sign-off has no lapses exactly when none of the reasons in [Sign-offs](#sign-offs) applies.
+- If it has none, today's entries show its stretch ready on its day, by the criteria and waiting periods that were signed.
+- Once a report shows it lapsed, no later readings or loads make it stand again.
+
+"Later readings or loads" are those dated after the report's day, on any marker. An entry that's dated on or before that day, a withdrawal, or a change to the piers can still bring a date forward, or make a sign-off stand again. Changing the criteria can bring a date forward too.
+
+Callers:
+- Every route but `/healthz` asks for a token.
+- A route that asks for an engineer, a surveyor or a site manager admits just those in that role. That each route asks for the right role is only tested.
 
 **Checked by the database** on each write, and tested: a reading, load, correction or sign-off can't be deleted, or changed except to withdraw it once. That includes what a reading allowed for. Nor can a stretch that was signed off be deleted. A reference point keeps its registered height. A marker has one standing reading a day, and isn't read on a later day than its replacement's first.
 
-**Checked on every call:** that a record is in order of day.
+**Checked on every call** of a rule on piers, neighbors or sign-offs: that the record is in order of day.
 
 **Only tested:**
-- Fetching the right piers, readings, loads, corrections and criteria for those functions, finding a stretch's ends, and writing the answers into a report. So are which holds, piers and pairs a report names, and its figures and windows. For all of that, every kind of report is set beside a plain model (src/model.tests), on drawn histories with withdrawals, corrections, replaced markers and each earlier `on`. A script does 5,000 piers.
+- Fetching the right piers, readings, loads, corrections and criteria for those functions, using a pier's own waiting period, finding a stretch's ends and the piers beyond them, and writing the answers into a report. So are which holds, piers and pairs a report names, and its figures and windows. For all of that, every kind of report is set beside a plain model (src/model.tests), on drawn histories with withdrawals, corrections, replaced markers and each earlier `on`. A script does 5,000 piers.
 - Saving what a reading allowed for, which is nothing unless it's `already_corrected`. The drawn histories mix both kinds, with corrections that are entered or withdrawn after them.
-- Refusing a sign-off, saving and fetching its terms, choosing the one that a report shows, and which reasons and piers its lapses name. The model covers those too, apart from the saved report, which has its own tests. A script signs off 5,000 piers.
+- Refusing a sign-off, saving and fetching its terms, choosing the one that a report shows, its `status`, and which reasons and piers its lapses name. The model covers those too, apart from the saved report, which has its own tests. A script signs off 5,000 piers. The reply to a signing always says `stands`, even if an entry that arrived meanwhile has lapsed it.
 - That a pier or a pair can reach its earliest date. For a pair, that's tried when both were read on the report's day.
-- Whose token is whose, and which role may write which table. That test finds the routes for itself, so it covers new ones.
-- That nothing is saved with a revoked token. Each write is held up for ten seconds while its token is revoked, and gets 401. The check is in src/writes.stet, and package.stet keeps other modules from adding a route by the library's own `change` or `write`.
+- Whose token is whose, and which role may write what. For everything but accounts, the test finds the routes for itself, so it covers new ones.
+- That nothing is saved with a token once its revocation has been answered. Each write is held up for ten seconds while its token is revoked, and gets 401. The check is in src/writes.stet, and package.stet keeps other modules from adding a route by the library's own `change` or `write`.
 - Simultaneous and retried writes.
