@@ -1,5 +1,42 @@
 # Reviews
 
+## 2027-01-07, at 1b91258
+
+**One bug was found:** a heavy report is given up after a few seconds. No wrong answer or lost entry was seen. This review looked where the one below didn't.
+
+### Bug: a report or signing that needs only seconds gets 503
+The server had four cores and its default settings. The criteria are `waiting_days` 60, `max_gap_days` 30, `window_days` 30, `max_movement` 100 and `max_difference` 50. Each pier has one marker and one early load, and is read at 600000 up to today. Piers, readings and corrections were loaded by SQL, as test/long_viaduct.py does.
+
+| Input | What `GET /viaducts/:id/report` did |
+|-|-|
+| 100 piers, read weekly for twenty years. 500 stretches each take in all of them, and each is signed off for today, with 201. Nobody else is calling. | 503 after about 4.5 s, five times out of five. With 250 stretches it answers, but two of four that were sent at once got 503. |
+| 50 piers, read daily for ten years from a point that's corrected daily, as in that script's `check_long_history`. 16 callers keep asking for `GET /piers/:id/report`. | 503 after about 4 s, four times out of eight, though it takes 1 s alone. Three of five signings of those piers got 503 too, and saved nothing. With `STET_CORES=1`, eight callers made it fail three times out of three. |
+| The same with 25 years, and nobody else calling. | 503 after 5.6 s, three times out of four. With 15 years, two of four that were sent at once got 503. |
+
+**The right answer** is 200 with the report, or 201 for the signing. README.md says that a server works on four reports at a time, that another gets 503 after waiting a minute, and that a report is only given up after two. None of these waited for a turn. It also offers twenty years' weekly readings, and 500 such stretches, as sizes that work, though it doesn't put the two together.
+
+The reply is `{"error":"it can't be done now"}`, and the log says "the transaction was idle for too long between statements". In the first case retrying doesn't help, and stretches that were signed off can't be deleted. It takes a long history: with two years of weekly readings, 500 signed stretches of 5,000 piers were answered, even four at once.
+
+### What else was tried
+All of it was sent to running servers, on Postgres, and held.
+- An upgrade from d1ef332, which has no `already_corrected`. On 25 drawn sites, 413 reports, records and sign-offs read the same afterward. A keyed retry and a page's `next` carried over, and the old build wouldn't start again.
+- The database's connections were cut at random during reports, 8,000 keyed loads and 400 keyed signings. Each was saved once, and a report was either right or 503.
+- A correction came and went during reports on 5,000 piers, and each report saw one state. 200 callers who hung up left no report's turn taken.
+- 48 callers entering readings on a new database, 32 on one pier, five changing different criteria at once, and eight sending one signing under one key.
+- A dump and restore, a changed `ADMIN_TOKEN`, other time zones and date styles, and README.md's example, at an hour when China's date is ahead of UTC's.
+- Odd patches, full-width spaces, GBK text, heights with a point, a page of 500 longest reasons, and a list of 500 sign-offs that each saved 2 MB.
+
+### Gaps for the owner to decide
+These add to the nine below, and use the same days and criteria.
+
+1. **An old server that's left running through an upgrade signs off a pier that's sinking.** README.md says to stop it first, but nothing makes it stop. A point rose by 300 from day 65, and its pier really sank by 300, which was entered as `already_corrected` for day 70. The new server refused a signing with 409, and the old one saved it with 201. The new one then showed it as `lapsed`.
+2. **A sign-off can be made, and stand, while its pier is `still_moving`.** A pier sinks by 90 from day 80 to 90, and by 90 more by day 100. Signing for day 100 gets 409, but signing for day 90 gets 201. Today's report has the stretch not ready, with 180 of recent movement, and its sign-off as `stands`. Should movement on either side of the signed day add up?
+3. **Moving a pier takes it out of a stretch, and no record says who did.** The middle pier of three sinks by 20 a day, and a signing gets 409. An engineer changes its `chainage_mm` to beyond another pier, and the signing gets 201 and `stands`. Should a pier that has readings be movable past its neighbors?
+4. **Restoring a backup brings back tokens that were revoked since.** A surveyor's token got 401, and after the restore it saved a reference point. README.md says nothing of backups.
+
+### Also seen
+A name in the query string that a route doesn't know is ignored, though one in a body gets 400. So `/piers/:id/report?date=…` gives today's report, and `/piers/:id/settlement` takes no notice of `?on=`.
+
 ## 2027-01-07, at 1277c36
 
 **No bug was found.** Some gaps could hurt a user, and are listed below for the owner.
