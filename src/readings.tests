@@ -2,7 +2,7 @@ import keys { KeyChecks }
 import tasks
 import server/scenarios
 import server/test_db
-import ./site { Site, hire, is_refused, march_1, with_server }
+import ./site { Site, day, is_refused, march_1, still_site, with_server }
 import ./database
 import ./main
 
@@ -88,25 +88,10 @@ test "a retry saves a reading once, even if a reply is lost" {
 
 // ## Readings that are already corrected
 
-// Today is day 100.
-pub fn day(number: Int) -> Date { march_1(number - 100) }
-
-// Stretch 1 has just pier 1, which was loaded on day 0. Its marker was read at 600000 every ten
-// days until day 60. The reference point was then found to have sunk by 300 from day 65.
+// One pier was still until day 60. Its reference point was then found to have sunk by 300 from day
+// 65.
 pub fn corrected_site() -> Site {
-  crew = Site {
-    engineer: hire("engineer"),
-    surveyor: hire("surveyor"),
-    manager: hire("site_manager"),
-  }
-
-  _ = crew.engineer.post("/viaducts", site.viaduct_json("North"))
-  _ = crew.engineer.patch("/viaducts/1", `{"criteria":{"max_gap_days":30}}`)
-  _ = crew.add_reference("BM1", 500_000)
-  _ = crew.add_marker(crew.add_pier("P1", 0), "A")
-  _ = crew.add_stretch("S", 1, 1)
-  _ = crew.load(1, day(0))
-  for number in 0..=60 by 10 { _ = crew.read(1, day(number), 600_000) }
+  crew = still_site(piers: 1, until: 60)
   expect crew.correct(1, day(65), 499_700).status() == 201
   crew
 }

@@ -3,12 +3,9 @@ import tasks
 import server/scenarios
 import server/test_db
 import ./model { SignOffLine }
-import ./site { Site, hire, is_refused, march_1, with_server }
+import ./site { Site, day, hire, is_refused, march_1, with_server }
 
 with scenarios, Keys, KeyChecks = site.test_keys()
-
-// Today is day 100.
-fn day(number: Int) -> Date { march_1(number - 100) }
 
 // Stretch 1 runs from P1 to P2, and P3 is beyond it. Each was loaded on day 0, and was still until
 // day 80. A pier's marker has its id.

@@ -118,6 +118,37 @@ pub fn Site.add_observed_pier(self, name: Str, chainage_mm: Int, settlements: [I
   pier
 }
 
+// Each of these piers was loaded on day 0, and read at 600000 every ten days until `until`, from a
+// reference point at 500000. A pier's marker has its id, and a gap may be 30 days. Stretch 1 runs
+// from pier 1 to `stretch_to`.
+pub fn still_site(piers: Int, until: Int, stretch_to: Int = 1) -> Site {
+  crew = Site {
+    engineer: hire("engineer"),
+    surveyor: hire("surveyor"),
+    manager: hire("site_manager"),
+  }
+
+  _ = crew.engineer.post("/viaducts", viaduct_json("North"))
+  _ = crew.engineer.patch("/viaducts/1", `{"criteria":{"max_gap_days":30}}`)
+  _ = crew.add_reference("BM1", 500_000)
+  for pier in 1..=piers {
+    _ = crew.add_marker(crew.add_pier("P{pier}", (pier - 1) * 30_000), "A")
+    _ = crew.load(pier, day(0))
+    for number in 0..=until by 10 { _ = crew.read(pier, day(number), 600_000) }
+  }
+
+  expect crew.add_stretch("S", 1, stretch_to).status() == 201
+  crew
+}
+
+// Each row has a day's number and a height.
+pub fn Site.read_all(self, marker: Int, rows: [(Int, Int)]) {
+  for (number, height) in rows { expect @read(marker, day(number), height).status() == 201 }
+}
+
+// Today is day 100.
+pub fn day(number: Int) -> Date { march_1(number - 100) }
+
 // Returns the date this many days after the one on which a scene starts.
 pub fn march_1(days_later: Int) -> Date {
   Date { year: 2027, month: 3, day: 1 }.plus_days(days_later) else panic("that's not a date")

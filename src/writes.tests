@@ -4,8 +4,8 @@ import tasks
 import server/db { Db }
 import server/scenarios { Reply, TestClient, wait }
 import server/test_db
-import ./readings { corrected_site, day }
-import ./site { Site, admin, hire, with_server, with_token }
+import ./readings { corrected_site }
+import ./site { Site, admin, day, hire, with_server, with_token }
 
 with scenarios, Keys, KeyChecks = site.test_keys()
 
