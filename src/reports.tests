@@ -1,6 +1,6 @@
 import keys { KeyChecks }
 import server/scenarios
-import ./site { Site, march_1, with_server }
+import ./site { Site, march_1, still_site, with_server }
 
 with scenarios, Keys, KeyChecks = site.test_keys()
 
@@ -217,3 +217,58 @@ test "a neighbor that's read too seldom is still named if its marker shows it si
 
 // Returns the date this many days after 2026-01-01.
 fn in_2026(days_later: Int) -> Date { march_1(days_later - 424) }
+
+// ## A pier that's behind with its readings
+
+// Returns the verdict on the only pair, and whether the stretch is ready.
+fn outcome_on(crew: Site, number: Int) -> (Text, Bool) {
+  report = crew.engineer.get("/stretches/1/report?on={site.day(number)}")
+  (report.text_at("neighbors.0.verdict"), report.json_at("stretch.is_ready") == "true")
+}
+
+test "a neighbor that has sunk since a pier was last read holds that pier's stretch" {
+  with_server(() => {
+    crew = still_site(piers: 2, until: 70)
+    crew.read_all(2, [(80, 599_000), (90, 598_000), (100, 597_000)])
+    expect outcome_on(crew, 100) == ("needs_reading", false)
+    expect readiness_of(crew, 1) == ("[]", "[[1,2]]", "{site.day(100)}")
+    expect crew.engineer.get("/viaducts/1/report").json_at("uneven_neighbors") == "[]"
+    expect crew.sign_off(1, site.day(100)).text_at("code") == "not_ready"
+
+    crew.read_all(1, [(100, 600_000)])
+    expect outcome_on(crew, 100) == ("uneven", false)
+  })
+}
+
+test "a pair needs reading once one has moved beyond the tolerance, until the other is read" {
+  with_server(() => {
+    crew = still_site(piers: 2, until: 70, stretch_to: 2)
+    crew.read_all(2, [(80, 599_950), (90, 599_949)])
+    expect outcome_on(crew, 89) == ("even", true)
+    for number in [90, 100] { expect outcome_on(crew, number) == ("needs_reading", false) }
+
+    crew.read_all(1, [(90, 599_980)])
+    expect outcome_on(crew, 100) == ("even", true)
+  })
+}
+
+test "a pair no longer needs reading once the pier that's behind is overdue" {
+  with_server(() => {
+    crew = still_site(piers: 2, until: 60)
+    for number in 70..=100 by 10 { crew.read_all(1, [(number, 599_940)]) }
+    expect outcome_on(crew, 90) == ("needs_reading", false)
+    expect outcome_on(crew, 91) == ("unknown", true)
+  })
+}
+
+test "a pair across an end that needs reading doesn't put off its stretch's date" {
+  with_server(() => {
+    crew = still_site(piers: 1, until: 90)
+    crew.read_all(crew.add_marker(crew.add_pier("P2", 30_000), "A"), [(95, 0), (100, -51)])
+    expect outcome_on(crew, 99) == ("unknown", true)
+    expect outcome_on(crew, 100) == ("needs_reading", false)
+    expect readiness_of(crew, 1) == ("[]", "[[1,2]]", "{site.day(100)}")
+    expect crew.engineer.get("/stretches/1/report").text_at("neighbors.0.earliest_date")
+      == "{site.day(125)}"
+  })
+}
