@@ -288,15 +288,32 @@ fn Pair.line(self, first: PierLine, second: PierLine, on: Int) -> PairLine {
     none => []
   }
 
+  verdict = if is_uneven {
+    "uneven"
+  } else if is_left_behind(@first, @second, @rules, on)
+      or is_left_behind(@second, @first, @rules, on) {
+    "needs_reading"
+  } else if is_even {
+    "even"
+  } else {
+    "unknown"
+  }
+
   PairLine {
     pier_ids: [first.pier_id, second.pier_id],
     names: [first.name, second.name],
-    verdict: if is_uneven { "uneven" } else if is_even { "even" } else { "unknown" },
+    verdict,
     earliest_date: march_1(@earliest(apart, is_uneven, on)),
     compared_from: shown.first().map(each => march_1(each.day)),
     compared_to: shown.last().map(each => march_1(each.day)),
     difference: spread(shown),
   }
+}
+
+fn is_left_behind(own: [Visit], other: [Visit], rules: Rules, on: Int) -> Bool {
+  day = own.last()?.day else return false
+  if on - day > rules.max_gap_days or other.all(visit => visit.day <= day) { return false }
+  not is_within(other, last_read(other, day) else other[0].day, on, rules)
 }
 
 fn Pair.is_unbroken_since(self, day: Int) -> Bool {
@@ -326,14 +343,19 @@ fn stretch_line(id: Int, piers: [PierLine], all_pairs: [PairLine]) -> StretchLin
     inside == 2 or (inside == 1 and pair.verdict == "uneven")
   })
 
+  holding = all_pairs.filter(pair => {
+    touches = piers.any(pier => pair.pier_ids.has(pier.pier_id))
+    (pairs.has(pair) and pair.verdict != "even") or (touches and pair.verdict == "needs_reading")
+  })
+
   dates = piers.map(pier => pier.earliest_date) + pairs.map(pair => pair.earliest_date)
   StretchLine {
     stretch_id: id,
     name: "S{id}",
-    is_ready: piers.all(pier => pier.qualifies) and pairs.all(pair => pair.verdict == "even"),
+    is_ready: piers.all(pier => pier.qualifies) and holding.is_empty(),
     earliest_date: dates.max() else panic("a stretch has a pier"),
     held_by_piers: piers.filter(pier => not pier.qualifies).map(pier => pier.pier_id),
-    held_by_pairs: pairs.filter(pair => pair.verdict != "even").map(pair => pair.pier_ids),
+    held_by_pairs: holding.map(pair => pair.pier_ids),
   }
 }
 

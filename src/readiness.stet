@@ -3,11 +3,13 @@ part proofs/readiness
 
 import json { Json }
 import time { Date }
+import ./criteria { Criteria }
 import ./differences
 import ./findings { Findings, PairFinding, Record }
 import ./neighbors
 import ./qualification
 import ./runs { continues, ends_by }
+import ./settlement { Point }
 
 pub data Readiness {
   is_ready: Bool,

@@ -27,6 +27,30 @@ pub proof fn ready_is_settled(found: Findings, first: Int, last: Int, i: Int) {
   }
 }
 
+// True if any two of `other`'s readings, from the day on which `unread` was last read, are too far
+// apart. A pier that's overdue is left out, since it holds no stretch but its own.
+spec fn has_missed_movement(unread: [Point], other: [Point], criteria: Criteria, on: Date) -> Bool {
+  last = unread.last() else return false
+  on.day_number() - last.day <= criteria.max_gap_days and any was in other {
+    any now in other {
+      last.day <= was.day < now.day
+        and max(now.settlement - was.settlement, was.settlement - now.settlement)
+          > criteria.max_difference
+    }
+  }
+}
+
+// No stretch is ready just because a pier wasn't read while its neighbor moved.
+pub proof fn ready_misses_no_movement(found: Findings, first: Int, last: Int, i: Int) {
+  require 0 <= first <= last < found.piers.size, of_stretch(found, first, last).is_ready
+  require 0 <= i < found.pairs.size, first - 1 <= i <= last
+
+  spec one = found.records[i].points
+  spec other = found.records[i + 1].points
+  claim not has_missed_movement(one, other, found.criteria, found.on)
+  claim not has_missed_movement(other, one, found.criteria, found.on)
+}
+
 // True if all that has happened to a pier, from `today` to `later`, is readings and loads.
 spec fn goes_on(then: Record, now: Record, today: Int, later: Int) -> Bool {
   is_reloaded = then.loaded_on is some(load)
