@@ -17,6 +17,7 @@ None.
 11. A correction that the surveyor has already allowed for is never counted twice.
 12. A reading that's entered without `already_corrected` counts as worked out from its reference point's registered height, as every reading did before that field.
 13. Nothing is saved with a token that was revoked more than about 3 s earlier. That goes for every write, signings included.
+14. A stretch is never ready, or newly signed off, while a pair that touches it needs reading.
 
 ## Other rules
 - A long gap doesn't disqualify a pier for good. Its waiting period starts again at the first reading after the gap.
@@ -24,6 +25,7 @@ None.
 - No settlement curve is fitted, and no future settlement is predicted.
 - Differences between neighbors that built up before a steady window don't count. What was measured across a long gap does, however long the gap.
 - A pier beyond a stretch's end that's uneven holds the stretch for good if it's never read again. A pier that's added between the two lifts that hold.
+- A pair stops needing reading once the pier that's behind is overdue. If that one is beyond a stretch's end, the pair then no longer holds the stretch.
 - Neighbors are compared up to the last day that both records cover, even if that's before one's latest load.
 - For readiness, differences on either side of a blind join are judged apart, and don't add up.
 - A reading on the day of a load counts as under that load. A load dated before the latest one restarts nothing.

@@ -55,7 +55,11 @@ An engineer gives each viaduct five `criteria`. A pier qualifies when nothing be
 
 Neighbors are piers that are next to each other by chainage. They're `uneven` once one has moved against the other by more than `max_difference` in a window, which may reach back across a long gap but stops at a blind join. They stay so until they've kept within that for a whole window with no long gap or blind join. They're `even` if such a window reaches the last day that both records cover, neither has had a gap or a blind join since, and neither is overdue. Otherwise they're `unknown`.
 
-A stretch is ready when all of its piers qualify, all of the neighbors within it are even, and neither end is uneven against the pier beyond. An `earliest_date` is a best case, in which readings keep coming, no load changes and nothing moves any more.
+A pair that isn't `uneven` is `needs_reading`, in place of `even` or `unknown`, when both of these are so:
+- One pier has been read, isn't overdue, and was last read on an earlier day than the other.
+- The other's highest and lowest positions are more than `max_difference` apart. That counts from its last reading on or before that earlier day, or from its first if there's none.
+
+A stretch is ready when all of its piers qualify, all of the neighbors within it are even, and no pair across an end is uneven or needs reading. An `earliest_date` is a best case, in which readings keep coming, no load changes and nothing moves any more. Needing a reading puts off no date, so a stretch may be held though its date is the report's own.
 
 ## Sign-offs
 

@@ -54,7 +54,7 @@ spec fn keep_together(first: [Point], second: [Point], since: Int, criteria: Cri
   }
 }
 
-// True if the pair lets its stretch be ready. One across an end only has to be not uneven.
+// True if the pair lets its stretch be ready. One across an end may also be unknown.
 spec fn is_no_hold(
   first: [Point],
   second: [Point],
@@ -66,7 +66,7 @@ spec fn is_no_hold(
   is_in_order(first)
     and is_in_order(second)
     and neighbors.compare(first, second, criteria, day) returns _
-    and neighbors.compare(first, second, criteria, day).verdict != :uneven
+    and neighbors.compare(first, second, criteria, day).verdict is :even | :unknown
     and (neighbors.compare(first, second, criteria, day).verdict == :even or not is_within)
 }
 
@@ -256,7 +256,7 @@ fn held_on(
   claim result == not is_no_hold(as_of(first, day), as_of(second, day), is_within, day, criteria)
 
   verdict = neighbors.compare(until(first, day), until(second, day), criteria, day).verdict
-  if is_within { verdict != :even } else { verdict == :uneven }
+  verdict.holds_stretch(is_within)
 }
 
 // No window, gap or blind join limits which days are set against each other.

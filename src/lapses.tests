@@ -63,8 +63,18 @@ test "a pier beyond an end only counts by how it moves against that end" {
 }
 
 test "a reading after that day doesn't change what was compared by then" {
-  (first, second) = (settled(1, [(70, 60)]), settled(2, [(80, 0)]))
+  (first, second) = (settled(1, [(70, 40)]), settled(2, [(80, -40)]))
   expect lapses_of([first, second], 80) == "uneven [1, 2]"
+}
+
+test "a pair that needed reading on that day changes the basis, even if it's across an end" {
+  expect lapses_of([settled(1, [(70, 60)]), settled(2, [(80, 0)])], 80)
+    == "basis_changed [1, 2]; uneven [1, 2]"
+  expect lapses_of([settled(1), settled(2), settled(3, [(70, 51)])], 80) == "basis_changed [2, 3]"
+}
+
+test "a pair that has come to need reading since that day lapses nothing" {
+  expect lapses_of([settled(1, [(71, 51)]), settled(2), settled(3, [(71, 900)])], 80) == ""
 }
 
 test "differences add up across a blind join" {

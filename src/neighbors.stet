@@ -5,13 +5,23 @@ import json { Json }
 import time { DayNumber }
 import ./criteria { Criteria }
 import ./differences { covers, has_break_at, is_measured, is_read_on, is_side_by_side, is_uncut }
-import ./runs { continues, ends_by, is_in_order }
+import ./runs { continues, ends_by, is_in_order, is_steady }
 import ./settlement { Point }
 
 // It's unknown if they haven't been read side by side for a whole window, or not lately. But once
-// they're uneven, only a whole steady window changes that.
-pub type Verdict = even | uneven | unknown
+// they're uneven, only a whole steady window changes that. Short of being uneven, they need
+// reading if one has moved too far since the other was last read.
+pub type Verdict = even | uneven | needs_reading | unknown
 pub Verdict is Json
+
+// The pair is either within the stretch, or across one of its ends.
+pub fn Verdict.holds_stretch(self, is_within: Bool) -> Bool {
+  match self {
+    :even => false
+    :unknown => is_within
+    :uneven | :needs_reading => true
+  }
+}
 
 pub data Comparison {
   verdict: Verdict,
@@ -91,6 +101,20 @@ pub spec fn is_even(
   }
 }
 
+// True if a pier isn't overdue, but its neighbor has moved too far since it was last read. That
+// counts from the neighbor's last reading by then, or else from its first.
+pub spec fn is_left_behind(
+  points: [Point],
+  other: [Point],
+  criteria: Criteria,
+  today: Int,
+) -> Bool {
+  last = points.last() else return false
+  today - last.day <= criteria.max_gap_days and any next in 0..other.size {
+    other[next].day > last.day and not is_steady(other, next - 1, criteria.max_difference)
+  }
+}
+
 // True if nothing on record rules out a steady window that starts on `day`.
 spec fn could_start(
   apart: [Point],
@@ -122,12 +146,19 @@ pub fn compare(
 ) -> Comparison {
   require is_in_order(first), is_in_order(second)
   spec found = differences.between(first, second, criteria.max_gap_days)
+  spec is_one_behind =
+    is_left_behind(first, second, criteria, today) or is_left_behind(second, first, criteria, today)
   claim (result.verdict == :uneven) == is_uneven(found, first, second, criteria)
-  claim (result.verdict == :even) == is_even(found, first, second, criteria, today)
+  claim (result.verdict == :needs_reading) == (is_one_behind and result.verdict != :uneven)
+  claim (result.verdict == :even)
+    == (is_even(found, first, second, criteria, today) and not is_one_behind)
 
   // The date is put off no longer than it has to be. `nothing_clears_sooner` has the other side.
   claim result.earliest_day >= today
-  claim if result.verdict == :even and ends_by(first, today) { result.earliest_day == today }
+  claim if is_even(found, first, second, criteria, today) and ends_by(first, today) {
+    result.earliest_day == today
+  }
+
   claim every day: DayNumber {
     if ends_by(first, today)
         and ends_by(second, today)
@@ -138,9 +169,12 @@ pub fn compare(
 
   apart = differences.between(first, second, criteria.max_gap_days)
   usable = max(usable_since(first, criteria, today), usable_since(second, criteria, today))
+  needs_reading =
+    has_outrun(first, second, criteria, today) or has_outrun(second, first, criteria, today)
+  unless_even: Verdict = if needs_reading { :needs_reading } else { :unknown }
   last = apart.last() else {
     earliest_day = max(today, usable + criteria.window_days)
-    return Comparison { verdict: :unknown, recent: [], earliest_day }
+    return Comparison { verdict: unless_even, recent: [], earliest_day }
   }
 
   start = steady_from(apart, criteria)
@@ -167,10 +201,21 @@ pub fn compare(
   is_current = last.day >= max(resumed_on(first, criteria), resumed_on(second, criteria))
   current = if is_current { apart[runs.measured_from(apart)..] } else { apart[..0] }
   Comparison {
-    verdict: if last.day >= even_on { :even } else { :unknown },
+    verdict: if last.day >= even_on and not needs_reading { :even } else { unless_even },
     recent: runs.window(current, criteria.window_days),
     earliest_day: max(today, even_on),
   }
+}
+
+fn has_outrun(ahead: [Point], behind: [Point], criteria: Criteria, today: DayNumber) -> Bool {
+  proved require is_in_order(ahead)
+  claim result == is_left_behind(behind, ahead, criteria, today)
+
+  last = behind.last() else return false
+  next = ahead.partition_point(point => point.day <= last.day)
+  today - last.day <= criteria.max_gap_days
+    and next < ahead.size
+    and runs.steady_from(ahead, criteria.max_difference) > max(next - 1, 0)
 }
 
 fn resumed_on(points: [Point], criteria: Criteria) -> DayNumber {

@@ -32,7 +32,8 @@ test "a difference from before the window doesn't count" {
 test "piers that sink at the same rate are even, though they're read on different days" {
   first = record([(0, 0), (20, 2000), (40, 4000), (60, 6000)])
   second = record([(7, 0), (20, 1300), (33, 2600), (51, 4400)])
-  expect outcome(first, second, 60) == (:even, 0, 60)
+  expect outcome(first, second, 60) == (:needs_reading, 0, 60)
+  expect outcome(first, second + record([(60, 5300)]), 60) == (:even, 0, 60)
 }
 
 test "a short record can show that piers are uneven, but not that they're even" {
@@ -94,6 +95,21 @@ test "one reading can show that piers had steadied before the other's marker was
   lost = with_blind_join([(0, 0), (15, 51), (30, 51), (45, 51), (48, 51)], at: 4)
   expect outcome(still()[..3], lost, 48) == (:uneven, 51, 48)
   expect outcome(still()[..3] + record([(48, 0)]), lost, 48) == (:unknown, 0, 78)
+}
+
+test "a pair needs reading once one has moved too far, either way, since the other was read" {
+  expect outcome(still(), still() + record([(70, 50)]), 70) == (:even, 0, 70)
+  expect outcome(still(), still() + record([(70, -51)]), 80) == (:needs_reading, 0, 80)
+  expect outcome(still(), still() + record([(70, -51)]), 81) == (:unknown, 0, 111)
+  expect outcome(still(), still() + record([(65, 51), (70, 0)]), 70) == (:needs_reading, 0, 70)
+  expect outcome(still(), record([(45, 0), (60, 51), (70, 900)]), 70) == (:uneven, 51, 90)
+}
+
+test "that counts from its last reading by then, or else from its first" {
+  expect outcome(still(), record([(30, 0), (50, 0), (70, 51)]), 70) == (:needs_reading, 25, 70)
+  expect outcome(still(), record([(30, 0), (50, 1), (70, 51)]), 70) == (:even, 26, 70)
+  expect outcome(still(), record([(65, 0), (70, 51)]), 70) == (:needs_reading, none, 95)
+  expect outcome([], record([(65, 0), (70, 51)]), 70) == (:unknown, none, 100)
 }
 
 type Small = Int where 1 <= it <= 6

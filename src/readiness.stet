@@ -20,21 +20,22 @@ pub data Readiness {
 
 pub Readiness is Json
 
-// A pair across one of a stretch's ends only counts if it's uneven, since the pier beyond may not
-// have been built yet.
+// A pair across one of a stretch's ends only counts toward its date if it's uneven, since the pier
+// beyond may not have been built yet.
 spec fn counts(pair: PairFinding, i: Int, first: Int, last: Int) -> Bool {
   first <= i < last or (pair.verdict == :uneven and (i == first - 1 or i == last))
 }
 
-// The stretch has `found.piers[first..=last]`. Each pair that counts has to be even.
+// The stretch has `found.piers[first..=last]`. Each pair that counts has to be even, and none that
+// touches it may need reading.
 pub fn of_stretch(found: Findings, first: Int, last: Int) -> Readiness {
   require 0 <= first <= last < found.piers.size
 
   claim result.is_ready
     == (every i in first..=last { found.piers[i].qualifies }
       and every i in first..last { found.pairs[i].verdict == :even }
-      and (first == 0 or found.pairs[first - 1].verdict != :uneven)
-      and (last == found.pairs.size or found.pairs[last].verdict != :uneven))
+      and (first == 0 or found.pairs[first - 1].verdict is :even | :unknown)
+      and (last == found.pairs.size or found.pairs[last].verdict is :even | :unknown))
 
   // Its date is the latest of its piers', and of the pairs' that count.
   claim every i in first..=last { result.earliest_date >= found.piers[i].earliest_date }
@@ -47,9 +48,9 @@ pub fn of_stretch(found: Findings, first: Int, last: Int) -> Readiness {
       counts(pair, i, first, last) and result.earliest_date == pair.earliest_date
     }
 
-  // No pier of a stretch that's ready is sinking unevenly, on either side.
+  // No pier of a stretch that's ready is in a pair that's uneven or needs reading, on either side.
   claim every i, pair in found.pairs {
-    if pair.verdict == :uneven and (first <= i <= last or first <= i + 1 <= last) {
+    if pair.verdict is :uneven | :needs_reading and (first <= i <= last or first <= i + 1 <= last) {
       not result.is_ready
     }
   }
@@ -59,10 +60,21 @@ pub fn of_stretch(found: Findings, first: Int, last: Int) -> Readiness {
   if found.pairs.get(first - 1) is some(pair) and pair.verdict == :uneven { pairs.push(pair) }
   pairs.extend(found.pairs[first..last])
   if found.pairs.get(last) is some(pair) and pair.verdict == :uneven { pairs.push(pair) }
+  dates = piers.map(pier => pier.earliest_date) + pairs.map(pair => pair.earliest_date)
 
   held_by_piers = piers.filter(pier => not pier.qualifies).map(pier => pier.pier_id)
-  held_by_pairs = pairs.filter(pair => pair.verdict != :even).map(pair => pair.pier_ids)
-  dates = piers.map(pier => pier.earliest_date) + pairs.map(pair => pair.earliest_date)
+  var held_by_pairs = List<[Int; 2]>()
+  for i in max(first - 1, 0)..min(last + 1, found.pairs.size) {
+    invariant held_by_pairs.is_empty() == every done in max(first - 1, 0)..i {
+      not found.pairs[done].verdict.holds_stretch(first <= done < last)
+    }
+
+    pair = found.pairs[i]
+    if pair.verdict.holds_stretch(is_within: first <= i < last) {
+      held_by_pairs.push(pair.pier_ids)
+    }
+  }
+
   Readiness {
     is_ready: held_by_piers.is_empty() and held_by_pairs.is_empty(),
     earliest_date: dates.max() else panic("a stretch has a pier"),

@@ -33,7 +33,7 @@ pub proof fn stands_only_if_ready(review: Review, found: Findings, first: Int, l
   prove every i in first..=last { found.piers[i].qualifies }
 
   prove every i in max(first - 1, 0)..min(last + 1, found.pairs.size) {
-    found.pairs[i].verdict != :uneven
+    found.pairs[i].verdict is :even | :unknown
       and (found.pairs[i].verdict == :even or not (first <= i < last))
   } by {
     prove pair_stands(review.row[i], review.row[i + 1], review.terms)

@@ -27,15 +27,16 @@ pub proof fn ready_is_settled(found: Findings, first: Int, last: Int, i: Int) {
   }
 }
 
-// True if any two of `other`'s readings, from the day on which `unread` was last read, are too far
-// apart. A pier that's overdue is left out, since it holds no stretch but its own.
+// True if any two of `other`'s positions are too far apart, from the end of the day on which
+// `unread` was last read. A pier that's overdue is left out, since it holds no stretch but its own.
 spec fn has_missed_movement(unread: [Point], other: [Point], criteria: Criteria, on: Date) -> Bool {
   last = unread.last() else return false
-  on.day_number() - last.day <= criteria.max_gap_days and any was in other {
-    any now in other {
-      last.day <= was.day < now.day
-        and max(now.settlement - was.settlement, was.settlement - now.settlement)
-          > criteria.max_difference
+  on.day_number() - last.day <= criteria.max_gap_days and any to in 0..other.size {
+    any from in 0..to {
+      sank = other[to].settlement - other[from].settlement
+      last.day <= other[from].day
+        and last.day < other[from + 1].day
+        and max(sank, -sank) > criteria.max_difference
     }
   }
 }
@@ -49,6 +50,18 @@ pub proof fn ready_misses_no_movement(found: Findings, first: Int, last: Int, i:
   spec other = found.records[i + 1].points
   claim not has_missed_movement(one, other, found.criteria, found.on)
   claim not has_missed_movement(other, one, found.criteria, found.on)
+
+  prove findings.is_about_pair(found.pairs[i], one, other, found.criteria, found.on)
+  missed_is_left_behind(one, other, found.criteria, found.on)
+  missed_is_left_behind(other, one, found.criteria, found.on)
+}
+
+proof fn missed_is_left_behind(unread: [Point], other: [Point], criteria: Criteria, on: Date) {
+  require runs.is_in_order(other)
+
+  claim if has_missed_movement(unread, other, criteria, on) {
+    neighbors.is_left_behind(unread, other, criteria, on.day_number())
+  }
 }
 
 // True if all that has happened to a pier, from `today` to `later`, is readings and loads.
