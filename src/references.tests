@@ -1,6 +1,6 @@
 import keys { KeyChecks }
 import server/scenarios { wait }
-import ./site { Site, is_refused, march_1, with_server }
+import ./site { Site, day, is_refused, march_1, still_site, with_server }
 
 with scenarios, Keys, KeyChecks = site.test_keys()
 
@@ -38,5 +38,78 @@ test "the database refuses to change or delete a correction" {
     _ = Site().correct(1, march_1(0), 4_999_000)
     expect is_refused("update correction set height = 0")
     expect is_refused("delete from correction")
+  })
+}
+
+// ## Corrections that come after a reading that's already corrected
+
+// The reference point rose by 300. The surveyor allowed for that, and found the pier 300 lower.
+fn read_sunk(crew: Site) -> Int {
+  crew.read(1, day(70), 599_700, already_corrected: true).int_at("id")
+}
+
+fn settlement_of(crew: Site) -> Int {
+  crew.manager.get("/piers/1/report").int_at("pier.settlement")
+}
+
+test "a correction that a reading allowed for has to wait until that's withdrawn" {
+  with_server(() => {
+    crew = still_site(piers: 1, until: 60)
+    reading = read_sunk(crew)
+    refused = crew.correct(1, day(65), 500_300)
+    expect settlement_of(crew) == 300
+    expect refused.status() == 409 and refused.text_at("code") == "would_move_readings"
+    expect crew.manager.get("/references/1/corrections").json_at("items") == "[]"
+
+    _ = crew.surveyor.post("/readings/{reading}/withdrawal", `{"reason":"too soon"}`)
+    expect crew.correct(1, day(65), 500_300).status() == 201
+    _ = read_sunk(crew)
+    expect settlement_of(crew) == 300
+    expect crew.manager.get("/piers/1/report").json_at("pier.holds") == `["still_moving"]`
+  })
+}
+
+test "entering or withdrawing a correction only needs confirming if it moves a flagged reading" {
+  with_server(() => {
+    crew = still_site(piers: 1, until: 60)
+    _ = read_sunk(crew)
+    expect crew.correct(1, day(65), 500_300, confirmed: false).status() == 409
+    expect crew.correct(1, day(65), 500_000).status() == 201
+    expect crew.correct(1, day(65), 500_300).text_at("code") == "day_taken"
+    unneeded = crew.manager.get("/references/1/corrections").int_at("items.0.id")
+    expect crew.withdraw_correction(unneeded).status() == 204
+
+    added = crew.correct(1, day(65), 500_300, confirmed: true)
+    expect added.status() == 201 and not added.contains("confirmed") and settlement_of(crew) == 0
+
+    id = added.int_at("id")
+    expect crew.withdraw_correction(id).text_at("code") == "would_move_readings"
+    expect settlement_of(crew) == 0
+    expect crew.withdraw_correction(id, confirmed: true).status() == 204
+    expect settlement_of(crew) == 300
+    expect crew.withdraw_correction(id).text_at("code") == "already_withdrawn"
+    expect crew.withdraw_correction(99).status() == 404
+
+    for (number, height) in [(71, 499_000), (68, 500_000), (65, 500_300)] {
+      expect crew.correct(1, day(number), height).status() == 201 and settlement_of(crew) == 300
+    }
+  })
+}
+
+test "a correction or its withdrawal is confirmed by true or false, and nothing else" {
+  with_server(() => {
+    crew = Site()
+    _ = crew.correct(1, day(0), 0)
+    for (path, start) in [
+      ("/references/1/corrections", `{"day":"2027-01-25","height":500300,"confirmed":`),
+      ("/corrections/1/withdrawal", `{"reason":"a slip","confirmed":`),
+    ] {
+      for value in [`"yes"`, `"true"`, "1", "null"] {
+        refused = crew.surveyor.post(path, "{start}{value}}")
+        expect refused.status() == 400 and refused.text_at("field") == "confirmed"
+      }
+
+      expect crew.surveyor.post(path, "{start}false}").status() < 300
+    }
   })
 }

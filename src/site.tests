@@ -78,9 +78,18 @@ pub fn Site.add_reference(self, name: Str, height: Int) -> Int {
   @surveyor.post("/references", body).int_at("id")
 }
 
-pub fn Site.correct(self, reference: Int, day: Date, height: Int) -> Reply {
-  body = json.object().text("day", "{day}").int("height", height).finish()
+pub fn Site.correct(self, reference: Int, day: Date, height: Int, confirmed: Bool? = none) -> Reply {
+  body = confirming(json.object().text("day", "{day}").int("height", height), confirmed)
   @surveyor.post("/references/{reference}/corrections", body)
+}
+
+pub fn Site.withdraw_correction(self, id: Int, confirmed: Bool? = none) -> Reply {
+  body = confirming(json.object().text("reason", "a slip"), confirmed)
+  @surveyor.post("/corrections/{id}/withdrawal", body)
+}
+
+fn confirming(take body: json.Writer, confirmed: Bool?) -> Text {
+  if confirmed is some(is_so) { body.put("confirmed", is_so).finish() } else { body.finish() }
 }
 
 pub fn Site.add_marker(self, pier: Int, name: Str) -> Int {
