@@ -1,6 +1,9 @@
 import keys { KeyChecks }
-import server/scenarios { wait }
+import random
+import server/scenarios { Reply, wait }
+import server/test_db
 import ./site { Site, day, is_refused, march_1, still_site, with_server }
+import ./writes { held_up }
 
 with scenarios, Keys, KeyChecks = site.test_keys()
 
@@ -111,5 +114,83 @@ test "a correction or its withdrawal is confirmed by true or false, and nothing 
 
       expect crew.surveyor.post(path, "{start}false}").status() < 300
     }
+  })
+}
+
+data Recorded is Json { corrected_height: Int }
+
+// Pier 1 has just flagged readings.
+fn flagged_heights(crew: Site) -> List<Int> {
+  points = crew.manager.get("/piers/1/settlement").json_at("points")
+  json.decode<List<Recorded>>(points).map(point => point.corrected_height)
+}
+
+// Makes a change, and confirms it if it's asked to. It's judged by what the record then shows.
+fn check_asks_first(crew: Site, change: fn(Bool?) -> Reply) {
+  (heights, rows) = (flagged_heights(crew), test_db.rows("select * from correction order by id"))
+  reply = change(none)
+  expect flagged_heights(crew) == heights
+  if not reply.contains("would_move_readings") { return }
+
+  expect reply.status() == 409 and test_db.rows("select * from correction order by id") == rows
+  expect change(true).status() < 300
+  var moved = 0
+  for i, height in flagged_heights(crew) {
+    if height != heights[i] { moved += 1 }
+  }
+
+  expect moved > 0 and reply.contains("would move {moved} reading(s)")
+}
+
+// Days and heights are few, so that a correction often falls on a reading's day, or changes
+// nothing.
+test "a drawn change to the corrections asks first just if it moves flagged readings" (seed: u64) {
+  set_time_limit(5m)
+  with_server(() => {
+    var rng = random.new(seed), last_id = 0
+    crew = Site()
+    _ = crew.add_reference("BM2", 5_000_001)
+    for pier in 1..=2 { _ = crew.add_marker(crew.add_pier("P{pier}", pier), "A") }
+    for _ in 0..40 {
+      (reference, date) = (rng.between(1, 2), day(rng.below(8)))
+      height = 5_000_000 + rng.below(3)
+      match rng.below(8) {
+        0 | 1 => _ = crew.read(1, date, height, reference, already_corrected: true)
+        2 => _ = crew.read(2, date, height, reference)
+        3 => _ = crew.surveyor.post("/readings/{rng.between(1, 6)}/withdrawal", `{"reason":"x"}`)
+        4 | 5 if last_id > 0 => {
+          id = rng.between(max(last_id - 3, 1), last_id)
+          check_asks_first(crew, confirmed => crew.withdraw_correction(id, confirmed))
+        }
+        else => check_asks_first(crew, confirmed => {
+          reply = crew.correct(reference, date, height, confirmed)
+          if reply.status() == 201 { last_id = reply.int_at("id") }
+          reply
+        })
+      }
+    }
+  })
+}
+
+test "a flagged reading and a correction that overlap count as one after the other" {
+  with_server(() => {
+    crew = still_site(piers: 1, until: 60)
+    if each(true, false) {
+      status = held_up(
+        "lock reading in share mode",
+        () => crew.read(1, day(70), 599_700, already_corrected: true),
+        () => { expect crew.correct(1, day(65), 500_300).status() == 201 },
+      )
+      expect status == 201
+    } else {
+      status = held_up(
+        "lock correction in share mode",
+        () => crew.correct(1, day(65), 500_300),
+        () => { _ = read_sunk(crew) },
+      )
+      expect status == 409
+    }
+
+    expect settlement_of(crew) == 300
   })
 }

@@ -22,7 +22,7 @@ fn hold_for_ten_seconds(lock: Sql) {
 
 // Returns the status of a request that `lock` holds up for ten seconds. `meanwhile` is done within
 // the first.
-fn held_up(lock: Sql, request: concurrent fn() -> Reply, meanwhile: concurrent fn()) -> Int {
+pub fn held_up(lock: Sql, request: concurrent fn() -> Reply, meanwhile: concurrent fn()) -> Int {
   started = Clock.now()
   (_, _, status) = tasks.all(
     () => hold_for_ten_seconds(lock),
