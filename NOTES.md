@@ -18,6 +18,7 @@ None.
 12. A reading that's entered without `already_corrected` counts as worked out from its reference point's registered height, as every reading did before that field.
 13. Nothing is saved with a token that was revoked more than about 3 s earlier. That goes for every write, signings included.
 14. A stretch is never ready, or newly signed off, while a pair that touches it needs reading.
+15. No correction moves an `already_corrected` reading unless a surveyor confirmed it. That goes for withdrawing one too.
 
 ## Other rules
 - A long gap doesn't disqualify a pier for good. Its waiting period starts again at the first reading after the gap.
@@ -34,7 +35,8 @@ None.
 - An uneven pair is reported with the last window in which it moved too far. That may span a long gap, or be from before a gap or a blind join.
 - An uneven pair's earliest date is the first on which it could stop being uneven. That's the report's own day if one pier is behind with its readings, and its next could show that they had a steady window before the other's blind join.
 - Corrections don't add up. Each gives the reference point's true height until the next, and a point has one standing correction a day. Reference points are shared by all viaducts.
-- An `already_corrected` reading enters the record as it was typed. If a correction is later entered or withdrawn, and that changes the point's true height on the reading's day, the reading moves by just that change, as any other does.
+- An `already_corrected` reading enters the record as it was typed. If a correction is later entered or withdrawn, and that changes the point's true height on the reading's day, it has to be confirmed. The reading then moves by just that change, as any other does.
+- Any surveyor may confirm, whoever entered the readings, and that covers all that stand when the change is saved. A request that would be refused for another reason, such as `day_taken`, gets that refusal and isn't asked to confirm.
 - A marker that has no standing readings has no effect, so one that was added by mistake can be left.
 - A reading, load, correction, sign-off or report can't be dated after today, or before 1900.
 - A report on an earlier day uses today's criteria, piers and withdrawals, so it may differ from the one that was given then. Earlier criteria are only kept in sign-offs.

@@ -95,10 +95,13 @@ Send `Authorization: Bearer TOKEN` and JSON. Any account may read everything, an
 | `site_manager` | `POST /piers/:id/loads` | `day`, `stage` |
 | | `POST /loads/:id/withdrawal` | `reason` |
 | `surveyor` | `POST /references` | `name`, `height` |
-| | `POST /references/:id/corrections` | `day`, and the point's true `height` from that day on |
+| | `POST /references/:id/corrections` | `day`, the point's true `height` from that day on, and optionally `confirmed` |
 | | `POST /piers/:id/markers`, which replaces the pier's last marker | `name` |
 | | `POST /markers/:id/readings` | `reference_id`, `day`, `height`, and optionally `already_corrected` |
-| | `POST /readings/:id/withdrawal`, `POST /corrections/:id/withdrawal` | `reason` |
+| | `POST /readings/:id/withdrawal` | `reason` |
+| | `POST /corrections/:id/withdrawal` | `reason`, and optionally `confirmed` |
+
+`confirmed` is true or false, and any other value gets 400. It isn't saved, and nor is anything in a request that's refused.
 
 **Say which height of its reference point a reading was worked out from,** or a correction will be counted twice, or not at all. The two kinds may be mixed freely.
 
@@ -108,6 +111,12 @@ Send `Authorization: Bearer TOKEN` and JSON. Any account may read everything, an
 | `true` | The point's true height on the reading's day, as the service has it when the reading is entered. That's the registered height if no correction applies to that day | `height`, as it was typed |
 
 So **enter a correction before the readings that allow for it.** If one is entered or withdrawn afterward, and that changes the point's true height on a reading's day, either kind moves by just that change. The reply and the pier's list show `height` as it was typed, beside `already_corrected`. Any other value for that, even null, gets 400.
+
+The service can't know what a surveyor allowed for, so it asks. Entering or withdrawing a correction gets 409 with the code `would_move_readings` if it would move any standing `already_corrected` reading, and the message says how many. They're those from that point, on any viaduct, from the correction's day until the point's next correction.
+- **Confirm** if those readings were worked out from the point's true height as the service had it, and that has turned out to be wrong. Send the request again with `confirmed` true, and they move.
+- **Withdraw the readings and enter them again** if they already allow for this change, as when the surveyor knew of the correction before it was entered, or it was mistyped. Withdraw them, change the correction, and then enter them as they were. Confirming would count the change twice, which can hide real settlement.
+
+If there are some of each, withdraw the second kind first, and confirm for the rest.
 
 A wrong reading, load or correction is withdrawn and entered again, and the original stays on record. A reading that's entered again as `already_corrected` goes by the corrections that stand then.
 

@@ -236,5 +236,12 @@ pub Migrations is db.Schema {
       "reading",
       "(new.already_corrected, new.allowed_for) = (old.already_corrected, old.allowed_for)",
     ),
+    db.step(
+      "index_already_corrected",
+      """
+        create index concurrently if not exists already_corrected_by_day
+          on reading (reference_id, day) where already_corrected and withdrawn_at is null
+        """,
+    ),
   ]
 }

@@ -127,7 +127,10 @@ pub fn enter(diary: Diary) -> Site {
     enter_pier(crew, diary.piers[position])
   }
 
-  for id in to_withdraw { withdraw(crew.surveyor, "corrections", id) }
+  for id in to_withdraw {
+    expect crew.withdraw_correction(id, confirmed: true).status() == 204
+  }
+
   for each in diary.corrections.filter(each => each.stands and not each.stood) {
     _ = enter_correction(crew, each)
   }
@@ -149,7 +152,8 @@ pub fn enter(diary: Diary) -> Site {
 
 fn enter_correction(crew: Site, correction: Correction) -> Int {
   Correction { reference, day, moved, .. } = correction
-  crew.correct(reference, march_1(day), registered[reference - 1] + moved).int_at("id")
+  crew.correct(reference, march_1(day), registered[reference - 1] + moved, confirmed: true)
+    .int_at("id")
 }
 
 // A reading that's withdrawn goes in first, and is withdrawn at once, so that its day is left free.

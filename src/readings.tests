@@ -218,12 +218,15 @@ test "a flagged reading moves by just what its surveyor couldn't have allowed fo
     for number in [64, 71] { _ = crew.correct(1, day(number), 499_000) }
     expect record(crew) == [(600_000, 0)]
 
-    overtaking = crew.correct(1, day(70), 499_650).int_at("id")
+    overtaking = crew.correct(1, day(70), 499_650, confirmed: true).int_at("id")
     expect record(crew) == [(599_950, 50)]
-    for id in [1, 2, overtaking] { withdraw(crew, "corrections/{id}") }
+    for id in [1, 2, overtaking] {
+      expect crew.withdraw_correction(id, confirmed: true).status() == 204
+    }
+
     expect record(crew) == [(600_300, -300)]
 
-    _ = crew.correct(1, day(66), 499_700)
+    _ = crew.correct(1, day(66), 499_700, confirmed: true)
     expect record(crew) == [(600_000, 0)] and listed(crew) == [(600_000, true)]
   })
 }
@@ -243,12 +246,17 @@ test "a flagged reading and a correction that arrive at once count as one after 
   with_server(() => {
     crew = corrected_site()
     reader = each(0, 1)
-    _ = tasks.map_index(2, i => {
-      if i == reader { return read_flagged(crew, 70, 600_000) }
-      expect crew.correct(1, day(68), 499_650).status() == 201
+    statuses = tasks.map_index(2, i => {
+      if i == reader {
+        return crew.read(1, day(70), 600_000, already_corrected: true).status()
+      }
+
+      crew.correct(1, day(68), 499_650).status()
     })
 
-    expect record(crew) == [(600_000, 0)] or record(crew) == [(599_950, 50)]
+    outcome = (statuses[1 - reader], test_db.rows("select id from correction").size)
+    expect outcome == (201, 2) or outcome == (409, 1)
+    expect statuses[reader] == 201 and record(crew) == [(600_000, 0)]
   })
 }
 

@@ -5,12 +5,13 @@ import sql { Row }
 import time { Date }
 import server/db { Page, Tx }
 import server/http { Created }
+import server/row
 import server/row_ids { Id }
 import server/verbs { Verbs }
 import ./access { Corrections, Identity, Reader, References, Surveyor }
 import ./calendar
 import ./entries { Entry, Withdrawal }
-import ./units { Height, Name, Paging }
+import ./units { Height, Name, Paging, Remark }
 import ./writes
 
 pub fn add_routes(edit router: http.Router<Identity>) {
@@ -55,7 +56,8 @@ data Correction is Json, Row {
 
 Correction is row_ids.Searchable { skip entry }
 
-data NewCorrection is Json { day: Date, height: Height }
+data NewCorrection is Json { day: Date, height: Height, confirmed: Bool = false }
+data CorrectionWithdrawal is Json { reason: Remark, confirmed: Bool = false }
 
 fn list_corrections(_: Reader, edit tx: Tx, id: Int, paging: Paging) -> Page<Correction> {
   _ = find(edit tx, id)
@@ -75,18 +77,43 @@ fn add_correction(
     values ({id}, {new.day}, {new.height}, {surveyor.identity.account_id})
     on conflict do nothing returning *
     """)
-  Created(
-    added
-      else fail error.conflict("that day has a correction, so withdraw it first", code: "day_taken")
-  )
+    else fail error.conflict("that day has a correction, so withdraw it first", code: "day_taken")
+  if not new.confirmed { check_moves_no_readings(edit tx, added) }
+  Created(added)
 }
 
-fn withdraw_correction(surveyor: Surveyor, edit tx: Tx, id: Int, withdrawal: Withdrawal) {
+fn withdraw_correction(surveyor: Surveyor, edit tx: Tx, id: Int, withdrawal: CorrectionWithdrawal) {
+  correction = error.found(tx.find<Correction>(access.corrections(), id))
   entries.withdraw(
     edit tx,
     access.corrections_for(surveyor),
     id,
     surveyor.identity.account_id,
-    withdrawal,
+    Withdrawal { reason: withdrawal.reason },
   )
+  if not withdrawal.confirmed { check_moves_no_readings(edit tx, correction) }
+}
+
+// Fails with 409 if an `already_corrected` reading is at one height with this correction, and at
+// another without it. Only its surveyor knows which is right.
+fn check_moves_no_readings(edit tx: Tx, correction: Correction) {
+  Correction { reference_id, day, height, .. } = correction
+  standing = access.corrections().where("reference_id = {reference_id} and withdrawn_at is null")
+  height_without = tx.one<Height>(
+    "select height from {standing} where day < {day} order by day desc limit 1"
+  ) else find(edit tx, reference_id).height
+  if height == height_without { return }
+
+  next_day = tx.one<Date>("select day from {standing} where day > {day} order by day limit 1")
+  count = row.required(tx.one<Int>("""
+    select count(*) from {access.readings()}
+    where reference_id = {reference_id} and already_corrected and withdrawn_at is null
+      and day >= {day} and day < coalesce({next_day}::date, 'infinity')
+    """))
+  if count > 0 {
+    fail error.conflict(
+      "that would move {count} reading(s) entered as already_corrected, so it has to be confirmed",
+      code: "would_move_readings",
+    )
+  }
 }

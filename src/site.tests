@@ -78,7 +78,13 @@ pub fn Site.add_reference(self, name: Str, height: Int) -> Int {
   @surveyor.post("/references", body).int_at("id")
 }
 
-pub fn Site.correct(self, reference: Int, day: Date, height: Int, confirmed: Bool? = none) -> Reply {
+pub fn Site.correct(
+  self,
+  reference: Int,
+  day: Date,
+  height: Int,
+  confirmed: Bool? = none,
+) -> Reply {
   body = confirming(json.object().text("day", "{day}").int("height", height), confirmed)
   @surveyor.post("/references/{reference}/corrections", body)
 }

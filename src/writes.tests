@@ -98,6 +98,7 @@ const new_viaduct: Str = """
   """
 const new_stretch: Str = `{"name":"T","from_pier_id":1,"to_pier_id":1}`
 const new_reading: Str = `{"reference_id":1,"day":"2027-03-01","height":0}`
+const confirmed_withdrawal: Str = `{"reason":"a slip","confirmed":true}`
 
 // Each has who sends it, the table that it writes, its method, its path and its body.
 const site_writes: [(Int, Sql, Str, Str, Str)] = [
@@ -112,7 +113,7 @@ const site_writes: [(Int, Sql, Str, Str, Str)] = [
   (engineer, "sign_off", "POST", "/sign-offs/1/withdrawal", `{"reason":"a slip"}`),
   (surveyor, "reference_point", "POST", "/references", `{"name":"BM2","height":0}`),
   (surveyor, "correction", "POST", "/references/1/corrections", `{"day":"2027-03-01","height":0}`),
-  (surveyor, "correction", "POST", "/corrections/1/withdrawal", `{"reason":"a slip"}`),
+  (surveyor, "correction", "POST", "/corrections/1/withdrawal", confirmed_withdrawal),
   (surveyor, "marker", "POST", "/piers/1/markers", `{"name":"B"}`),
   (surveyor, "reading", "POST", "/markers/1/readings", new_reading),
   (surveyor, "reading", "POST", "/readings/1/withdrawal", `{"reason":"a slip"}`),
