@@ -3,7 +3,7 @@ import tasks
 import server/scenarios
 import server/test_db
 import ./model { SignOffLine }
-import ./site { Site, day, hire, is_refused, march_1, with_server }
+import ./site { Site, day, hire, is_refused, march_1, still_site, with_server }
 
 with scenarios, Keys, KeyChecks = site.test_keys()
 
@@ -97,6 +97,30 @@ test "a sign-off that wouldn't stand today is refused, and says why" {
     expect refused.text_at("error")
       == "that sign-off wouldn't stand today; new_load at pier 2; moved at pier 1 and 1 more"
     expect count_sign_offs(crew) == 0
+  })
+}
+
+test "a pier that's moving today can't be signed off for an earlier day, but that lapses nothing" {
+  with_server(() => {
+    crew = still_site(piers: 1, until: 80)
+    crew.read_all(1, [(90, 599_910)])
+    expect crew.sign_off(1, day(90)).status() == 201
+
+    crew.read_all(1, [(100, 599_820)])
+    refused = crew.sign_off(1, day(90))
+    expect refused.status() == 409 and refused.text_at("code") == "not_ready_today"
+    expect refused.contains("held by 1 pier(s) and 0 pair(s)")
+    expect crew.sign_off(1, day(100)).text_at("code") == "not_ready"
+    expect count_sign_offs(crew) == 1 and status_on(crew, 100) == "stands"
+  })
+}
+
+test "a stretch can't be signed off for an earlier day while a pair needs reading" {
+  with_server(() => {
+    crew = still_site(piers: 2, until: 70)
+    crew.read_all(2, [(80, 599_000), (90, 598_000), (100, 597_000)])
+    refused = crew.sign_off(1, day(70))
+    expect refused.status() == 409 and refused.text_at("code") == "not_ready_today"
   })
 }
 
