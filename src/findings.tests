@@ -83,11 +83,18 @@ fn check_sign_off(crew: Site, diary: Diary, id: Int) {
 }
 
 fn check_signing(crew: Site, diary: Diary, stretch_id: Int, day: Int) {
-  would_stand = diary.lapses(diary.proposed(stretch_id, day, diary.rules), 0).is_empty()
   reply = crew.sign_off(stretch_id, march_1(day))
-  expect reply.status() == if would_stand { 201 } else { 409 }
-  if would_stand {
+  if reply.status() == 201 {
+    // Whatever the model says, no go-ahead is given that today's report would withhold.
+    expect fetch<StretchReply>(crew, "stretches/{stretch_id}", 0).stretch.is_ready
     expect crew.engineer.get("/sign-offs/{reply.int_at("id")}").text_at("status") == "stands"
+  }
+
+  match diary.refusal(stretch_id, day) {
+    some(code) => {
+      expect reply.status() == 409 and reply.text_at("code") == code
+    }
+    none => { expect reply.status() == 201 }
   }
 }
 
@@ -112,7 +119,7 @@ fn check_history(seed: u64) {
 
     for id in 1..=diary.sign_offs.size { check_sign_off(crew, diary, id) }
     for stretch_id in 1..=diary.stretches.size {
-      for day in [-5, -2, 0] { check_signing(crew, diary, stretch_id, day) }
+      for day in -5..=0 { check_signing(crew, diary, stretch_id, day) }
     }
   })
 }
@@ -122,7 +129,7 @@ test "every report on a drawn history is the model's" (seed: u64) {
   check_history(seed)
 }
 
-const chosen_seeds: [u64] = [1, 2, 3]
+const chosen_seeds: [u64] = [1, 2, 3, 18]
 
 test "every report on the chosen histories is the model's" {
   set_time_limit(2m)
@@ -152,7 +159,7 @@ test "the chosen histories have every hold, every verdict and every state of a s
   expect seen.has("ready") and seen.has("held from outside")
 }
 
-test "the chosen histories have every status of a sign-off, and every reason for a lapse" {
+test "the chosen histories have every status of a sign-off, and every reason to lapse or refuse one" {
   var seen = Set<Text>()
   for seed in chosen_seeds {
     diary = diaries.draw(seed)
@@ -165,14 +172,15 @@ test "the chosen histories have every status of a sign-off, and every reason for
     }
 
     for stretch_id in 1..=diary.stretches.size {
-      if diary.lapses(diary.proposed(stretch_id, -2, diary.rules), 0).is_empty() {
-        seen.add("can be signed")
+      for day in [-5, -2] {
+        seen.add(diary.refusal(stretch_id, day) else "can be signed")
       }
     }
   }
 
   expect Status.all.all(status => seen.has(status.name)) and seen.has("can be signed")
   expect Reason.all.all(reason => seen.has(reason.name))
+  expect ["not_ready", "would_lapse", "not_ready_today"].all(code => seen.has(code))
 }
 
 test "the chosen histories have flagged readings whose corrections were kept, added and withdrawn" {

@@ -373,6 +373,14 @@ pub fn Diary.proposed(self, stretch_id: Int, day: Int, rules: Rules) -> SignOff 
   SignOff { stretch_id, day, rules, waiting_days }
 }
 
+// Returns the code with which a signing is refused today, if it is.
+pub fn Diary.refusal(self, stretch_id: Int, day: Int) -> Text? {
+  if not @report(day).stretches[stretch_id - 1].is_ready { return "not_ready" }
+  if not @lapses(@proposed(stretch_id, day, @rules), 0).is_empty() { return "would_lapse" }
+  if not @report(0).stretches[stretch_id - 1].is_ready { return "not_ready_today" }
+  none
+}
+
 pub fn Diary.sign_off_line(self, id: Int, on: Int) -> SignOffLine {
   signed = @sign_offs[id - 1]
   day = march_1(signed.day)
