@@ -43,7 +43,7 @@ None.
 - A backdated entry may bring an earliest date forward.
 - A stretch may have just one pier, may overlap another, and takes in a pier that's added between its ends.
 - A pier can only be deleted while it has no marker or load, and isn't the end of a stretch.
-- A stretch can only be signed off for a day on which it's ready, and only if that sign-off would stand today. It may be signed off again, even for the same day. One that has ever been signed off can't be deleted.
+- A stretch can only be signed off for a day on which it's ready, and only if that sign-off would stand today, and the stretch is ready today. One that's already made doesn't lapse just because its stretch is no longer ready. A stretch may be signed off again, even for the same day. One that has ever been signed off can't be deleted.
 - A sign-off is judged by the criteria and waiting periods that it saved, and by today's piers and standing entries. So a withdrawal, a backdated entry or a change to the piers can make one that has lapsed stand again.
 - If nothing had been read by a sign-off's day, `moved` and `uneven` start from the first readings after it. A pier with no readings at all isn't overdue.
 - A marker that's lost just beyond a stretch may lapse its sign-off as `uneven`, though both piers may have sunk alike.

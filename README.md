@@ -63,7 +63,7 @@ A stretch is ready when all of its piers qualify, all of the neighbors within it
 
 ## Sign-offs
 
-An engineer signs off a stretch for a day, and that saves the stretch's whole `report` for the day. It gets 409 with the code `not_ready` unless the stretch is ready on that day, or `would_lapse` unless the sign-off would stand today.
+An engineer signs off a stretch for a day, and that saves the stretch's whole `report` for the day. It gets 409 with the code `not_ready` unless the stretch is ready on that day, then `would_lapse` unless the sign-off would stand today, and then `not_ready_today` unless the stretch is ready today as well. A sign-off that's already made doesn't lapse for that last reason, so look at `is_ready` beside it.
 
 Its `status` on a report's day is `stands`, `lapsed` or `withdrawn`. It's judged by the criteria and waiting periods that it saved, and by today's piers and standing entries, up to the report's day. `lapses` has each `reason` that applies, in this order, with the `pier_ids` concerned. "That day" is the sign-off's.
 

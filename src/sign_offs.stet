@@ -14,7 +14,6 @@ import ./calendar
 import ./criteria { Criteria }
 import ./entries { Entry, Withdrawal }
 import ./lapses { Lapse, Terms }
-import ./readiness { Readiness }
 import ./reports { AsOf, StretchReport }
 import ./standings { Standing }
 import ./stretches
@@ -74,7 +73,7 @@ fn show_sign_off(_: Reader, id: Int, as_of: AsOf) -> SignOffInFull {
 
 data Approved { new: NewSignOff, report: StretchReport }
 
-// This is as much work as two reports, so it takes its turn with them, ahead of the transaction
+// This is the work of up to three reports, so it takes its turn with them, ahead of the transaction
 // that saves it. An entry that arrives in between counts as coming just after the sign-off, and may
 // lapse it like any other.
 fn approve(_: Engineer, take _key: http.CallKey, id: Int, new: NewSignOff) -> Approved {
@@ -82,8 +81,7 @@ fn approve(_: Engineer, take _key: http.CallKey, id: Int, new: NewSignOff) -> Ap
     stretch = stretches.find(edit tx, id)
     calendar.check_has_come("day", new.day)
     report = reports.stretch_report(edit tx, stretch, new.day)
-    readiness = report.stretch.readiness.value
-    if not readiness.is_ready { fail not_ready(readiness) }
+    check_is_ready(report, "on that day", code: "not_ready")
 
     terms = Terms {
       day: new.day.day_number(),
@@ -91,17 +89,25 @@ fn approve(_: Engineer, take _key: http.CallKey, id: Int, new: NewSignOff) -> Ap
       waiting_days: Map.of(report.piers, pier => (pier.pier_id, pier.waiting_days)),
     }
 
-    found = standings.lapses_on(edit tx, stretch, terms, calendar.today())
+    today = calendar.today()
+    found = standings.lapses_on(edit tx, stretch, terms, today)
     if not found.is_empty() { fail would_lapse(found) }
+    if new.day != today {
+      current = reports.stretch_report(edit tx, stretch, today)
+      check_is_ready(current, "today", code: "not_ready_today")
+    }
+
     Approved { new, report }
   })
 }
 
-fn not_ready(readiness: Readiness) -> error.Error {
+fn check_is_ready(report: StretchReport, when: Literal, take code: error.Sentence) {
+  readiness = report.stretch.readiness.value
+  if readiness.is_ready { return }
   (piers, pairs) = (readiness.held_by_piers.size, readiness.held_by_pairs.size)
-  error.conflict(
-    "the stretch isn't ready on that day, but is held by {piers} pier(s) and {pairs} pair(s)",
-    code: "not_ready",
+  fail error.conflict(
+    "the stretch isn't ready {when}, but is held by {piers} pier(s) and {pairs} pair(s)",
+    code,
   )
 }
 
