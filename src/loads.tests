@@ -1,6 +1,6 @@
 import keys { KeyChecks }
 import server/scenarios
-import ./site { Site, is_refused, march_1, with_server }
+import ./site { Site, day, is_refused, march_1, still_site, with_server }
 
 with scenarios, Keys, KeyChecks = site.test_keys()
 
@@ -19,5 +19,43 @@ test "loads are listed by date, and can be withdrawn but not changed" {
     listed = crew.surveyor.get("/piers/{pier}/loads")
     expect listed.text_at("items.0.stage") == "pier cast"
     expect listed.text_at("items.1.entry.withdrawn_because") == "wrong pier"
+  })
+}
+
+fn is_ready(crew: Site) -> Bool {
+  crew.manager.get("/stretches/1/report").json_at("stretch.is_ready") == "true"
+}
+
+test "a load that's dated before the pier's latest has to be confirmed" {
+  with_server(() => {
+    crew = still_site(piers: 1, until: 100)
+    refused = crew.load(1, day(95 - 365))
+    expect refused.status() == 409 and refused.text_at("code") == "restarts_nothing"
+    expect refused.text_at("error").contains("2026-11-21")
+
+    added = crew.load(1, day(95 - 365), confirmed: true)
+    expect added.status() == 201 and not added.contains("confirmed") and is_ready(crew)
+    expect crew.load(1, day(0)).status() == 201
+
+    latest = crew.load(1, day(95)).int_at("id")
+    expect not is_ready(crew)
+    expect crew.load(1, day(90)).text_at("code") == "restarts_nothing"
+    expect crew.load(1, day(90), confirmed: false).text_at("code") == "restarts_nothing"
+    _ = crew.manager.post("/loads/{latest}/withdrawal", `{"reason":"wrong day"}`)
+    expect crew.load(1, day(90)).status() == 201
+  })
+}
+
+test "a load is confirmed by true or false, and nothing else" {
+  with_server(() => {
+    crew = still_site(piers: 1, until: 0)
+    for value in [`"yes"`, `"true"`, "1", "null"] {
+      body = `{"day":"2027-03-01","stage":"deck cast","confirmed":` + "{value}}"
+      refused = crew.manager.post("/piers/1/loads", body)
+      expect refused.status() == 400 and refused.text_at("field") == "confirmed"
+    }
+
+    expect crew.load(1, day(101), confirmed: true).text_at("field") == "day"
+    expect crew.load(1, day(100), confirmed: false).status() == 201
   })
 }

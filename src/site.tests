@@ -115,8 +115,8 @@ pub fn Site.read(
   @surveyor.post("/markers/{marker}/readings", body.finish())
 }
 
-pub fn Site.load(self, pier: Int, day: Date, stage: Str = "girder erected") -> Reply {
-  body = json.object().text("day", "{day}").text("stage", stage).finish()
+pub fn Site.load(self, pier: Int, day: Date, stage: Str = "girder erected", confirmed: Bool? = none) -> Reply {
+  body = confirming(json.object().text("day", "{day}").text("stage", stage), confirmed)
   @manager.post("/piers/{pier}/loads", body)
 }
 
