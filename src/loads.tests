@@ -1,5 +1,8 @@
 import keys { KeyChecks }
+import random
+import tasks
 import server/scenarios
+import server/test_db
 import ./site { Site, day, is_refused, march_1, still_site, with_server }
 
 with scenarios, Keys, KeyChecks = site.test_keys()
@@ -57,5 +60,44 @@ test "a load is confirmed by true or false, and nothing else" {
 
     expect crew.load(1, day(101), confirmed: true).text_at("field") == "day"
     expect crew.load(1, day(100), confirmed: false).status() == 201
+  })
+}
+
+fn loaded_on(crew: Site, pier: Int) -> Date {
+  json.decode<Date>(crew.manager.get("/piers/{pier}/report").json_at("pier.loaded_on"))
+}
+
+test "a drawn load is either the one that its pier's report goes by, or is refused" (seed: u64) {
+  set_time_limit(5m)
+  with_server(() => {
+    var rng = random.new(seed)
+    crew = Site()
+    for pier in 1..=2 { _ = crew.add_pier("P{pier}", pier) }
+    for _ in 0..20 {
+      (pier, date) = (rng.between(1, 2), day(rng.below(6) - 365 * rng.below(2)))
+      saved = test_db.rows("select id from pier_load").size
+      reply = crew.load(pier, date)
+      latest = loaded_on(crew, pier)
+      if reply.status() == 201 {
+        expect latest == date
+      } else {
+        expect reply.text_at("code") == "restarts_nothing" and reply.contains("{latest}")
+        expect latest > date and test_db.rows("select id from pier_load").size == saved
+      }
+
+      if rng.chance(0.5) {
+        _ = crew.manager.post("/loads/{rng.between(1, saved + 1)}/withdrawal", `{"reason":"x"}`)
+      }
+    }
+  })
+}
+
+test "of three loads that arrive at once, the latest is saved, and is the one that counts" {
+  with_server(() => {
+    crew = still_site(piers: 1, until: 0)
+    statuses = tasks.map_index(3, i => crew.load(1, day(90 + i)).status())
+    expect statuses[2] == 201 and statuses.all(status => status is 201 | 409)
+    expect test_db.rows("select id from pier_load").size == 1 + statuses.count(each => each == 201)
+    expect loaded_on(crew, 1) == day(92)
   })
 }
