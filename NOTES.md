@@ -29,7 +29,7 @@ None.
 - A pair stops needing reading once the pier that's behind is overdue. If that one is beyond a stretch's end, the pair then no longer holds the stretch.
 - Neighbors are compared up to the last day that both records cover, even if that's before one's latest load.
 - For readiness, differences on either side of a blind join are judged apart, and don't add up.
-- A reading on the day of a load counts as under that load. A load dated before the latest one restarts nothing.
+- A reading on the day of a load counts as under that load. A load dated before the latest one restarts nothing, and has to be confirmed. One on the same day needn't be.
 - A window reaches back to the last reading that's at least `window_days` before its end, so it may be longer than that.
 - Neighbors that were read on different days are compared by drawing a straight line between each one's readings, to a whole hundredth. Nothing is compared during a long gap or a blind join in either one's record, and no steady window spans one. So a pair is no longer even after one, and an uneven pair stays uneven. A new load changes neither.
 - An uneven pair is reported with the last window in which it moved too far. That may span a long gap, or be from before a gap or a blind join.

@@ -92,7 +92,7 @@ Send `Authorization: Bearer TOKEN` and JSON. Any account may read everything, an
 | | `DELETE /piers/:id`, `DELETE /stretches/:id` | |
 | | `POST /stretches/:id/sign-offs` | `day`, `note` |
 | | `POST /sign-offs/:id/withdrawal` | `reason` |
-| `site_manager` | `POST /piers/:id/loads` | `day`, `stage` |
+| `site_manager` | `POST /piers/:id/loads` | `day`, `stage`, and optionally `confirmed` |
 | | `POST /loads/:id/withdrawal` | `reason` |
 | `surveyor` | `POST /references` | `name`, `height` |
 | | `POST /references/:id/corrections` | `day`, the point's true `height` from that day on, and optionally `confirmed` |
@@ -117,6 +117,8 @@ The service can't know what a surveyor allowed for, so it asks. Entering or with
 - **Withdraw the readings and enter them again** if they already allow for this change, as when the surveyor knew of the correction before it was entered, or it was mistyped. Withdraw them, change the correction, and then enter them as they were. Confirming would count the change twice, which can hide real settlement.
 
 If there are some of each, withdraw the second kind first, and confirm for the rest.
+
+**Check a load's date.** One that's before the pier's latest standing load gets 409 with the code `restarts_nothing`, and the message gives that load's day. If it really is an earlier stage, send it again with `confirmed` true. Other mistyped dates aren't caught, unless they're in the future or before 1900. So a pier's first load, or one that's too early but not before its latest, may cut its waiting period short.
 
 A wrong reading, load or correction is withdrawn and entered again, and the original stays on record. A reading that's entered again as `already_corrected` goes by the corrections that stand then.
 

@@ -18,3 +18,8 @@ pub fn check_has_come(field: Str, day: Date) {
     fail error.with_field(error.bad_request("can't be before {first_year}"), field)
   }
 }
+
+// Writes a date as YYYY-MM-DD for an error's message, which takes numbers but not dates or text.
+pub fn spell(date: Date) -> error.Sentence {
+  "{date.year}-{date.month / 10}{date.month % 10}-{date.day / 10}{date.day % 10}"
+}

@@ -171,7 +171,7 @@ fn enter_pier(crew: Site, pier: Pier) {
   }
 
   for each in pier.loads {
-    id = crew.load(pier.id, march_1(each.day)).int_at("id")
+    id = crew.load(pier.id, march_1(each.day), confirmed: true).int_at("id")
     if not each.stands { withdraw(crew.manager, "loads", id) }
   }
 }

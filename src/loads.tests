@@ -12,7 +12,7 @@ test "loads are listed by date, and can be withdrawn but not changed" {
     crew = Site()
     pier = crew.add_pier("P1", 0)
     expect crew.load(pier, march_1(0), "girder erected").status() == 201
-    expect crew.load(pier, march_1(-90), "pier cast").status() == 201
+    expect crew.load(pier, march_1(-90), "pier cast", confirmed: true).status() == 201
     expect crew.load(pier, march_1(1)).status() == 400
     expect crew.load(9, march_1(0)).status() == 404
     expect is_refused("update pier_load set day = day - 1")
@@ -43,7 +43,7 @@ test "a load that's dated before the pier's latest has to be confirmed" {
     latest = crew.load(1, day(95)).int_at("id")
     expect not is_ready(crew)
     expect crew.load(1, day(90)).text_at("code") == "restarts_nothing"
-    expect crew.load(1, day(90), confirmed: false).text_at("code") == "restarts_nothing"
+    expect crew.load(1, day(90), confirmed: false).text_at("error").contains("2027-02-24")
     _ = crew.manager.post("/loads/{latest}/withdrawal", `{"reason":"wrong day"}`)
     expect crew.load(1, day(90)).status() == 201
   })
@@ -74,7 +74,7 @@ test "a drawn load is either the one that its pier's report goes by, or is refus
     crew = Site()
     for pier in 1..=2 { _ = crew.add_pier("P{pier}", pier) }
     for _ in 0..20 {
-      (pier, date) = (rng.between(1, 2), day(rng.below(6) - 365 * rng.below(2)))
+      (pier, date) = (rng.between(1, 2), day(rng.between(38, 43) - 365 * rng.below(2)))
       saved = test_db.rows("select id from pier_load").size
       reply = crew.load(pier, date)
       latest = loaded_on(crew, pier)

@@ -72,7 +72,10 @@ test "the latest load that stands restarts the period, whenever it was entered" 
   with_server(() => {
     crew = Site()
     pier = crew.add_observed_pier("P1", 0, [0, 0, 0, 0, 0])
-    (_, _) = (crew.load(pier, march_1(-20)), crew.load(pier, march_1(-200)))
+    for days in [-20, -200] {
+      expect crew.load(pier, march_1(days), confirmed: true).status() == 201
+    }
+
     expect finding(crew) == (`["waiting_since_load"]`, "{march_1(45)}")
     expect finding(crew, "?on={march_1(-21)}") == (`["waiting_since_load"]`, "{march_1(0)}")
     expect crew.engineer.get("/piers/1/report?on={march_1(1)}").status() == 400

@@ -115,7 +115,13 @@ pub fn Site.read(
   @surveyor.post("/markers/{marker}/readings", body.finish())
 }
 
-pub fn Site.load(self, pier: Int, day: Date, stage: Str = "girder erected", confirmed: Bool? = none) -> Reply {
+pub fn Site.load(
+  self,
+  pier: Int,
+  day: Date,
+  stage: Str = "girder erected",
+  confirmed: Bool? = none,
+) -> Reply {
   body = confirming(json.object().text("day", "{day}").text("stage", stage), confirmed)
   @manager.post("/piers/{pier}/loads", body)
 }
