@@ -3,15 +3,17 @@
 import concurrent.futures
 import contextlib
 import datetime
+import signal
 import subprocess
 import threading
 import time
 
-from long_viaduct import PSQL, call, hire, wait_until_up, with_server
+from long_viaduct import CROWD, PSQL, call, copy_sign_off, hire, running_server, wait_until_up
 
 TODAY = datetime.datetime.now(datetime.timezone(datetime.timedelta(hours=8))).date()
 CRITERIA = dict(waiting_days=60, max_gap_days=30, window_days=30, max_movement=100, max_difference=50)
 SIGNING = {"day": str(TODAY), "note": "fit for track"}
+WAITING = "select count(*) from pg_stat_activity where datname = current_database() and wait_event = 'relation'"
 
 
 def run_sql(script):
@@ -59,6 +61,9 @@ class Viaduct:
     def check_settlements(self):
         assert [pier["settlement"] for pier in self.report()["piers"]] == [self.days] * len(self.piers)
 
+    def check_all_stand(self, count):
+        assert [each["sign_off"]["status"] for each in self.report()["stretches"]] == ["stands"] * count
+
     def check_first_pier(self):
         assert call(self.token, f"/piers/{self.piers[0]}/report")["pier"]["settlement"] == self.days
 
@@ -77,7 +82,7 @@ def check_many_sign_offs(token):
         list(pool.map(viaduct.sign, stretches))
 
     with timed("500 signed stretches"):
-        assert [each["sign_off"]["status"] for each in viaduct.report()["stretches"]] == ["stands"] * 500
+        viaduct.check_all_stand(500)
 
 
 def check_long_history(token):
@@ -108,13 +113,63 @@ def check_busy_server(token):
         caller.result()
 
 
-def main():
+def check_slowness_changes_nothing(token, server):
+    """Stopping the server midway makes each kind of long report slow, however fast its code or the
+    machine is. Every pier is loaded again meanwhile, which none of them may show."""
+    viaduct = Viaduct(token, piers=60, years=1, every=30, sinks=False)
+    stretch = viaduct.add_stretch("S")
+    sign_off = viaduct.sign(stretch)["id"]
+    paths = [f"/viaducts/{viaduct.id}/report", f"/stretches/{stretch}/report", f"/sign-offs/{sign_off}"]
+    before = [call(token, f"{path}?on={TODAY}") for path in paths]
+
+    with concurrent.futures.ThreadPoolExecutor(4) as pool:
+        try:
+            with subprocess.Popen(PSQL, stdin=subprocess.PIPE, stdout=subprocess.PIPE, text=True) as holder:
+                print("begin; lock reading; select 'locked';", file=holder.stdin, flush=True)
+                assert holder.stdout.readline() == "locked\n"
+                reports = [pool.submit(call, token, f"{path}?on={TODAY}") for path in paths]
+                signing = pool.submit(viaduct.sign, stretch)
+                while int(run_sql(WAITING)) < 4:
+                    assert not signing.done()
+                    time.sleep(0.1)
+                server.send_signal(signal.SIGSTOP)
+
+            run_sql(f"""
+              insert into pier_load (pier_id, day, stage, recorded_by)
+                select id, '{TODAY}', 'deck cast', 1 from pier where viaduct_id = {viaduct.id};
+            """)
+            time.sleep(6)
+        finally:
+            server.send_signal(signal.SIGCONT)
+
+    assert [report.result() for report in reports] == before
+    assert signing.result()["report"] == before[1]
+    assert call(token, paths[2])["status"] == "lapsed"
+
+
+def check_longest_record(token):
+    """No pier can have many more readings than these. A crowd asks for its report, and then one report
+    has to review 500 sign-offs of it."""
+    viaduct = Viaduct(token, piers=2, years=125, every=1, sinks=True)
+    with timed("a crowd"), concurrent.futures.ThreadPoolExecutor(CROWD) as pool:
+        list(pool.map(lambda _: viaduct.check_first_pier(), range(CROWD)))
+
+    sign_off = viaduct.sign(viaduct.add_stretch("S"))["id"]
+    copy_sign_off(sign_off, [viaduct.add_stretch(f"S{n}") for n in range(499)])
+    with timed("125 years"):
+        viaduct.check_all_stand(500)
+
+
+def main(server):
     wait_until_up()
     token = hire("engineer")
+    check_slowness_changes_nothing(token, server)
+    check_longest_record(token)
     check_many_sign_offs(token)
     check_long_history(token)
     check_busy_server(token)
 
 
 if __name__ == "__main__":
-    with_server(main)
+    with running_server() as started:
+        main(started)

@@ -3,6 +3,7 @@
 for two years. Every marker is replaced and every reference point sinks, but the piers' true
 movements are known, so the whole report is too. Set WEEKS to try a longer history."""
 import concurrent.futures
+import contextlib
 import datetime
 import json
 import os
@@ -83,6 +84,18 @@ def load_history():
         order by week;
       alter table reading enable trigger user;
       analyze pier, marker, reading, pier_load, correction, reference_point;
+    """
+    subprocess.run(PSQL, input=script, text=True, check=True)
+
+
+def copy_sign_off(sign_off, stretches):
+    """Signing each would take seconds. The copies leave out the report, which no status depends on."""
+    same = """note, recorded_by, pier_ids, pier_waiting_days,
+      waiting_days, max_gap_days, window_days, max_movement, max_difference"""
+    script = f"""
+      insert into sign_off (stretch_id, day, report, {same})
+        select stretch, day - stretch % 7, 'null', {same}
+        from sign_off, unnest(array{stretches}::int[]) stretch where id = {sign_off};
     """
     subprocess.run(PSQL, input=script, text=True, check=True)
 
@@ -205,14 +218,16 @@ def main():
     check_many_stretches(token)
 
 
-def with_server(run):
+@contextlib.contextmanager
+def running_server():
     server = subprocess.Popen([os.environ["PROGRAM"]], env={**os.environ, "ADMIN_TOKEN": ADMIN_TOKEN})
     try:
-        run()
+        yield server
     finally:
         server.terminate()
         server.wait()
 
 
 if __name__ == "__main__":
-    with_server(main)
+    with running_server():
+        main()

@@ -11,7 +11,7 @@ import time
 import urllib.error
 
 import long_viaduct
-from long_viaduct import ADMIN_TOKEN, CROWD, PIERS, PSQL, call, days_on, hire
+from long_viaduct import ADMIN_TOKEN, CROWD, PIERS, PSQL, call, copy_sign_off, days_on, hire
 
 COPIES = int(os.environ.get("COPIES", 5))
 long_viaduct.LAST_DAY = datetime.date.today() - datetime.timedelta(days=1)
@@ -44,18 +44,6 @@ def sign_all(token, stretches):
         answers = list(pool.map(lambda stretch: sign(token, stretch), stretches))
     print(f"{len(answers)} signings: {time.monotonic() - started:.2f} s")
     return answers
-
-
-def copy_sign_off(sign_off, stretches):
-    """Signing each would take seconds. The copies leave out the report, which no status depends on."""
-    same = """note, recorded_by, pier_ids, pier_waiting_days,
-      waiting_days, max_gap_days, window_days, max_movement, max_difference"""
-    script = f"""
-      insert into sign_off (stretch_id, day, report, {same})
-        select stretch, day - stretch % 7, 'null', {same}
-        from sign_off, unnest(array{stretches}::int[]) stretch where id = {sign_off};
-    """
-    subprocess.run(PSQL, input=script, text=True, check=True)
 
 
 def lapses_in(report):
@@ -148,4 +136,5 @@ def main():
     check_all_can_lapse(token)
 
 
-long_viaduct.with_server(main)
+with long_viaduct.running_server():
+    main()
