@@ -19,6 +19,7 @@ None.
 13. Nothing is saved with a token that was revoked more than about 3 s earlier. That goes for every write, signings included.
 14. A stretch is never ready, or newly signed off, while a pair that touches it needs reading.
 15. No correction moves an `already_corrected` reading unless a surveyor confirmed it. That goes for withdrawing one too.
+16. No report or signing is given up before README.md's time limits for being slow. Each report shows the record at one moment.
 
 ## Other rules
 - A long gap doesn't disqualify a pier for good. Its waiting period starts again at the first reading after the gap.

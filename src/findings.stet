@@ -1,4 +1,5 @@
 // Applies the rules to what's on record, and words the answers for a report.
+import error
 import json { Json }
 import time { Date, DayNumber }
 import server/db { Tx }
@@ -92,7 +93,7 @@ pub fn examine(
   line: [Pier],
   criteria: Criteria,
   on: Date,
-  visit: fn(Frozen<History>),
+  visit: fn(Frozen<History>) fails error.Error,
 ) -> Findings {
   var found = Findings { criteria, on }
   history.read_along(edit tx, line, on, (pier, past) => {

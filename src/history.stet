@@ -1,4 +1,5 @@
 // Reads what stands on record about some piers, up to and including a day.
+import error
 import sql { Row }
 import time { Date, DayNumber }
 import server/db { Tx }
@@ -33,7 +34,12 @@ pub spec fn latest_load(loads: [DayNumber], day: Int) -> DayNumber? {
 const batch_size = 50
 
 // Calls `visit` with each of these piers in turn, and its history.
-pub fn read_along(edit tx: Tx, line: [Pier], until: Date, visit: fn(Pier, Frozen<History>)) {
+pub fn read_along(
+  edit tx: Tx,
+  line: [Pier],
+  until: Date,
+  visit: fn(Pier, Frozen<History>) fails error.Error,
+) {
   for batch in line.chunks(batch_size) {
     ids = batch.map(pier => pier.id.value)
     (heights, loaded) = (levels(edit tx, ids, until), loads(edit tx, ids, until))

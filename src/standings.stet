@@ -109,6 +109,7 @@ pub fn latest(edit tx: Tx, wanted: [Stretch], line: [Pier], on: Date) -> Latest 
 // Call this with the history of each pier of the line, in order.
 pub fn Latest.add(edit self, past: Frozen<History>) {
   for _, edit pending in @by_stretch {
+    workload.give_way()
     if edit pending.review is some(review) { review.add(past) }
   }
 }

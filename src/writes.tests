@@ -9,13 +9,13 @@ import ./site { Site, admin, day, hire, with_server, with_token }
 
 with scenarios, Keys, KeyChecks = site.test_keys()
 
-fn hold_for_ten_seconds(lock: Sql) {
+pub fn hold(lock: Sql, span: Duration) {
   var database = test_db.of_scene()
   database.idle_transaction_timeout = none
   with db.Pool = db.new_pool(), Db = database {
     db.transaction_no_retry(tx => {
       _ = tx.execute_and_count(db.unchecked(lock))
-      _ = tasks.sleep(10s)
+      _ = tasks.sleep(span)
     })
   }
 }
@@ -25,7 +25,7 @@ fn hold_for_ten_seconds(lock: Sql) {
 pub fn held_up(lock: Sql, request: concurrent fn() -> Reply, meanwhile: concurrent fn()) -> Int {
   started = Clock.now()
   (_, _, status) = tasks.all(
-    () => hold_for_ten_seconds(lock),
+    () => hold(lock, 10s),
     () => {
       _ = tasks.sleep(600ms)
       meanwhile()
