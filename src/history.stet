@@ -5,7 +5,7 @@ import time { Date, DayNumber }
 import server/db { Tx }
 import ./access
 import ./piers { Pier }
-import ./settlement { Correction, Level, Point }
+import ./settlement { Correction, Corrections, Level, Point }
 import ./units { Height, Shift }
 import ./workload
 
@@ -42,7 +42,10 @@ pub fn read_along(
 ) {
   for batch in line.chunks(batch_size) {
     ids = batch.map(pier => pier.id.value)
-    (heights, loaded) = (levels(edit tx, ids, until), loads(edit tx, ids, until))
+
+    // One pier's report has a plain snapshot, which may end if it works between its statements. So
+    // the levels come last.
+    (loaded, heights) = (loads(edit tx, ids, until), levels(edit tx, ids, until))
     for pier in batch {
       workload.give_way()
       pier_id = pier.id.value
@@ -77,7 +80,7 @@ pub fn levels(edit tx: Tx, pier_ids: [Int], until: Date) -> Map<Int, List<Level>
   for reading in readings {
     workload.give_way()
     day = reading.day.day_number()
-    of_reference = by_reference.get(reading.reference_id) else []
+    of_reference = by_reference.get(reading.reference_id) else panic("it was asked for")
     height = settlement.corrected(reading.height, reading.allowed_for, day, of_reference)
     by_pier.get_or_insert(reading.pier_id, [])
       .push(Level { day, marker_id: reading.marker_id, height })
@@ -89,10 +92,11 @@ pub fn levels(edit tx: Tx, pier_ids: [Int], until: Date) -> Map<Int, List<Level>
 // Returns how far a reference point was above its registered height on a day, by what stands now.
 pub fn shift_of(edit tx: Tx, reference_id: Int, day: Date) -> Shift {
   by_reference = corrections(edit tx, [reference_id])
-  settlement.shift_on(day.day_number(), by_reference.get(reference_id) else [])
+  of_reference = by_reference.get(reference_id) else panic("it was asked for")
+  settlement.shift_on(day.day_number(), of_reference)
 }
 
-fn corrections(edit tx: Tx, reference_ids: [Int]) -> Map<Int, List<Correction>> {
+fn corrections(edit tx: Tx, reference_ids: [Int]) -> Map<Int, Corrections> {
   rows = tx.all<CorrectionRow>("""
     select correction.reference_id, correction.day,
       reference_point.height as registered, correction.height as actual
@@ -112,7 +116,7 @@ fn corrections(edit tx: Tx, reference_ids: [Int]) -> Map<Int, List<Correction>> 
     by_reference.get_or_insert(row.reference_id, []).push(correction)
   }
 
-  by_reference
+  Map.of(reference_ids, id => (id, Corrections(by_reference.get(id) else [])))
 }
 
 data LoadRow is Row { pier_id: Int, day: Date }

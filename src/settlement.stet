@@ -5,34 +5,32 @@ import ./units { Height, Shift }
 // From `day` until its next correction, a reference point was at `actual` and not at `registered`.
 pub data Correction { day: DayNumber, registered: Height, actual: Height }
 
-// Returns how far a reference point was above its registered height on `day`, given its
-// corrections. They may be in any order. Only the latest one that had taken effect counts, so they
-// don't add up.
-pub fn shift_on(day: DayNumber, corrections: [Correction]) -> Shift {
-  claim if corrections.all(each => each.day > day) { result == 0 }
-  claim if corrections.any(each => each.day <= day) {
-    any latest in corrections {
+// All of one reference point's. They're in order, since it may have one for each day of many years.
+pub type Corrections { by_day: List<Correction> }
+  claim every j in 0..@by_day.size {
+    every i in 0..j { @by_day[i].day <= @by_day[j].day }
+  }
+
+pub fn Corrections.new(unsorted: [Correction]) -> Corrections {
+  claim is_permutation(result.by_day, unsorted)
+
+  Corrections { by_day: unsorted.sorted_by(each => each.day) }
+}
+
+// Returns how far a reference point was above its registered height on `day`. Only the latest
+// correction that had taken effect counts, so they don't add up.
+pub fn shift_on(day: DayNumber, corrections: Corrections) -> Shift {
+  claim if corrections.by_day.all(each => each.day > day) { result == 0 }
+  claim if corrections.by_day.any(each => each.day <= day) {
+    any latest in corrections.by_day {
       latest.day <= day
-        and corrections.all(other => other.day <= latest.day or other.day > day)
+        and corrections.by_day.all(other => other.day <= latest.day or other.day > day)
         and result == latest.actual - latest.registered
     }
   }
 
-  var in_force: Correction? = none
-  for at, correction in corrections {
-    invariant match in_force {
-      none => corrections[..at].all(each => each.day > day)
-      some(found) => found.day <= day
-        and corrections.has(found)
-        and corrections[..at].all(other => other.day <= found.day or other.day > day)
-    }
-
-    if correction.day > day { continue }
-    if in_force is some(found) and found.day > correction.day { continue }
-    in_force = correction
-  }
-
-  correction = in_force else return 0
+  in_effect = corrections.by_day.partition_point(each => each.day <= day)
+  correction = corrections.by_day.get(in_effect - 1) else return 0
   Int(correction.actual) - correction.registered
 }
 
@@ -42,13 +40,13 @@ pub fn corrected(
   height: Height,
   allowed_for: Shift,
   day: DayNumber,
-  corrections: [Correction],
+  corrections: Corrections,
 ) -> Int {
-  claim if corrections.all(each => each.day > day) { result == height - allowed_for }
-  claim if corrections.any(each => each.day <= day) {
-    any latest in corrections {
+  claim if corrections.by_day.all(each => each.day > day) { result == height - allowed_for }
+  claim if corrections.by_day.any(each => each.day <= day) {
+    any latest in corrections.by_day {
       latest.day <= day
-        and corrections.all(other => other.day <= latest.day or other.day > day)
+        and corrections.by_day.all(other => other.day <= latest.day or other.day > day)
         and result - latest.actual == height - (latest.registered + allowed_for)
     }
   }
@@ -61,8 +59,8 @@ pub fn corrected(
 pub proof fn allowance_counts_once(
   height: Height,
   day: DayNumber,
-  then: [Correction],
-  now: [Correction],
+  then: Corrections,
+  now: Corrections,
 ) {
   claim corrected(height, shift_on(day, then), day, then) == height
   claim corrected(height, shift_on(day, then), day, now) - height
