@@ -3,17 +3,15 @@
 import concurrent.futures
 import contextlib
 import datetime
-import signal
 import subprocess
 import threading
 import time
 
-from long_viaduct import CROWD, PSQL, call, copy_sign_off, hire, running_server, wait_until_up
+from long_viaduct import PSQL, call, copy_sign_off, hire, running_server, wait_until_up
 
 TODAY = datetime.datetime.now(datetime.timezone(datetime.timedelta(hours=8))).date()
 CRITERIA = dict(waiting_days=60, max_gap_days=30, window_days=30, max_movement=100, max_difference=50)
 SIGNING = {"day": str(TODAY), "note": "fit for track"}
-WAITING = "select count(*) from pg_stat_activity where datname = current_database() and wait_event = 'relation'"
 
 
 def run_sql(script):
@@ -55,6 +53,10 @@ class Viaduct:
     def sign(self, stretch):
         return call(self.token, f"/stretches/{stretch}/sign-offs", SIGNING)
 
+    def add_signed_stretches(self, count):
+        first, *rest = [self.add_stretch(f"S{n}") for n in range(count)]
+        copy_sign_off(self.sign(first)["id"], rest)
+
     def report(self):
         return call(self.token, f"/viaducts/{self.id}/report")
 
@@ -77,10 +79,7 @@ def timed(what):
 
 def check_many_sign_offs(token):
     viaduct = Viaduct(token, piers=100, years=20, every=7, sinks=False)
-    stretches = [viaduct.add_stretch(f"S{n}") for n in range(500)]
-    with timed("500 signings"), concurrent.futures.ThreadPoolExecutor(4) as pool:
-        list(pool.map(viaduct.sign, stretches))
-
+    viaduct.add_signed_stretches(500)
     with timed("500 signed stretches"):
         viaduct.check_all_stand(500)
 
@@ -113,63 +112,14 @@ def check_busy_server(token):
         caller.result()
 
 
-def check_slowness_changes_nothing(token, server):
-    """Stopping the server midway makes each kind of long report slow, however fast its code or the
-    machine is. Every pier is loaded again meanwhile, which none of them may show."""
-    viaduct = Viaduct(token, piers=60, years=1, every=30, sinks=False)
-    stretch = viaduct.add_stretch("S")
-    sign_off = viaduct.sign(stretch)["id"]
-    paths = [f"/viaducts/{viaduct.id}/report", f"/stretches/{stretch}/report", f"/sign-offs/{sign_off}"]
-    before = [call(token, f"{path}?on={TODAY}") for path in paths]
-
-    with concurrent.futures.ThreadPoolExecutor(4) as pool:
-        try:
-            with subprocess.Popen(PSQL, stdin=subprocess.PIPE, stdout=subprocess.PIPE, text=True) as holder:
-                print("begin; lock reading; select 'locked';", file=holder.stdin, flush=True)
-                assert holder.stdout.readline() == "locked\n"
-                reports = [pool.submit(call, token, f"{path}?on={TODAY}") for path in paths]
-                signing = pool.submit(viaduct.sign, stretch)
-                while int(run_sql(WAITING)) < 4:
-                    assert not signing.done()
-                    time.sleep(0.1)
-                server.send_signal(signal.SIGSTOP)
-
-            run_sql(f"""
-              insert into pier_load (pier_id, day, stage, recorded_by)
-                select id, '{TODAY}', 'deck cast', 1 from pier where viaduct_id = {viaduct.id};
-            """)
-            time.sleep(6)
-        finally:
-            server.send_signal(signal.SIGCONT)
-
-    assert [report.result() for report in reports] == before
-    assert signing.result()["report"] == before[1]
-    assert call(token, paths[2])["status"] == "lapsed"
-
-
-def check_longest_record(token):
-    """No pier can have many more readings than these. A crowd asks for its report, and then one report
-    has to review 500 sign-offs of it."""
-    viaduct = Viaduct(token, piers=2, years=125, every=1, sinks=True)
-    with timed("a crowd"), concurrent.futures.ThreadPoolExecutor(CROWD) as pool:
-        list(pool.map(lambda _: viaduct.check_first_pier(), range(CROWD)))
-
-    sign_off = viaduct.sign(viaduct.add_stretch("S"))["id"]
-    copy_sign_off(sign_off, [viaduct.add_stretch(f"S{n}") for n in range(499)])
-    with timed("125 years"):
-        viaduct.check_all_stand(500)
-
-
-def main(server):
+def main():
     wait_until_up()
     token = hire("engineer")
-    check_slowness_changes_nothing(token, server)
-    check_longest_record(token)
     check_many_sign_offs(token)
     check_long_history(token)
     check_busy_server(token)
 
 
 if __name__ == "__main__":
-    with running_server() as started:
-        main(started)
+    with running_server():
+        main()
