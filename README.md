@@ -10,7 +10,7 @@ Heights, movements and tolerances are whole hundredths of a millimeter, so `100`
     export ADMIN_TOKEN=$(openssl rand -hex 16)
     kit/bin/with-database tmp/main &
 
-That serves http://127.0.0.1:8080 on a development database. For production, `stet release` builds it into out/. Run that with `DATABASE_URL`, `ADMIN_TOKEN`, and `HOST`, `PORT` and `HOSTS` (the names that it answers to). It creates its own tables. When you upgrade from a build that has no `already_corrected`, stop that one first, since it would count such a reading's correction twice. It won't start again afterward.
+That serves http://127.0.0.1:8080 on a development database. For production, `stet release` builds it into out/. Run that with `DATABASE_URL`, `ADMIN_TOKEN`, and `HOST`, `PORT` and `HOSTS` (the names that it answers to). It creates its own tables. When you upgrade from a build that has no `already_corrected`, stop that one first, since it would count such a reading's correction twice. It won't start again afterward. Stop a build that has no `needs_reading` too, since it accepts signings, corrections and loads that this one refuses.
 
 Once it's listening, this observes one pier whose marker is replaced halfway through:
 
@@ -131,7 +131,7 @@ A wrong reading, load or correction is withdrawn and entered again, and the orig
 | `GET /sign-offs/:id` | All that it saved, any withdrawal, and its `status` and `lapses`. It takes `?on=` as a report does, but not before its own day |
 | `GET /accounts`, `/viaducts`, `/references`, `/viaducts/:id/piers`, `/viaducts/:id/stretches`, `/references/:id/corrections`, `/piers/:id/markers`, `/piers/:id/readings`, `/piers/:id/loads`, `/stretches/:id/sign-offs` | What was entered, as `items`, up to 500 at a time. Pass a page's `next` as `?after=` |
 
-A report is for today, or for an earlier day with `?on=2026-07-31`. On 5,000 piers with two years of weekly readings, a viaduct's takes about 1.5 s. With twenty years' it takes 13 s. Signing those two years off in 500 stretches adds under a second, but if each of the 500 takes in all 5,000 piers, the report takes 30 s or more and about 400 MB. A server works on four reports of viaducts or stretches at a time, so that they don't hold up its other requests, and making or reading a sign-off counts as one. Another waits for up to a minute and then gets 503, and a report is given up after two.
+A report is for today, or for an earlier day with `?on=2026-07-31`. On 5,000 piers with two years of weekly readings, a viaduct's takes about 1.5 s. With twenty years' it takes 13 s. Signing those two years off in 500 stretches adds under a second, but if each of the 500 takes in all 5,000 piers, the report takes 30 s or more and about 400 MB. A server works on four reports of viaducts or stretches at a time, so that they don't hold up its other requests, and making or reading a sign-off counts as one. Another waits for up to a minute and then gets 503, and a report or a signing is given up two minutes after it was asked for. However long a report takes, it shows the record at one moment. Those four get a quarter of the server's connections, so keep `SQL_POOL` at its default of 16, or higher.
 
 ## What's proved, and what's tested
 
@@ -139,15 +139,16 @@ A report is for today, or for an earlier day with `?on=2026-07-31`. On 5,000 pie
 
 Heights:
 - A height is changed by just the latest correction that had taken effect on its day, less what the surveyor had allowed for.
-- An `already_corrected` reading is at the height that was typed, as long as the corrections stay as they were when it was entered. If they change, it moves as far as a plain reading of that day and point does. So a correction that's entered after a reading that allowed for it is still counted twice.
+- An `already_corrected` reading is at the height that was typed, as long as the corrections stay as they were when it was entered. If they change, it moves as far as a plain reading of that day and point does. So a correction that's confirmed after a reading that allowed for it is still counted twice.
 - A pier's record moves exactly as each marker does, and not at all from one marker to the next. How high a marker was fixed makes no difference to it, and later readings leave it as it was.
 
 Piers, neighbors and stretches:
 - A pier qualifies exactly when it has waited the whole period under its latest load with no long gap, isn't overdue, and has been steady for a window with no blind join.
-- Neighbors are compared on just the days that one of them was read, and that both records cover outside any long gap or blind join. So what one does after the other's last reading isn't counted yet. Between two readings, a pier is taken to be on the straight line, to within a hundredth.
-- Neighbors are called even or uneven exactly as in [The rules](#the-rules). No steady window spans a gap or a blind join in either record.
+- Neighbors are compared on just the days that one of them was read, and that both records cover outside any long gap or blind join. So what one does after the other's last reading isn't in their difference yet. Between two readings, a pier is taken to be on the straight line, to within a hundredth.
+- Neighbors are called `even`, `uneven` or `needs_reading` exactly as in [The rules](#the-rules). No steady window spans a gap or a blind join in either record.
 - Take two days on which both neighbors were read, in the last window that their records share. If those readings show one moving too far against the other, they're never called even. If no marker was lost in between, they're called uneven, however seldom they were read.
-- A stretch is ready exactly as in [The rules](#the-rules).
+- A stretch is ready exactly as in [The rules](#the-rules), so never while a pair that touches it needs reading.
+- Take a pair that touches a ready stretch. Since the day on which one was last read, the other's record hasn't moved by more than `max_difference`, unless the first is overdue.
 
 Earliest dates:
 - No later readings or loads can beat an earliest date. Before it, a pier can't qualify, a pair can't be even or stop being uneven, and a stretch can't be ready.
@@ -172,7 +173,10 @@ Callers:
 **Only tested:**
 - Fetching the right piers, readings, loads, corrections and criteria for those functions, using a pier's own waiting period, finding a stretch's ends and the piers beyond them, and writing the answers into a report. So are which holds, piers and pairs a report names, and its figures and windows. For all of that, every kind of report is set beside a plain model (src/model.tests), on drawn histories with withdrawals, corrections, replaced markers and each earlier `on`. A script does 5,000 piers.
 - Saving what a reading allowed for, which is nothing unless it's `already_corrected`. The drawn histories mix both kinds, with corrections that are entered or withdrawn after them.
-- Refusing a sign-off, saving and fetching its terms, choosing the one that a report shows, its `status`, and which reasons and piers its lapses name. The model covers those too, apart from the saved report, which has its own tests. A script signs off 5,000 piers. The reply to a signing always says `stands`, even if an entry that arrived meanwhile has lapsed it.
+- That no correction moves an `already_corrected` reading unless it's confirmed, and that one which moves none isn't refused. Drawn changes are judged by the heights before and after, and a reading and a correction are each held up while the other is saved.
+- That a load which isn't confirmed is either the one that its pier goes by, or is refused. Loads and withdrawals are drawn for that.
+- Refusing a sign-off, whether for its own day or for today, saving and fetching its terms, choosing the one that a report shows, its `status`, and which reasons and piers its lapses name. The model covers those too, apart from the saved report, which has its own tests. A script signs off 5,000 piers. The reply to a signing always says `stands`, even if an entry that arrived meanwhile has lapsed it, or holds its stretch.
+- That a slow report or signing finishes, and shows one moment. Every kind is held up for nearly two minutes. Scripts try long histories and a busy server, and stop the server midway through each kind that takes a turn. A pier's own report, and the saving of a sign-off, are quick, but like any other request they get 503 if the whole server stalls for 3 s between their statements.
 - That a pier or a pair can reach its earliest date. For a pair, that's tried when both were read on the report's day.
 - Whose token is whose, and which role may write what. For everything but accounts, the test finds the routes for itself, so it covers new ones.
 - That nothing is saved with a token once its revocation has been answered. Each write is held up for ten seconds while its token is revoked, and gets 401. The check is in src/writes.stet, and package.stet keeps other modules from adding a route by the library's own `change` or `write`.
