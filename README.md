@@ -148,7 +148,7 @@ Piers, neighbors and stretches:
 - Neighbors are called `even`, `uneven` or `needs_reading` exactly as in [The rules](#the-rules). No steady window spans a gap or a blind join in either record.
 - Take two days on which both neighbors were read, in the last window that their records share. If those readings show one moving too far against the other, they're never called even. If no marker was lost in between, they're called uneven, however seldom they were read.
 - A stretch is ready exactly as in [The rules](#the-rules), so never while a pair that touches it needs reading.
-- Take a pair that touches a ready stretch. Since the day on which one was last read, the other's record hasn't moved by more than `max_difference`, unless the first is overdue.
+- Take either pier of a pair that touches a ready stretch. If it has been read and isn't overdue, then from the day of its last reading, the other's readings show no movement of more than `max_difference`.
 
 Earliest dates:
 - No later readings or loads can beat an earliest date. Before it, a pier can't qualify, a pair can't be even or stop being uneven, and a stretch can't be ready.

@@ -36,7 +36,7 @@ fn add_load(manager: SiteManager, edit tx: Tx, id: Int, new: NewLoad) -> Created
   calendar.check_has_come("day", new.day)
   if not new.confirmed and latest_day(edit tx, id) is some(latest) and new.day < latest {
     fail error.conflict(
-      "that's before the pier's latest load, on {calendar.spell(latest)}, so it has to be confirmed",
+      "that's before the pier's latest load, on {calendar.spell(latest)}, so it needs confirming",
       code: "restarts_nothing",
     )
   }

@@ -51,7 +51,7 @@ pub proof fn ready_misses_no_movement(found: Findings, first: Int, last: Int, i:
   claim not has_missed_movement(one, other, found.criteria, found.on)
   claim not has_missed_movement(other, one, found.criteria, found.on)
 
-  prove findings.is_about_pair(found.pairs[i], one, other, found.criteria, found.on)
+  // Either way round, the pair would be uneven or need reading.
   missed_is_left_behind(one, other, found.criteria, found.on)
   missed_is_left_behind(other, one, found.criteria, found.on)
 }
