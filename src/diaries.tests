@@ -6,9 +6,9 @@ import server/db { Db }
 import server/scenarios { TestClient }
 import server/test_db
 import ./model { Correction, Diary, Load, Pier, Reading, Rules, SignOff }
-import ./site { Site, march_1, viaduct_json }
+import ./site { Site, today, viaduct_json }
 
-pub const first_day = -27
+pub const first_day = 73
 const registered = [5_000_000, 4_000_000]
 
 pub fn draw(seed: u64) -> Diary {
@@ -66,7 +66,7 @@ fn draw_sign_off(edit rng: Rng, diary: Diary) -> SignOff {
   signed
 }
 
-fn range_days() -> List<Int> { List.filled_by(1 - first_day, i => first_day + i) }
+fn range_days() -> List<Int> { List.filled_by(today + 1 - first_day, i => first_day + i) }
 
 fn draw_pier(edit rng: Rng, id: Int, corrections: [Correction]) -> Pier {
   var readings = List<Reading>(), marker = 0, sunk = 0
@@ -152,7 +152,7 @@ pub fn enter(diary: Diary) -> Site {
 
 fn enter_correction(crew: Site, correction: Correction) -> Int {
   Correction { reference, day, moved, .. } = correction
-  crew.correct(reference, march_1(day), registered[reference - 1] + moved, confirmed: true)
+  crew.correct(reference, site.day(day), registered[reference - 1] + moved, confirmed: true)
     .int_at("id")
 }
 
@@ -165,13 +165,13 @@ fn enter_pier(crew: Site, pier: Pier) {
   markers = ["A", "B", "C", "D"].map(name => crew.add_marker(pier.id, name))
   for each in pier.readings.sorted_by(each => each.stands) {
     flag = if each.already_corrected { true } else { none }
-    id = crew.read(markers[each.marker], march_1(each.day), each.height, each.reference, flag)
+    id = crew.read(markers[each.marker], site.day(each.day), each.height, each.reference, flag)
       .int_at("id")
     if not each.stands { withdraw(crew.surveyor, "readings", id) }
   }
 
   for each in pier.loads {
-    id = crew.load(pier.id, march_1(each.day), confirmed: true).int_at("id")
+    id = crew.load(pier.id, site.day(each.day), confirmed: true).int_at("id")
     if not each.stands { withdraw(crew.manager, "loads", id) }
   }
 }
@@ -185,7 +185,7 @@ fn insert_sign_off(signed: SignOff) {
         (stretch_id, day, note, report, recorded_by, pier_ids, pier_waiting_days,
           waiting_days, max_gap_days, window_days, max_movement, max_difference)
       values
-        ({signed.stretch_id}, {march_1(signed.day)}, 'drawn', 'null', 2,
+        ({signed.stretch_id}, {site.day(signed.day)}, 'drawn', 'null', 2,
           {signed.waiting_days.keys()}::bigint[], {signed.waiting_days.values()}::bigint[],
           {waiting_days}, {max_gap_days}, {window_days}, {max_movement}, {max_difference})
       """))

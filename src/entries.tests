@@ -1,7 +1,7 @@
 import keys { KeyChecks }
 import tasks
 import server/scenarios
-import ./site { Site, is_refused, march_1, with_server }
+import ./site { Site, day, is_refused, with_server }
 
 with scenarios, Keys, KeyChecks = site.test_keys()
 
@@ -11,9 +11,9 @@ fn site_with_entries() -> Site {
   (pier, spare) = (crew.add_pier("P1", 0), crew.add_pier("P2", 32_700))
   (_, _, _) = (crew.add_marker(pier, "A"), crew.add_marker(pier, "B"), crew.add_marker(spare, "A"))
   _ = crew.add_reference("BM2", 4_000_000)
-  expect crew.read(1, march_1(0), 5_100_000).status() == 201
-  expect crew.load(pier, march_1(0)).status() == 201
-  expect crew.correct(1, march_1(0), 4_999_000).status() == 201
+  expect crew.read(1, day(100), 5_100_000).status() == 201
+  expect crew.load(pier, day(100)).status() == 201
+  expect crew.correct(1, day(100), 4_999_000).status() == 201
   crew
 }
 

@@ -4,7 +4,7 @@ import server/scenarios
 import ./diaries { first_day }
 import ./lapses { Reason }
 import ./model { Diary, PairLine, PierLine, Report, Rules, SignOffLine, StretchLine }
-import ./site { Site, march_1, with_server }
+import ./site { Site, today, with_server }
 import ./standings { Status }
 
 with scenarios, Keys, KeyChecks = site.test_keys()
@@ -29,14 +29,14 @@ data PierReply is Json { on: Date, criteria: Rules, pier: PierLine }
 
 // Today's report is asked for with no `on`.
 fn fetch<T: Json + Owned>(crew: Site, subject: Str, on: Int) -> T {
-  query = if on == 0 { "" } else { "?on={march_1(on)}" }
+  query = if on == today { "" } else { "?on={site.day(on)}" }
   json.decode_strict<T>(crew.engineer.get("/{subject}/report{query}").body)
 }
 
 // Checks the viaduct's report, and those of one stretch and one pier, which take turns by the day.
 fn check_reports(crew: Site, diary: Diary, on: Int) -> ViaductReply {
   Report { piers, pairs, stretches } = diary.report(on)
-  (date, criteria) = (march_1(on), diary.rules)
+  (date, criteria) = (site.day(on), diary.rules)
   whole = fetch<ViaductReply>(crew, "viaducts/1", on)
   expect whole.on == date and whole.criteria == criteria
   expect whole.piers == piers
@@ -59,12 +59,12 @@ fn check_reports(crew: Site, diary: Diary, on: Int) -> ViaductReply {
 fn check_settlement(crew: Site, diary: Diary, pier: model.Pier) {
   reply = crew.engineer.get("/piers/{pier.id}/settlement")
   readings = pier.readings.filter(each => each.stands).sorted_by(each => (each.day, each.marker))
-  visits = diary.visits(pier, 0)
+  visits = diary.visits(pier, today)
   expect reply.int_at("points.size") == readings.size
   for i, reading in readings {
     visit = visits.first_where(each => each.day == reading.day) else panic("it was read that day")
     is_blind = visit.is_blind and readings[i - 1].day != reading.day
-    expect reply.text_at("points.{i}.day") == "{march_1(reading.day)}"
+    expect reply.text_at("points.{i}.day") == "{site.day(reading.day)}"
     expect reply.int_at("points.{i}.corrected_height") == diary.height(reading)
     expect reply.int_at("points.{i}.settlement") == visit.sunk
     expect reply.json_at("points.{i}.is_blind_join") == "{is_blind}"
@@ -74,8 +74,8 @@ fn check_settlement(crew: Site, diary: Diary, pier: model.Pier) {
 // Whatever the model says, a sign-off that has lapsed doesn't stand on any later day.
 fn check_sign_off(crew: Site, diary: Diary, id: Int) {
   var has_lapsed = false
-  for on in diary.sign_offs[id - 1].day..=0 {
-    found = json.decode<SignOffLine>(crew.engineer.get("/sign-offs/{id}?on={march_1(on)}").body)
+  for on in diary.sign_offs[id - 1].day..=today {
+    found = json.decode<SignOffLine>(crew.engineer.get("/sign-offs/{id}?on={site.day(on)}").body)
     expect found == diary.sign_off_line(id, on)
     expect not (has_lapsed and found.status == "stands")
     has_lapsed = found.status == "lapsed"
@@ -83,10 +83,10 @@ fn check_sign_off(crew: Site, diary: Diary, id: Int) {
 }
 
 fn check_signing(crew: Site, diary: Diary, stretch_id: Int, day: Int) {
-  reply = crew.sign_off(stretch_id, march_1(day))
+  reply = crew.sign_off(stretch_id, site.day(day))
   if reply.status() == 201 {
     // Whatever the model says, no go-ahead is given that today's report would withhold.
-    expect fetch<StretchReply>(crew, "stretches/{stretch_id}", 0).stretch.is_ready
+    expect fetch<StretchReply>(crew, "stretches/{stretch_id}", today).stretch.is_ready
     expect crew.engineer.get("/sign-offs/{reply.int_at("id")}").text_at("status") == "stands"
   }
 
@@ -105,7 +105,7 @@ fn check_history(seed: u64) {
     for pier in diary.piers { check_settlement(crew, diary, pier) }
 
     var earlier = List<ViaductReply>()
-    for on in first_day - 1..=0 {
+    for on in first_day - 1..=today {
       report = check_reports(crew, diary, on)
 
       // Whatever the model says, no stretch is ready before a date that it was once given.
@@ -119,7 +119,7 @@ fn check_history(seed: u64) {
 
     for id in 1..=diary.sign_offs.size { check_sign_off(crew, diary, id) }
     for stretch_id in 1..=diary.stretches.size {
-      for day in -5..=0 { check_signing(crew, diary, stretch_id, day) }
+      for day in 95..=today { check_signing(crew, diary, stretch_id, day) }
     }
   })
 }
@@ -141,7 +141,7 @@ test "the chosen histories have every hold, every verdict and every state of a s
   var seen = Set<Text>()
   for seed in chosen_seeds {
     diary = diaries.draw(seed)
-    for on in first_day..=0 {
+    for on in first_day..=today {
       Report { piers, pairs, stretches } = diary.report(on)
       for pier in piers { seen.extend(pier.holds) }
       for pair in pairs { seen.add(pair.verdict) }
@@ -164,7 +164,7 @@ test "the chosen histories have every status of a sign-off, and every reason to 
   for seed in chosen_seeds {
     diary = diaries.draw(seed)
     for i, signed in diary.sign_offs {
-      for on in signed.day..=0 {
+      for on in signed.day..=today {
         line = diary.sign_off_line(i + 1, on)
         seen.add(line.status)
         seen.extend(line.lapses.map(lapse => lapse.reason))
@@ -172,7 +172,7 @@ test "the chosen histories have every status of a sign-off, and every reason to 
     }
 
     for stretch_id in 1..=diary.stretches.size {
-      for day in [-5, -2] {
+      for day in [95, 98] {
         seen.add(diary.refusal(stretch_id, day) else "can be signed")
       }
     }

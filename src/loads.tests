@@ -3,7 +3,7 @@ import random
 import tasks
 import server/scenarios
 import server/test_db
-import ./site { Site, day, is_refused, march_1, still_site, with_server }
+import ./site { Site, day, is_refused, still_site, with_server }
 
 with scenarios, Keys, KeyChecks = site.test_keys()
 
@@ -11,10 +11,10 @@ test "loads are listed by date, and can be withdrawn but not changed" {
   with_server(() => {
     crew = Site()
     pier = crew.add_pier("P1", 0)
-    expect crew.load(pier, march_1(0), "girder erected").status() == 201
-    expect crew.load(pier, march_1(-90), "pier cast", confirmed: true).status() == 201
-    expect crew.load(pier, march_1(1)).status() == 400
-    expect crew.load(9, march_1(0)).status() == 404
+    expect crew.load(pier, day(100), "girder erected").status() == 201
+    expect crew.load(pier, day(10), "pier cast", confirmed: true).status() == 201
+    expect crew.load(pier, day(101)).status() == 400
+    expect crew.load(9, day(100)).status() == 404
     expect is_refused("update pier_load set day = day - 1")
     expect is_refused("delete from pier_load")
     expect crew.manager.post("/loads/1/withdrawal", `{"reason":"wrong pier"}`).status() == 204

@@ -4,7 +4,7 @@ import server/access_test { Customer }
 import server/request_search
 import server/scenarios { TestClient, anonymous }
 import server/test_db
-import ./site { Site, admin, hire, march_1, viaduct_json, with_server }
+import ./site { Site, admin, day, hire, viaduct_json, with_server }
 
 with scenarios, Keys, KeyChecks = site.test_keys()
 
@@ -96,7 +96,7 @@ fn set_up_site(name: Str) -> Customer {
 
   _ = crew.engineer.post("/viaducts", viaduct_json(name))
   reference = crew.add_reference(name, 5_000_000)
-  _ = crew.correct(reference, march_1(-50), 4_999_990)
+  _ = crew.correct(reference, day(50), 4_999_990)
 
   // Every set-up puts its piers on the first viaduct, so each needs places of its own there.
   first = crew.add_observed_pier("{name} 1", reference * 100_000, [0, 10])
@@ -107,7 +107,7 @@ fn set_up_site(name: Str) -> Customer {
   // This one sank as its neighbor did, so that doesn't hold its stretch back.
   settled = crew.add_observed_pier("{name} 4", reference * 100_000 + 98_100, [0, 90, 90, 90, 90])
   stretch = crew.add_stretch("{name} settled", settled, settled).int_at("id")
-  expect crew.sign_off(stretch, march_1(0)).status() == 201
+  expect crew.sign_off(stretch, day(100)).status() == 201
   Customer { people: [crew.engineer, crew.surveyor, crew.manager, admin()] }
 }
 

@@ -1,8 +1,8 @@
 // A slow, plain model of the reports, written from README.md and NOTES.md. It shares no code with
-// the service, and has to stay that way. Its days count from the one on which a scene starts.
+// the service, and has to stay that way. Its days are numbered as `site.day` takes them.
 import json { Json }
 import time { Date }
-import ./site { march_1 }
+import ./site { today }
 
 // ## What was entered
 
@@ -209,11 +209,11 @@ fn pier_line(pier: Pier, visits: [Visit], usual: Rules, on: Int) -> PierLine {
     name: "P{pier.id}",
     qualifies: holds.is_empty(),
     holds,
-    earliest_date: march_1(earliest),
+    earliest_date: site.day(earliest),
     waiting_days: rules.waiting_days,
-    loaded_on: load.map(day => march_1(day)),
-    observed_since: since.map(day => march_1(day)),
-    last_read_on: visits.last().map(visit => march_1(visit.day)),
+    loaded_on: load.map(day => site.day(day)),
+    observed_since: since.map(day => site.day(day)),
+    last_read_on: visits.last().map(visit => site.day(visit.day)),
     settlement: visits.last()?.sunk,
     recent_movement: spread(window(visits, rules)),
   }
@@ -303,9 +303,9 @@ fn Pair.line(self, first: PierLine, second: PierLine, on: Int) -> PairLine {
     pier_ids: [first.pier_id, second.pier_id],
     names: [first.name, second.name],
     verdict,
-    earliest_date: march_1(@earliest(apart, is_uneven, on)),
-    compared_from: shown.first().map(each => march_1(each.day)),
-    compared_to: shown.last().map(each => march_1(each.day)),
+    earliest_date: site.day(@earliest(apart, is_uneven, on)),
+    compared_from: shown.first().map(each => site.day(each.day)),
+    compared_to: shown.last().map(each => site.day(each.day)),
     difference: spread(shown),
   }
 }
@@ -376,14 +376,14 @@ pub fn Diary.proposed(self, stretch_id: Int, day: Int, rules: Rules) -> SignOff 
 // Returns the code with which a signing is refused today, if it is.
 pub fn Diary.refusal(self, stretch_id: Int, day: Int) -> Text? {
   if not @report(day).stretches[stretch_id - 1].is_ready { return "not_ready" }
-  if not @lapses(@proposed(stretch_id, day, @rules), 0).is_empty() { return "would_lapse" }
-  if not @report(0).stretches[stretch_id - 1].is_ready { return "not_ready_today" }
+  if not @lapses(@proposed(stretch_id, day, @rules), today).is_empty() { return "would_lapse" }
+  if not @report(today).stretches[stretch_id - 1].is_ready { return "not_ready_today" }
   none
 }
 
 pub fn Diary.sign_off_line(self, id: Int, on: Int) -> SignOffLine {
   signed = @sign_offs[id - 1]
-  day = march_1(signed.day)
+  day = site.day(signed.day)
   if signed.is_withdrawn {
     return SignOffLine { id, day, status: "withdrawn", lapses: [] }
   }

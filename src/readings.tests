@@ -2,7 +2,7 @@ import keys { KeyChecks }
 import tasks
 import server/scenarios
 import server/test_db
-import ./site { Site, day, is_refused, march_1, still_site, with_server }
+import ./site { Site, day, is_refused, still_site, with_server }
 import ./database
 import ./main
 
@@ -12,10 +12,10 @@ test "a wrong reading is withdrawn and entered again, and the original stays" {
   with_server(() => {
     crew = Site()
     marker = crew.add_marker(crew.add_pier("P1", 0), "A")
-    expect crew.read(marker, march_1(0), 5_100_000).status() == 201
-    expect crew.read(marker, march_1(0), 5_010_000).text_at("code") == "day_taken"
+    expect crew.read(marker, day(100), 5_100_000).status() == 201
+    expect crew.read(marker, day(100), 5_010_000).text_at("code") == "day_taken"
     expect crew.surveyor.post("/readings/1/withdrawal", `{"reason":"typo"}`).status() == 204
-    expect crew.read(marker, march_1(0), 5_010_000).status() == 201
+    expect crew.read(marker, day(100), 5_010_000).status() == 201
 
     listed = crew.manager.get("/piers/1/readings")
     expect listed.int_at("items.0.height") == 5_100_000
@@ -28,10 +28,10 @@ test "a reading needs a marker, a reference point, a day that has come and a who
   with_server(() => {
     crew = Site()
     marker = crew.add_marker(crew.add_pier("P1", 0), "A")
-    expect crew.read(9, march_1(0), 0).status() == 404
-    expect crew.read(marker, march_1(0), 0, reference: 9).text_at("field") == "reference_id"
-    expect crew.read(marker, march_1(1), 0).text_at("field") == "day"
-    expect crew.read(marker, march_1(0), 1_000_000_001).text_at("field") == "height"
+    expect crew.read(9, day(100), 0).status() == 404
+    expect crew.read(marker, day(100), 0, reference: 9).text_at("field") == "reference_id"
+    expect crew.read(marker, day(101), 0).text_at("field") == "day"
+    expect crew.read(marker, day(100), 1_000_000_001).text_at("field") == "height"
     fraction = `{"reference_id":1,"day":"2027-03-01","height":51000.5}`
     expect crew.surveyor.post("/markers/{marker}/readings", fraction).text_at("field") == "height"
   })
@@ -40,7 +40,7 @@ test "a reading needs a marker, a reference point, a day that has come and a who
 test "the database refuses to change or delete a reading, or its pier" {
   with_server(() => {
     crew = Site()
-    _ = crew.read(crew.add_marker(crew.add_pier("P1", 0), "A"), march_1(0), 5_100_000)
+    _ = crew.read(crew.add_marker(crew.add_pier("P1", 0), "A"), day(100), 5_100_000)
     expect is_refused("update reading set height = 0")
     expect is_refused("update reading set day = day - 1")
     expect is_refused("delete from reading")
@@ -56,10 +56,10 @@ test "a marker and its replacement share at most one day" {
     crew = Site()
     pier = crew.add_pier("P1", 0)
     (first, second) = (crew.add_marker(pier, "A"), crew.add_marker(pier, "B"))
-    expect crew.read(second, march_1(-5), 200).status() == 201
-    expect crew.read(first, march_1(-4), 100).status() == 409
-    expect crew.read(first, march_1(-5), 100).status() == 201
-    expect crew.read(second, march_1(-6), 200).status() == 409
+    expect crew.read(second, day(95), 200).status() == 201
+    expect crew.read(first, day(96), 100).status() == 409
+    expect crew.read(first, day(95), 100).status() == 201
+    expect crew.read(second, day(94), 200).status() == 409
     expect crew.engineer.get("/piers/{pier}/markers").text_at("items.1.name") == "B"
   })
 }
@@ -69,7 +69,7 @@ test "of two readings that clash and arrive at once, just one is saved" {
     crew = Site()
     pier = crew.add_pier("P1", 0)
     (first, second) = (crew.add_marker(pier, "A"), crew.add_marker(pier, "B"))
-    sent = [(first, march_1(-1)), each((first, march_1(-1)), (second, march_1(-2)))]
+    sent = [(first, day(99)), each((first, day(99)), (second, day(98)))]
     statuses = tasks.map_index(2, i => crew.read(sent[i].0, sent[i].1, 100).status())
     expect statuses.has(201) and statuses.has(409)
   })
@@ -80,8 +80,8 @@ test "a retry saves a reading once, even if a reply is lost" {
     var crew = Site()
     marker = crew.add_marker(crew.add_pier("P1", 0), "A")
     crew.surveyor = crew.surveyor.with_header("idempotency-key", "k")
-    _ = simulate(only: [:lost_reply], () => crew.read(marker, march_1(0), 100))
-    expect crew.read(marker, march_1(0), 100).status() == 201
+    _ = simulate(only: [:lost_reply], () => crew.read(marker, day(100), 100))
+    expect crew.read(marker, day(100), 100).status() == 201
     expect crew.engineer.get("/piers/1/readings").int_at("items.size") == 1
   })
 }

@@ -1,6 +1,6 @@
 import keys { KeyChecks }
 import server/scenarios
-import ./site { Site, march_1, still_site, with_server }
+import ./site { Site, day, still_site, with_server }
 
 with scenarios, Keys, KeyChecks = site.test_keys()
 
@@ -16,10 +16,10 @@ test "readings are joined across a replaced marker, in whatever order they were 
     (first, second) = (crew.add_marker(pier, "A"), crew.add_marker(pier, "B"))
     expect settlements(crew, pier) == []
 
-    _ = crew.read(second, march_1(0), 5_149_995)
-    _ = crew.read(second, march_1(-7), 5_150_000)
-    _ = crew.read(first, march_1(-7), 5_099_980)
-    _ = crew.read(first, march_1(-14), 5_100_000)
+    _ = crew.read(second, day(100), 5_149_995)
+    _ = crew.read(second, day(93), 5_150_000)
+    _ = crew.read(first, day(93), 5_099_980)
+    _ = crew.read(first, day(86), 5_100_000)
     expect settlements(crew, pier) == [0, 20, 20, 25]
 
     // Without the old marker's last reading, nobody knows what happened that week.
@@ -34,17 +34,17 @@ test "a correction applies to its own reference point's readings, from its date"
     crew = Site()
     pier = crew.add_pier("P1", 0)
     (marker, other_reference) = (crew.add_marker(pier, "A"), crew.add_reference("BM2", 4_000_000))
-    for days in [-3, -2, -1] { _ = crew.read(marker, march_1(days), 5_100_000) }
-    _ = crew.read(marker, march_1(0), 5_099_990, reference: other_reference)
+    for number in [97, 98, 99] { _ = crew.read(marker, day(number), 5_100_000) }
+    _ = crew.read(marker, day(100), 5_099_990, reference: other_reference)
 
     // The reference point sank by 0.3 mm, so a pier that seemed still had sunk with it.
-    _ = crew.correct(1, march_1(-2), 4_999_970)
+    _ = crew.correct(1, day(98), 4_999_970)
     expect settlements(crew, pier) == [0, 30, 30, 10]
     expect crew.engineer.get("/piers/{pier}/settlement").int_at("points.1.corrected_height")
       == 5_099_970
     expect crew.engineer.get("/piers/{pier}/readings").int_at("items.1.height") == 5_100_000
 
-    _ = crew.correct(1, march_1(-1), 4_999_960)
+    _ = crew.correct(1, day(99), 4_999_960)
     expect settlements(crew, pier) == [0, 30, 40, 10]
     _ = crew.surveyor.post("/corrections/1/withdrawal", `{"reason":"wrong date"}`)
     expect settlements(crew, pier) == [0, 0, 40, 10]
@@ -72,16 +72,16 @@ test "the latest load that stands restarts the period, whenever it was entered" 
   with_server(() => {
     crew = Site()
     pier = crew.add_observed_pier("P1", 0, [0, 0, 0, 0, 0])
-    for days in [-20, -200] {
-      expect crew.load(pier, march_1(days), confirmed: true).status() == 201
+    for number in [80, -100] {
+      expect crew.load(pier, day(number), confirmed: true).status() == 201
     }
 
-    expect finding(crew) == (`["waiting_since_load"]`, "{march_1(45)}")
-    expect finding(crew, "?on={march_1(-21)}") == (`["waiting_since_load"]`, "{march_1(0)}")
-    expect crew.engineer.get("/piers/1/report?on={march_1(1)}").status() == 400
+    expect finding(crew) == (`["waiting_since_load"]`, "{day(145)}")
+    expect finding(crew, "?on={day(79)}") == (`["waiting_since_load"]`, "{day(100)}")
+    expect crew.engineer.get("/piers/1/report?on={day(101)}").status() == 400
 
     _ = crew.manager.post("/loads/2/withdrawal", `{"reason":"wrong pier"}`)
-    expect finding(crew) == ("[]", "{march_1(0)}")
+    expect finding(crew) == ("[]", "{day(100)}")
   })
 }
 
@@ -89,10 +89,10 @@ test "a withdrawn reading can leave a gap, and a correction can show movement" {
   with_server(() => {
     crew = Site()
     _ = crew.add_observed_pier("P1", 0, [0, 0, 0, 0, 0])
-    _ = crew.correct(1, march_1(-15), 4_999_899)
-    expect finding(crew) == (`["still_moving"]`, "{march_1(15)}")
+    _ = crew.correct(1, day(85), 4_999_899)
+    expect finding(crew) == (`["still_moving"]`, "{day(115)}")
     _ = crew.surveyor.post("/readings/2/withdrawal", `{"reason":"wrong pier"}`)
-    expect finding(crew) == (`["waiting_since_gap","still_moving"]`, "{march_1(30)}")
+    expect finding(crew) == (`["waiting_since_gap","still_moving"]`, "{day(130)}")
   })
 }
 
@@ -101,9 +101,9 @@ test "a pier's own waiting period replaces the viaduct's" {
     crew = Site()
     _ = crew.add_observed_pier("P1", 0, [0, 0, 0, 0, 0])
     _ = crew.engineer.patch("/viaducts/1", `{"criteria":{"waiting_days":180}}`)
-    expect finding(crew) == (`["waiting_since_load"]`, "{march_1(120)}")
+    expect finding(crew) == (`["waiting_since_load"]`, "{day(220)}")
     _ = crew.engineer.patch("/piers/1", `{"waiting_days":60}`)
-    expect finding(crew) == ("[]", "{march_1(0)}")
+    expect finding(crew) == ("[]", "{day(100)}")
   })
 }
 
@@ -142,12 +142,12 @@ test "a stretch waits for every pier between its ends, including one that's adde
     last = crew.add_observed_pier("P3", 65_400, [0, 0, 0, 0, 0])
     _ = crew.add_pier("P4", 98_100)
     _ = crew.add_stretch("East", last, first)
-    expect readiness_of(crew, 1) == ("[]", "[]", "{march_1(0)}")
+    expect readiness_of(crew, 1) == ("[]", "[]", "{day(100)}")
     report = crew.engineer.get("/stretches/1/report")
     expect report.int_at("piers.size") == 2 and report.text_at("neighbors.1.verdict") == "unknown"
 
     _ = crew.add_pier("P2", 32_700)
-    expect readiness_of(crew, 1) == ("[4]", "[[1,4],[4,2]]", "{march_1(60)}")
+    expect readiness_of(crew, 1) == ("[4]", "[[1,4],[4,2]]", "{day(160)}")
   })
 }
 
@@ -160,10 +160,10 @@ test "uneven neighbors hold a stretch back, even if one is just outside it" {
 
     for i, (from, to) in [(1, 4), (1, 2), (3, 4), (4, 4)] { _ = crew.add_stretch("S{i}", from, to) }
     for stretch in 1..=3 {
-      expect readiness_of(crew, stretch) == ("[]", "[[2,3]]", "{march_1(30)}")
+      expect readiness_of(crew, stretch) == ("[]", "[[2,3]]", "{day(130)}")
     }
 
-    expect readiness_of(crew, 4) == ("[]", "[]", "{march_1(0)}")
+    expect readiness_of(crew, 4) == ("[]", "[]", "{day(100)}")
   })
 }
 
@@ -174,27 +174,27 @@ test "a neighbor that loses its marker, or isn't read, doesn't free a stretch be
     (inside, beyond) = (crew.add_pier("P1", 0), crew.add_pier("P2", 32_700))
     (still, sinking) = (crew.add_marker(inside, "A"), crew.add_marker(beyond, "A"))
     _ = crew.add_stretch("East", inside, inside)
-    for pier in [inside, beyond] { _ = crew.load(pier, in_2026(0)) }
-    for day in 0..=130 by 10 { _ = crew.read(still, in_2026(day), 5_100_000) }
-    for day in 0..=60 by 10 { _ = crew.read(sinking, in_2026(day), 5_100_000 - 20 * day) }
+    for pier in [inside, beyond] { _ = crew.load(pier, day(-30)) }
+    for number in -30..=100 by 10 { _ = crew.read(still, day(number), 5_100_000) }
+    for number in -30..=30 by 10 { _ = crew.read(sinking, day(number), 5_099_400 - 20 * number) }
 
     is_lost = each(true, false)
-    (marker, resumed) = if is_lost { (crew.add_marker(beyond, "B"), 70) } else { (sinking, 100) }
-    for day in resumed..=130 by 10 { _ = crew.read(marker, in_2026(day), 5_000_000) }
+    (marker, resumed) = if is_lost { (crew.add_marker(beyond, "B"), 40) } else { (sinking, 70) }
+    for number in resumed..=100 by 10 { _ = crew.read(marker, day(number), 5_000_000) }
 
-    expect readiness_of(crew, 1, "?on=2026-03-02") == ("[]", "[[1,2]]", "2026-04-01")
-    for day in [resumed, resumed + 29] {
-      query = "?on={in_2026(day)}"
-      expect readiness_of(crew, 1, query) == ("[]", "[[1,2]]", "{in_2026(resumed + 30)}")
+    expect readiness_of(crew, 1, "?on={day(30)}") == ("[]", "[[1,2]]", "{day(60)}")
+    cleared = day(resumed + 30)
+    for number in [resumed, resumed + 29] {
+      query = "?on={day(number)}"
+      expect readiness_of(crew, 1, query) == ("[]", "[[1,2]]", "{cleared}")
 
       // A marker that was kept shows how far the pier sank while nobody was reading it.
-      (compared_to, difference) = if is_lost { (60, 600) } else { (day - day % 10, 98_800) }
+      (compared_to, difference) = if is_lost { (30, 600) } else { (number - number % 10, 98_800) }
       pair = crew.engineer.get("/viaducts/1/report{query}")
-      expect pair.text_at("uneven_neighbors.0.compared_to") == "{in_2026(compared_to)}"
+      expect pair.text_at("uneven_neighbors.0.compared_to") == "{day(compared_to)}"
       expect pair.int_at("uneven_neighbors.0.difference") == difference
     }
 
-    cleared = in_2026(resumed + 30)
     expect readiness_of(crew, 1, "?on={cleared}") == ("[]", "[]", "{cleared}")
   })
 }
@@ -205,27 +205,26 @@ test "a neighbor that's read too seldom is still named if its marker shows it si
     (inside, beyond) = (crew.add_pier("P1", 0), crew.add_pier("P2", 32_700))
     (still, sinking) = (crew.add_marker(inside, "A"), crew.add_marker(beyond, "A"))
     _ = crew.add_stretch("East", inside, inside)
-    for pier in [inside, beyond] { _ = crew.load(pier, march_1(-84)) }
-    for day in -84..=0 by 7 { _ = crew.read(still, march_1(day), 5_100_000) }
+    for pier in [inside, beyond] { _ = crew.load(pier, day(16)) }
+    for number in 16..=100 by 7 { _ = crew.read(still, day(number), 5_100_000) }
 
     // Each visit is a day late, and finds that the pier has sunk by another 21 mm.
-    for day in -84..=0 by 21 { _ = crew.read(sinking, march_1(day), 5_100_000 - 100 * day) }
+    for number in 16..=100 by 21 {
+      _ = crew.read(sinking, day(number), 5_110_000 - 100 * number)
+    }
 
-    expect readiness_of(crew, 1) == ("[]", "[[1,2]]", "{march_1(30)}")
+    expect readiness_of(crew, 1) == ("[]", "[[1,2]]", "{day(130)}")
     report = crew.engineer.get("/viaducts/1/report")
-    expect report.text_at("uneven_neighbors.0.compared_from") == "{march_1(-42)}"
+    expect report.text_at("uneven_neighbors.0.compared_from") == "{day(58)}"
     expect report.int_at("uneven_neighbors.0.difference") == 4200
   })
 }
-
-// Returns the date this many days after 2026-01-01.
-fn in_2026(days_later: Int) -> Date { march_1(days_later - 424) }
 
 // ## A pier that's behind with its readings
 
 // Returns the verdict on the only pair, and whether the stretch is ready.
 fn outcome_on(crew: Site, number: Int) -> (Text, Bool) {
-  report = crew.engineer.get("/stretches/1/report?on={site.day(number)}")
+  report = crew.engineer.get("/stretches/1/report?on={day(number)}")
   (report.text_at("neighbors.0.verdict"), report.json_at("stretch.is_ready") == "true")
 }
 
@@ -234,9 +233,9 @@ test "a neighbor that has sunk since a pier was last read holds that pier's stre
     crew = still_site(piers: 2, until: 70)
     crew.read_all(2, [(80, 599_000), (90, 598_000), (100, 597_000)])
     expect outcome_on(crew, 100) == ("needs_reading", false)
-    expect readiness_of(crew, 1) == ("[]", "[[1,2]]", "{site.day(100)}")
+    expect readiness_of(crew, 1) == ("[]", "[[1,2]]", "{day(100)}")
     expect crew.engineer.get("/viaducts/1/report").json_at("uneven_neighbors") == "[]"
-    expect crew.sign_off(1, site.day(100)).text_at("code") == "not_ready"
+    expect crew.sign_off(1, day(100)).text_at("code") == "not_ready"
 
     crew.read_all(1, [(100, 600_000)])
     expect outcome_on(crew, 100) == ("uneven", false)
@@ -270,8 +269,8 @@ test "a pair across an end that needs reading doesn't put off its stretch's date
     crew.read_all(crew.add_marker(crew.add_pier("P2", 30_000), "A"), [(95, 0), (100, -51)])
     expect outcome_on(crew, 99) == ("unknown", true)
     expect outcome_on(crew, 100) == ("needs_reading", false)
-    expect readiness_of(crew, 1) == ("[]", "[[1,2]]", "{site.day(100)}")
+    expect readiness_of(crew, 1) == ("[]", "[[1,2]]", "{day(100)}")
     expect crew.engineer.get("/stretches/1/report").text_at("neighbors.0.earliest_date")
-      == "{site.day(125)}"
+      == "{day(125)}"
   })
 }

@@ -3,7 +3,7 @@ import tasks
 import server/scenarios
 import server/test_db
 import ./model { SignOffLine }
-import ./site { Site, day, hire, is_refused, march_1, still_site, with_server }
+import ./site { Site, day, hire, is_refused, still_site, with_server }
 
 with scenarios, Keys, KeyChecks = site.test_keys()
 

@@ -126,14 +126,14 @@ pub fn Site.load(
   @manager.post("/piers/{pier}/loads", body)
 }
 
-// Adds a pier that was loaded 60 days ago. It has been read every 15 days from then on, and had
+// Adds a pier that was loaded on day 40. It has been read every 15 days from then on, and had
 // sunk by each of these amounts.
 pub fn Site.add_observed_pier(self, name: Str, chainage_mm: Int, settlements: [Int]) -> Int {
   pier = @add_pier(name, chainage_mm)
   marker = @add_marker(pier, "A")
-  expect @load(pier, march_1(-60)).status() == 201
+  expect @load(pier, day(40)).status() == 201
   for i, settlement in settlements {
-    expect @read(marker, march_1(15 * i - 60), 5_100_000 - settlement).status() == 201
+    expect @read(marker, day(40 + 15 * i), 5_100_000 - settlement).status() == 201
   }
 
   pier
@@ -167,12 +167,11 @@ pub fn Site.read_all(self, marker: Int, rows: [(Int, Int)]) {
   for (number, height) in rows { expect @read(marker, day(number), height).status() == 201 }
 }
 
-// Today is day 100.
-pub fn day(number: Int) -> Date { march_1(number - 100) }
+// Days go by number, and a scene starts on this one.
+pub const today = 100
 
-// Returns the date this many days after the one on which a scene starts.
-pub fn march_1(days_later: Int) -> Date {
-  Date { year: 2027, month: 3, day: 1 }.plus_days(days_later) else panic("that's not a date")
+pub fn day(number: Int) -> Date {
+  Date { year: 2027, month: 3, day: 1 }.plus_days(number - today) else panic("that's not a date")
 }
 
 // Sends a statement straight to the database, and returns true if a rule there refuses it.
