@@ -1,14 +1,4 @@
-const usual = Criteria {
-  waiting_days: 60,
-  max_gap_days: 30,
-  window_days: 30,
-  max_movement: 100,
-  max_difference: 50,
-}
-
-fn record(rows: [(DayNumber, Int)]) -> List<Point> {
-  rows.map(((day, settlement)) => Point { day, settlement, is_blind_join: false })
-}
+import ./samples { monthly, record, with_blind_join }
 
 // A pier that was loaded on day 0, was still until day 60, and then had these readings.
 fn settled(pier_id: Int, later: [(DayNumber, Int)] = []) -> History {
@@ -17,7 +7,7 @@ fn settled(pier_id: Int, later: [(DayNumber, Int)] = []) -> History {
 
 // Piers 1 and 2 were signed off for day 70.
 fn lapses_of(row: [History], today: DayNumber, stretch: [Int] = [1, 2]) -> Text {
-  terms = Terms { day: 70, criteria: usual, waiting_days: Map.of_pairs([(1, 60), (2, 60)]) }
+  terms = Terms { day: 70, criteria: monthly, waiting_days: Map.of_pairs([(1, 60), (2, 60)]) }
   var review = Review(terms, stretch, today)
   for pier in row { review.add(Frozen.of(pier)) }
   review.lapses().map(each => "{each.reason} {each.pier_ids}").join("; ")
@@ -79,14 +69,13 @@ test "a pair that has come to need reading since that day lapses nothing" {
 
 test "differences add up across a blind join" {
   still = record([(60, 0), (70, 0), (80, 0), (90, 0), (100, 0)])
-  var rejoined = record([(70, 0), (80, 30), (90, 30), (100, 60)])
-  rejoined[2].is_blind_join = true
-  expect have_parted(still, rejoined, 70, usual) and not have_parted(still, rejoined, 80, usual)
+  rejoined = with_blind_join([(70, 0), (80, 30), (90, 30), (100, 60)], at: 2)
+  expect have_parted(still, rejoined, 70, monthly) and not have_parted(still, rejoined, 80, monthly)
 }
 
 test "if only one pier had been read, a pair is compared from its last reading" {
   (early, late) = (record([(50, 900), (60, 0), (80, 0), (90, 0)]), record([(80, 0), (90, 51)]))
-  expect have_parted(early, late, 70, usual) and not have_parted(early, late[..1], 70, usual)
+  expect have_parted(early, late, 70, monthly) and not have_parted(early, late[..1], 70, monthly)
 }
 
 test "a pier whose readings were all withdrawn only changes the basis" {

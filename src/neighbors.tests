@@ -1,14 +1,4 @@
-const usual = Criteria {
-  waiting_days: 60,
-  max_gap_days: 20,
-  window_days: 30,
-  max_movement: 100,
-  max_difference: 50,
-}
-
-fn record(rows: [(DayNumber, Int)]) -> List<Point> {
-  rows.map(((day, settlement)) => Point { day, settlement, is_blind_join: false })
-}
+import ./samples { Small, record, usual, with_blind_join }
 
 // Returns the verdict, the recent difference and the earliest day, which the piers' order can't
 // affect.
@@ -72,12 +62,6 @@ test "a marker that's lost during the neighbor's long gap isn't taken for a diff
   expect outcome(lost, record([(0, 0), (60, 2000)]), 60) == (:unknown, 0, 90)
 }
 
-fn with_blind_join(rows: [(DayNumber, Int)], at: Int) -> List<Point> {
-  var points = record(rows)
-  points[at].is_blind_join = true
-  points
-}
-
 test "uneven piers stay uneven through a lost marker or a gap, until a window is steady" {
   lost = with_blind_join([(0, 0), (15, 51), (30, 51), (45, 51), (60, 51)], at: 2)
   expect outcome(still(), lost[..3], 30) == (:uneven, 51, 60)
@@ -112,7 +96,6 @@ test "that counts from its last reading by then, or else from its first" {
   expect outcome([], record([(65, 0), (70, 51)]), 70) == (:unknown, none, 100)
 }
 
-type Small = Int where 1 <= it <= 6
 data Visit { days_later: Small, sank: Small, luck: Small }
 
 fn visited(visits: [Visit]) -> List<Point> {

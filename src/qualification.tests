@@ -1,14 +1,4 @@
-const usual = Criteria {
-  waiting_days: 60,
-  max_gap_days: 20,
-  window_days: 30,
-  max_movement: 100,
-  max_difference: 50,
-}
-
-fn record(rows: [(DayNumber, Int)]) -> List<Point> {
-  rows.map(((day, settlement)) => Point { day, settlement, is_blind_join: false })
-}
+import ./samples { Small, record, usual }
 
 fn outcome(points: [Point], loaded_on: DayNumber?, today: DayNumber) -> (List<Hold>, Int) {
   assessment = assess(points, loaded_on, usual, today)
@@ -46,7 +36,6 @@ test "losing a marker can't make a pier look still" {
   expect outcome(points, 0, 60) == ([:blind_join], 75)
 }
 
-type Small = Int where 1 <= it <= 6
 data Visit { days_later: Small, sank: Small, is_blind_join: Bool }
 data Plan { waiting_days: Small, max_gap_days: Small, window_days: Small, max_movement: Small }
 

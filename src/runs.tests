@@ -1,8 +1,4 @@
-import time { DayNumber }
-
-fn record(rows: [(DayNumber, Int)]) -> List<Point> {
-  rows.map(((day, settlement)) => Point { day, settlement, is_blind_join: false })
-}
+import ./samples { record }
 
 test "a gap of exactly the limit doesn't break a run" {
   points = record([(0, 0), (11, 0), (21, 0), (22, 0)])

@@ -7,8 +7,10 @@ import time { Date }
 import server/db { Db, Schema }
 import server/scenarios { Reply, TestClient, as_user }
 import server/test_db
+import ./criteria { Criteria }
 import ./database
 import ./main
+import ./samples { usual }
 
 const admin_token: Str = "the admin's token for tests"
 
@@ -31,16 +33,14 @@ pub fn hire(role: Str) -> TestClient {
   with_token(role, admin().post("/accounts/{id}/token", "").text_at("token"))
 }
 
-// A pier waits 60 days, is read at least every 20, and in its last 30 may move by 1 mm, or by
-// 0.5 mm against a neighbor.
-pub fn viaduct_json(name: Str) -> Text {
-  criteria = json.object()
-    .int("waiting_days", 60)
-    .int("max_gap_days", 20)
-    .int("window_days", 30)
-    .int("max_movement", 100)
-    .int("max_difference", 50)
-  json.object().text("name", name).object("criteria", criteria).finish()
+pub fn viaduct_json(name: Str, criteria: Criteria = usual) -> Text {
+  fields = json.object()
+    .int("waiting_days", criteria.waiting_days)
+    .int("max_gap_days", criteria.max_gap_days)
+    .int("window_days", criteria.window_days)
+    .int("max_movement", criteria.max_movement)
+    .int("max_difference", criteria.max_difference)
+  json.object().text("name", name).object("criteria", fields).finish()
 }
 
 // The people on a site that has one viaduct, and one reference point at 50 m. Both have the id 1.
