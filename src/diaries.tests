@@ -145,8 +145,7 @@ pub fn enter(diary: Diary) -> Site {
   }
 
   // A pier of another viaduct is nobody's neighbor, whatever its chainage.
-  _ = crew.engineer.post("/viaducts", viaduct_json("South"))
-  expect crew.engineer.post("/viaducts/2/piers", `{"name":"Q","chainage_mm":40000}`).status() == 201
+  _ = crew.on_new_viaduct("South").add_pier("Q", 40_000)
   crew
 }
 

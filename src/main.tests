@@ -87,38 +87,38 @@ test "each write is open to just one role" {
   })
 }
 
-fn set_up_site(name: Str) -> Customer {
-  crew = Site {
-    engineer: hire("engineer"),
-    surveyor: hire("surveyor"),
-    manager: hire("site_manager"),
-  }
-
-  _ = crew.engineer.post("/viaducts", viaduct_json(name))
-  reference = crew.add_reference(name, 5_000_000)
-  _ = crew.correct(reference, day(50), 4_999_990)
-
-  // Every set-up puts its piers on the first viaduct, so each needs places of its own there.
-  first = crew.add_observed_pier("{name} 1", reference * 100_000, [0, 10])
-  second = crew.add_observed_pier("{name} 2", reference * 100_000 + 32_700, [0, 90])
+// Has some of everything. A scene may have several, each with its own name.
+fn busy_site(name: Str) -> Site {
+  crew = Site(name, reference_name: name)
+  _ = crew.correct(crew.reference, day(50), 4_999_990)
+  first = crew.add_observed_pier("{name} 1", 100_000, [0, 10])
+  second = crew.add_observed_pier("{name} 2", 132_700, [0, 90])
   _ = crew.add_stretch(name, first, second)
-  _ = crew.engineer.delete("/piers/{crew.add_pier("{name} 3", reference * 100_000 + 65_400)}")
+  _ = crew.engineer.delete("/piers/{crew.add_pier("{name} 3", 165_400)}")
 
   // This one sank as its neighbor did, so that doesn't hold its stretch back.
-  settled = crew.add_observed_pier("{name} 4", reference * 100_000 + 98_100, [0, 90, 90, 90, 90])
+  settled = crew.add_observed_pier("{name} 4", 198_100, [0, 90, 90, 90, 90])
   stretch = crew.add_stretch("{name} settled", settled, settled).int_at("id")
   expect crew.sign_off(stretch, day(100)).status() == 201
+  crew
+}
+
+fn customer_of(crew: Site) -> Customer {
   Customer { people: [crew.engineer, crew.surveyor, crew.manager, admin()] }
 }
 
+fn set_up_site(name: Str) -> Customer { customer_of(busy_site(name)) }
+
 fn set_up_roles(name: Str) -> Customer {
-  var customer = set_up_site(name)
-  customer.people.push(hire("viewer"))
-  [engineer, surveyor, manager, boss, viewer] = copy customer.people else panic("there are five")
+  crew = busy_site(name)
+  Site { engineer, surveyor, manager, .. } = crew
+  (boss, viewer) = (admin(), hire("viewer"))
+  var customer = customer_of(crew)
+  customer.people.push(viewer)
 
   // The test can't make up a page's `after`, so these show it one.
-  _ = engineer.post("/viaducts", viaduct_json("{name} 2"))
-  _ = Site { engineer, surveyor, manager }.add_reference("{name} 2", 0)
+  _ = crew.add_viaduct("{name} 2")
+  _ = crew.add_reference("{name} 2", 0)
   for list in ["accounts", "references", "viaducts", "viaducts/1/piers", "piers/1/readings"] {
     next = viewer.get("/{list}?limit=1").text_at("next")
     expect viewer.get("/{list}?after={next.percent_encode()}").status() == 200

@@ -3,6 +3,7 @@ import tasks
 import server/scenarios
 import server/test_db
 import ./model { SignOffLine }
+import ./samples { monthly }
 import ./site { Site, day, hire, is_refused, still_site, with_server }
 
 with scenarios, Keys, KeyChecks = site.test_keys()
@@ -10,21 +11,12 @@ with scenarios, Keys, KeyChecks = site.test_keys()
 // Stretch 1 runs from P1 to P2, and P3 is beyond it. Each was loaded on day 0, and was still until
 // day 80. A pier's marker has its id.
 fn settled_site() -> Site {
-  crew = Site {
-    engineer: hire("engineer"),
-    surveyor: hire("surveyor"),
-    manager: hire("site_manager"),
-  }
-
-  _ = crew.engineer.post("/viaducts", site.viaduct_json("North"))
-  _ = crew.engineer.patch("/viaducts/1", `{"criteria":{"max_gap_days":30}}`)
-  for name in ["BM1", "BM2"] { _ = crew.add_reference(name, 0) }
+  crew = Site(criteria: monthly, reference_height: 0)
+  _ = crew.add_reference("BM2", 0)
   for pier in 1..=3 {
-    _ = crew.add_marker(crew.add_pier("P{pier}", (pier - 1) * 30_000), "A")
-    _ = crew.load(pier, day(0))
+    crew.add_still_pier(pier, until: 80, reference: reference_for(pier))
   }
 
-  for number in 0..=80 by 10 { read(crew, [1, 2, 3], number, 100_000) }
   expect crew.add_stretch("S", 1, 2).status() == 201
   crew
 }
@@ -36,9 +28,11 @@ fn signed_site() -> Site {
 }
 
 // P1 is read from BM1, and the others from BM2.
+fn reference_for(pier: Int) -> Int { min(pier, 2) }
+
 fn read(crew: Site, piers: [Int], number: Int, height: Int) {
   for pier in piers {
-    expect crew.read(pier, day(number), height, min(pier, 2)).status() == 201
+    expect crew.read(pier, day(number), height, reference_for(pier)).status() == 201
   }
 }
 
@@ -91,7 +85,7 @@ test "a sign-off that wouldn't stand today is refused, and says why" {
   with_server(() => {
     crew = settled_site()
     _ = crew.load(2, day(85))
-    read(crew, [1, 2, 3], 90, 99_899)
+    read(crew, [1, 2, 3], 90, 599_899)
     refused = crew.sign_off(1, day(70))
     expect refused.status() == 409 and refused.text_at("code") == "would_lapse"
     expect refused.text_at("error")
@@ -232,7 +226,7 @@ test "a late correction undermines a sign-off, whatever the tolerances have beco
     crew = signed_site()
     saved = crew.manager.get("/sign-offs/1").json_at("report")
     _ = crew.correct(1, day(65), -101)
-    for number in [90, 100] { read(crew, [1, 2, 3], number, 100_000) }
+    for number in [90, 100] { read(crew, [1, 2, 3], number, 600_000) }
     expect crew.manager.get("/stretches/1/report").json_at("stretch.is_ready") == "true"
     expect status_on(crew, 100) == "basis_changed [1,2]"
 
@@ -251,7 +245,7 @@ test "a late correction undermines a sign-off, whatever the tolerances have beco
 test "piers that have moved too far lapse a sign-off, even once they've come back" {
   with_server(() => {
     crew = signed_site()
-    for (number, height) in [(90, 99_900), (95, 99_899), (100, 100_000)] {
+    for (number, height) in [(90, 599_900), (95, 599_899), (100, 600_000)] {
       read(crew, [1, 2, 3], number, height)
     }
 
@@ -263,8 +257,8 @@ test "piers that have moved too far lapse a sign-off, even once they've come bac
 test "a pier beyond the end that sinks unevenly lapses a sign-off" {
   with_server(() => {
     crew = signed_site()
-    for (number, height) in [(90, 99_950), (100, 99_949)] {
-      read(crew, [1, 2], number, 100_000)
+    for (number, height) in [(90, 599_950), (100, 599_949)] {
+      read(crew, [1, 2], number, 600_000)
       read(crew, [3], number, height)
     }
 
@@ -277,9 +271,9 @@ test "a pier beyond the end that sinks unevenly lapses a sign-off" {
 test "a blind join lapses a sign-off, until the old marker's last reading is entered" {
   with_server(() => {
     crew = signed_site()
-    _ = crew.read(crew.add_marker(1, "B"), day(90), 140_000)
+    _ = crew.read(crew.add_marker(1, "B"), day(90), 640_000)
     expect status_on(crew, 100) == "not_watched [1]"
-    read(crew, [1], 90, 100_000)
+    read(crew, [1], 90, 600_000)
     expect status_on(crew, 100) == "stands"
   })
 }

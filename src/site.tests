@@ -10,7 +10,7 @@ import server/test_db
 import ./criteria { Criteria }
 import ./database
 import ./main
-import ./samples { usual }
+import ./samples { monthly, usual }
 
 const admin_token: Str = "the admin's token for tests"
 
@@ -43,29 +43,50 @@ pub fn viaduct_json(name: Str, criteria: Criteria = usual) -> Text {
   json.object().text("name", name).object("criteria", fields).finish()
 }
 
-// The people on a site that has one viaduct, and one reference point at 50 m. Both have the id 1.
-pub data Site { engineer: TestClient, surveyor: TestClient, manager: TestClient }
+// A crew, with the ids of the viaduct that they work on and the reference point that they read
+// from. In a scene's first site, both are 1.
+pub data Site {
+  engineer: TestClient,
+  surveyor: TestClient,
+  manager: TestClient,
+  viaduct: Int = 1,
+  reference: Int = 1,
+}
 
-pub fn Site.new() -> Site {
-  crew = Site {
+pub fn Site.new(
+  name: Str = "North",
+  criteria: Criteria = usual,
+  reference_name: Str = "BM1",
+  reference_height: Int = 5_000_000,
+) -> Site {
+  var crew = Site {
     engineer: hire("engineer"),
     surveyor: hire("surveyor"),
     manager: hire("site_manager"),
   }
 
-  expect crew.engineer.post("/viaducts", viaduct_json("North")).int_at("id") == 1
-  expect crew.add_reference("BM1", 5_000_000) == 1
+  crew.viaduct = crew.add_viaduct(name, criteria)
+  crew.reference = crew.add_reference(reference_name, reference_height)
   crew
+}
+
+pub fn Site.add_viaduct(self, name: Str, criteria: Criteria = usual) -> Int {
+  @engineer.post("/viaducts", viaduct_json(name, criteria)).int_at("id")
+}
+
+// Returns the same crew and reference point, on a new viaduct.
+pub fn Site.on_new_viaduct(self, name: Str, criteria: Criteria = usual) -> Site {
+  Site { ..copy self, viaduct: @add_viaduct(name, criteria) }
 }
 
 pub fn Site.add_pier(self, name: Str, chainage_mm: Int) -> Int {
   body = json.object().text("name", name).int("chainage_mm", chainage_mm).finish()
-  @engineer.post("/viaducts/1/piers", body).int_at("id")
+  @engineer.post("/viaducts/{@viaduct}/piers", body).int_at("id")
 }
 
 pub fn Site.add_stretch(self, name: Str, from_pier: Int, to_pier: Int) -> Reply {
   body = json.object().text("name", name).int("from_pier_id", from_pier).int("to_pier_id", to_pier)
-  @engineer.post("/viaducts/1/stretches", body.finish())
+  @engineer.post("/viaducts/{@viaduct}/stretches", body.finish())
 }
 
 pub fn Site.sign_off(self, stretch: Int, day: Date, note: Str = "fit for track") -> Reply {
@@ -107,10 +128,13 @@ pub fn Site.read(
   marker: Int,
   day: Date,
   height: Int,
-  reference: Int = 1,
+  reference: Int? = none,
   already_corrected: Bool? = none,
 ) -> Reply {
-  var body = json.object().int("reference_id", reference).text("day", "{day}").int("height", height)
+  var body = json.object()
+    .int("reference_id", reference else @reference)
+    .text("day", "{day}")
+    .int("height", height)
   if already_corrected is some(is_so) { body = body.put("already_corrected", is_so) }
   @surveyor.post("/markers/{marker}/readings", body.finish())
 }
@@ -139,25 +163,22 @@ pub fn Site.add_observed_pier(self, name: Str, chainage_mm: Int, settlements: [I
   pier
 }
 
-// Each of these piers was loaded on day 0, and read at 600000 every ten days until `until`, from a
-// reference point at 500000. A pier's marker has its id, and a gap may be 30 days. Stretch 1 runs
-// from pier 1 to `stretch_to`.
+// Adds pier number `n`, 30 m beyond the last, with a marker called A. It was loaded on day 0, and
+// read at 600000 every ten days until `until`.
+pub fn Site.add_still_pier(self, n: Int, until: Int, reference: Int? = none) {
+  pier = @add_pier("P{n}", (n - 1) * 30_000)
+  marker = @add_marker(pier, "A")
+  expect @load(pier, day(0)).status() == 201
+  for number in 0..=until by 10 {
+    expect @read(marker, day(number), 600_000, reference).status() == 201
+  }
+}
+
+// Has this many still piers, and a reference point at 500000. A pier's marker has its id. Stretch 1
+// runs from pier 1 to `stretch_to`.
 pub fn still_site(piers: Int, until: Int, stretch_to: Int = 1) -> Site {
-  crew = Site {
-    engineer: hire("engineer"),
-    surveyor: hire("surveyor"),
-    manager: hire("site_manager"),
-  }
-
-  _ = crew.engineer.post("/viaducts", viaduct_json("North"))
-  _ = crew.engineer.patch("/viaducts/1", `{"criteria":{"max_gap_days":30}}`)
-  _ = crew.add_reference("BM1", 500_000)
-  for pier in 1..=piers {
-    _ = crew.add_marker(crew.add_pier("P{pier}", (pier - 1) * 30_000), "A")
-    _ = crew.load(pier, day(0))
-    for number in 0..=until by 10 { _ = crew.read(pier, day(number), 600_000) }
-  }
-
+  crew = Site(criteria: monthly, reference_height: 500_000)
+  for pier in 1..=piers { crew.add_still_pier(pier, until) }
   expect crew.add_stretch("S", 1, stretch_to).status() == 201
   crew
 }

@@ -8,8 +8,7 @@ test "a stretch runs between two piers of its own viaduct, and keeps them from b
   with_server(() => {
     crew = Site()
     (first, second) = (crew.add_pier("P1", 0), crew.add_pier("P2", 32_700))
-    _ = crew.engineer.post("/viaducts", viaduct_json("South"))
-    other = crew.engineer.post("/viaducts/2/piers", `{"name":"P1","chainage_mm":0}`).int_at("id")
+    other = crew.on_new_viaduct("South").add_pier("P1", 0)
 
     expect crew.add_stretch("East", first, other).text_at("field") == "to_pier_id"
     expect crew.add_stretch("East", other, first).text_at("field") == "from_pier_id"
