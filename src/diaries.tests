@@ -115,7 +115,7 @@ pub fn enter(diary: Diary) -> Site {
   for each in diary.corrections.filter(each => each.stood or not each.stands) {
     id = enter_correction(crew, each)
     if not each.stood {
-      withdraw(crew.surveyor, "corrections", id)
+      expect crew.withdraw(:correction, id).status() == 204
     } else if not each.stands {
       to_withdraw.push(id)
     }
@@ -128,7 +128,7 @@ pub fn enter(diary: Diary) -> Site {
   }
 
   for id in to_withdraw {
-    expect crew.withdraw_correction(id, confirmed: true).status() == 204
+    expect crew.withdraw(:correction, id, confirmed: true).status() == 204
   }
 
   for each in diary.corrections.filter(each => each.stands and not each.stood) {
@@ -141,7 +141,7 @@ pub fn enter(diary: Diary) -> Site {
 
   for i, signed in diary.sign_offs {
     insert_sign_off(signed)
-    if signed.is_withdrawn { withdraw(crew.engineer, "sign-offs", i + 1) }
+    if signed.is_withdrawn { expect crew.withdraw(:sign_off, i + 1).status() == 204 }
   }
 
   // A pier of another viaduct is nobody's neighbor, whatever its chainage.
@@ -166,12 +166,12 @@ fn enter_pier(crew: Site, pier: Pier) {
     flag = if each.already_corrected { true } else { none }
     id = crew.read(markers[each.marker], site.day(each.day), each.height, each.reference, flag)
       .int_at("id")
-    if not each.stands { withdraw(crew.surveyor, "readings", id) }
+    if not each.stands { expect crew.withdraw(:reading, id).status() == 204 }
   }
 
   for each in pier.loads {
     id = crew.load(pier.id, site.day(each.day), confirmed: true).int_at("id")
-    if not each.stands { withdraw(crew.manager, "loads", id) }
+    if not each.stands { expect crew.withdraw(:load, id).status() == 204 }
   }
 }
 
@@ -189,8 +189,4 @@ fn insert_sign_off(signed: SignOff) {
           {waiting_days}, {max_gap_days}, {window_days}, {max_movement}, {max_difference})
       """))
   }
-}
-
-fn withdraw(client: TestClient, kind: Str, id: Int) {
-  expect client.post("/{kind}/{id}/withdrawal", `{"reason":"a slip"}`).status() == 204
 }

@@ -1,7 +1,7 @@
 import keys { KeyChecks }
 import tasks
 import server/scenarios
-import ./site { Site, day, is_refused, with_server }
+import ./site { EntryKind, Site, day, is_refused, with_server }
 
 with scenarios, Keys, KeyChecks = site.test_keys()
 
@@ -52,12 +52,8 @@ test "the database lets no column of an entry change, even as it's withdrawn" {
 test "a withdrawn entry can't be brought back or deleted" {
   with_server(() => {
     crew = site_with_entries()
-    for (client, kind) in [
-      (crew.surveyor, "readings"),
-      (crew.manager, "loads"),
-      (crew.surveyor, "corrections"),
-    ] {
-      expect client.post("/{kind}/1/withdrawal", `{"reason":"a slip"}`).status() == 204
+    for kind in [EntryKind.reading, :load, :correction] {
+      expect crew.withdraw(kind, 1).status() == 204
     }
 
     restored: Sql = "withdrawn_by = null, withdrawn_at = null, withdrawn_because = null"
@@ -70,9 +66,7 @@ test "a withdrawn entry can't be brought back or deleted" {
 test "of three withdrawals that arrive at once, just one is saved, with its own reason" {
   with_server(() => {
     crew = site_with_entries()
-    statuses = tasks.map_index(3, i => {
-      crew.surveyor.post("/readings/1/withdrawal", "\{\"reason\":\"reason {i}\"}").status()
-    })
+    statuses = tasks.map_index(3, i => { crew.withdraw(:reading, 1, "reason {i}").status() })
 
     expect statuses.sorted() == [204, 409, 409]
     expect crew.surveyor.get("/piers/1/readings").text_at("items.0.entry.withdrawn_because")

@@ -17,7 +17,7 @@ test "loads are listed by date, and can be withdrawn but not changed" {
     expect crew.load(9, day(100)).status() == 404
     expect is_refused("update pier_load set day = day - 1")
     expect is_refused("delete from pier_load")
-    expect crew.manager.post("/loads/1/withdrawal", `{"reason":"wrong pier"}`).status() == 204
+    expect crew.withdraw(:load, 1, "wrong pier").status() == 204
 
     listed = crew.surveyor.get("/piers/{pier}/loads")
     expect listed.text_at("items.0.stage") == "pier cast"
@@ -44,7 +44,7 @@ test "a load that's dated before the pier's latest has to be confirmed" {
     expect not is_ready(crew)
     expect crew.load(1, day(90)).text_at("code") == "restarts_nothing"
     expect crew.load(1, day(90), confirmed: false).text_at("error").contains("2027-02-24")
-    _ = crew.manager.post("/loads/{latest}/withdrawal", `{"reason":"wrong day"}`)
+    _ = crew.withdraw(:load, latest)
     expect crew.load(1, day(90)).status() == 201
   })
 }
@@ -85,9 +85,7 @@ test "a drawn load is either the one that its pier's report goes by, or is refus
         expect latest > date and test_db.rows("select id from pier_load").size == saved
       }
 
-      if rng.chance(0.5) {
-        _ = crew.manager.post("/loads/{rng.between(1, saved + 1)}/withdrawal", `{"reason":"x"}`)
-      }
+      if rng.chance(0.5) { _ = crew.withdraw(:load, rng.between(1, saved + 1)) }
     }
   })
 }

@@ -14,7 +14,7 @@ test "a wrong reading is withdrawn and entered again, and the original stays" {
     marker = crew.add_marker(crew.add_pier("P1", 0), "A")
     expect crew.read(marker, day(100), 5_100_000).status() == 201
     expect crew.read(marker, day(100), 5_010_000).text_at("code") == "day_taken"
-    expect crew.surveyor.post("/readings/1/withdrawal", `{"reason":"typo"}`).status() == 204
+    expect crew.withdraw(:reading, 1).status() == 204
     expect crew.read(marker, day(100), 5_010_000).status() == 201
 
     listed = crew.manager.get("/piers/1/readings")
@@ -46,7 +46,7 @@ test "the database refuses to change or delete a reading, or its pier" {
     expect is_refused("delete from reading")
     expect crew.engineer.delete("/piers/1").status() == 409
 
-    _ = crew.surveyor.post("/readings/1/withdrawal", `{"reason":"typo"}`)
+    _ = crew.withdraw(:reading, 1)
     expect is_refused("update reading set withdrawn_because = 'something else'")
   })
 }
@@ -106,10 +106,6 @@ fn read_flagged(crew: Site, number: Int, height: Int, marker: Int = 1) {
   expect reply.json_at("already_corrected") == "true"
 }
 
-fn withdraw(crew: Site, entry: Str) {
-  expect crew.surveyor.post("/{entry}/withdrawal", `{"reason":"a slip"}`).status() == 204
-}
-
 data Listed is Json { height: Int, already_corrected: Bool }
 
 // Returns the list of readings after the first seven, which it checks.
@@ -147,7 +143,7 @@ test "a reading that should have been flagged is withdrawn and entered again" {
     id = crew.read(1, day(70), 600_000, already_corrected: false).int_at("id")
     expect record(crew) == [(599_700, 300)] and holds_on_day_70(crew) == `["still_moving"]`
 
-    withdraw(crew, "readings/{id}")
+    expect crew.withdraw(:reading, id).status() == 204
     read_flagged(crew, 70, 600_000)
     expect record(crew) == [(600_000, 0)] and holds_on_day_70(crew) == "[]"
     expect listed(crew) == [(600_000, false), (600_000, true)]
@@ -221,7 +217,7 @@ test "a flagged reading moves by just what its surveyor couldn't have allowed fo
     overtaking = crew.correct(1, day(70), 499_650, confirmed: true).int_at("id")
     expect record(crew) == [(599_950, 50)]
     for id in [1, 2, overtaking] {
-      expect crew.withdraw_correction(id, confirmed: true).status() == 204
+      expect crew.withdraw(:correction, id, confirmed: true).status() == 204
     }
 
     expect record(crew) == [(600_300, -300)]

@@ -12,9 +12,9 @@ test "a wrong correction is withdrawn and entered again, and both stay on record
     crew = Site()
     expect crew.correct(1, day(91), 4_999_000).status() == 201
     expect crew.correct(1, day(91), 4_999_900).text_at("code") == "day_taken"
-    expect crew.surveyor.post("/corrections/1/withdrawal", `{"reason":""}`).status() == 400
-    expect crew.surveyor.post("/corrections/1/withdrawal", `{"reason":"typo"}`).status() == 204
-    expect crew.surveyor.post("/corrections/1/withdrawal", `{"reason":"again"}`).status() == 409
+    expect crew.withdraw(:correction, 1, "").status() == 400
+    expect crew.withdraw(:correction, 1, "typo").status() == 204
+    expect crew.withdraw(:correction, 1, "again").status() == 409
     expect crew.correct(1, day(91), 4_999_900).status() == 201
 
     listed = crew.engineer.get("/references/1/corrections")
@@ -64,7 +64,7 @@ test "a correction that a reading allowed for has to wait until that's withdrawn
     expect refused.status() == 409 and refused.text_at("code") == "would_move_readings"
     expect crew.manager.get("/references/1/corrections").json_at("items") == "[]"
 
-    _ = crew.surveyor.post("/readings/{reading}/withdrawal", `{"reason":"too soon"}`)
+    _ = crew.withdraw(:reading, reading)
     expect crew.correct(1, day(65), 500_300).status() == 201
     _ = read_sunk(crew)
     expect settlement_of(crew) == 300
@@ -80,18 +80,18 @@ test "entering or withdrawing a correction only needs confirming if it moves a f
     expect crew.correct(1, day(65), 500_000).status() == 201
     expect crew.correct(1, day(65), 500_300).text_at("code") == "day_taken"
     unneeded = crew.manager.get("/references/1/corrections").int_at("items.0.id")
-    expect crew.withdraw_correction(unneeded).status() == 204
+    expect crew.withdraw(:correction, unneeded).status() == 204
 
     added = crew.correct(1, day(65), 500_300, confirmed: true)
     expect added.status() == 201 and not added.contains("confirmed") and settlement_of(crew) == 0
 
     id = added.int_at("id")
-    expect crew.withdraw_correction(id).text_at("code") == "would_move_readings"
+    expect crew.withdraw(:correction, id).text_at("code") == "would_move_readings"
     expect settlement_of(crew) == 0
-    expect crew.withdraw_correction(id, confirmed: true).status() == 204
+    expect crew.withdraw(:correction, id, confirmed: true).status() == 204
     expect settlement_of(crew) == 300
-    expect crew.withdraw_correction(id).text_at("code") == "already_withdrawn"
-    expect crew.withdraw_correction(99).status() == 404
+    expect crew.withdraw(:correction, id).text_at("code") == "already_withdrawn"
+    expect crew.withdraw(:correction, 99).status() == 404
 
     for (number, height) in [(71, 499_000), (68, 500_000), (65, 500_300)] {
       expect crew.correct(1, day(number), height).status() == 201 and settlement_of(crew) == 300
@@ -157,10 +157,10 @@ test "a drawn change to the corrections asks first just if it moves flagged read
       match rng.below(8) {
         0 | 1 => _ = crew.read(1, date, height, reference, already_corrected: true)
         2 => _ = crew.read(2, date, height, reference)
-        3 => _ = crew.surveyor.post("/readings/{rng.between(1, 6)}/withdrawal", `{"reason":"x"}`)
+        3 => _ = crew.withdraw(:reading, rng.between(1, 6))
         4 | 5 if last_id > 0 => {
           id = rng.between(max(last_id - 3, 1), last_id)
-          check_asks_first(crew, confirmed => crew.withdraw_correction(id, confirmed))
+          check_asks_first(crew, confirmed => crew.withdraw(:correction, id, confirmed: confirmed))
         }
         else => check_asks_first(crew, confirmed => {
           reply = crew.correct(reference, date, height, confirmed)

@@ -23,7 +23,7 @@ test "readings are joined across a replaced marker, in whatever order they were 
     expect settlements(crew, pier) == [0, 20, 20, 25]
 
     // Without the old marker's last reading, nobody knows what happened that week.
-    _ = crew.surveyor.post("/readings/3/withdrawal", `{"reason":"wrong pier"}`)
+    _ = crew.withdraw(:reading, 3)
     expect settlements(crew, pier) == [0, 0, 5]
     expect crew.engineer.get("/piers/{pier}/settlement").json_at("points.1.is_blind_join") == "true"
   })
@@ -46,7 +46,7 @@ test "a correction applies to its own reference point's readings, from its date"
 
     _ = crew.correct(1, day(99), 4_999_960)
     expect settlements(crew, pier) == [0, 30, 40, 10]
-    _ = crew.surveyor.post("/corrections/1/withdrawal", `{"reason":"wrong date"}`)
+    _ = crew.withdraw(:correction, 1)
     expect settlements(crew, pier) == [0, 0, 40, 10]
   })
 }
@@ -80,7 +80,7 @@ test "the latest load that stands restarts the period, whenever it was entered" 
     expect finding(crew, "?on={day(79)}") == (`["waiting_since_load"]`, "{day(100)}")
     expect crew.engineer.get("/piers/1/report?on={day(101)}").status() == 400
 
-    _ = crew.manager.post("/loads/2/withdrawal", `{"reason":"wrong pier"}`)
+    _ = crew.withdraw(:load, 2)
     expect finding(crew) == ("[]", "{day(100)}")
   })
 }
@@ -91,7 +91,7 @@ test "a withdrawn reading can leave a gap, and a correction can show movement" {
     _ = crew.add_observed_pier("P1", 0, [0, 0, 0, 0, 0])
     _ = crew.correct(1, day(85), 4_999_899)
     expect finding(crew) == (`["still_moving"]`, "{day(115)}")
-    _ = crew.surveyor.post("/readings/2/withdrawal", `{"reason":"wrong pier"}`)
+    _ = crew.withdraw(:reading, 2)
     expect finding(crew) == (`["waiting_since_gap","still_moving"]`, "{day(130)}")
   })
 }

@@ -216,7 +216,7 @@ test "a new load lapses a sign-off from its day, until it's withdrawn" {
     expect status_on(crew, 84) == "stands"
     expect status_on(crew, 85) == "new_load [2]" and status_on(crew, 100) == "new_load [2]"
     expect crew.sign_off(1, day(70)).status() == 409
-    _ = crew.manager.post("/loads/{load}/withdrawal", `{"reason":"wrong pier"}`)
+    _ = crew.withdraw(:load, load)
     expect status_on(crew, 100) == "stands"
   })
 }
@@ -311,9 +311,7 @@ test "a sign-off is withdrawn once, for every day, and still keeps its stretch" 
   with_server(() => {
     crew = signed_site()
     _ = crew.load(2, day(85))
-    statuses = tasks.map_index(3, _ => {
-      crew.engineer.post("/sign-offs/1/withdrawal", `{"reason":"wrong stretch"}`).status()
-    })
+    statuses = tasks.map_index(3, _ => { crew.withdraw(:sign_off, 1, "wrong stretch").status() })
 
     expect statuses.sorted() == [204, 409, 409]
     expect status_on(crew, 70) == "withdrawn" and status_on(crew, 100) == "withdrawn"
@@ -340,9 +338,7 @@ test "reports show the last sign-off that was entered, even if it's older or wit
     expect crew.sign_off(1, day(60)).status() == 201
     expect reported(crew) == SignOffLine { id: 2, day: day(60), status: "stands", lapses: [] }
 
-    for status in [204, 409] {
-      expect crew.engineer.post("/sign-offs/2/withdrawal", `{"reason":"a slip"}`).status() == status
-    }
+    for status in [204, 409] { expect crew.withdraw(:sign_off, 2).status() == status }
 
     expect reported(crew) == SignOffLine { id: 2, day: day(60), status: "withdrawn", lapses: [] }
     expect crew.manager.get("/sign-offs/1").text_at("status") == "stands"

@@ -110,9 +110,23 @@ pub fn Site.correct(
   @surveyor.post("/references/{reference}/corrections", body)
 }
 
-pub fn Site.withdraw_correction(self, id: Int, confirmed: Bool? = none) -> Reply {
-  body = confirming(json.object().text("reason", "a slip"), confirmed)
-  @surveyor.post("/corrections/{id}/withdrawal", body)
+pub type EntryKind = reading | correction | load | sign_off
+
+// This is sent by whoever makes that kind of entry.
+pub fn Site.withdraw(
+  self,
+  kind: EntryKind,
+  id: Int,
+  reason: Str = "a slip",
+  confirmed: Bool? = none,
+) -> Reply {
+  body = confirming(json.object().text("reason", reason), confirmed)
+  match kind {
+    :reading => @surveyor.post("/readings/{id}/withdrawal", body)
+    :correction => @surveyor.post("/corrections/{id}/withdrawal", body)
+    :load => @manager.post("/loads/{id}/withdrawal", body)
+    :sign_off => @engineer.post("/sign-offs/{id}/withdrawal", body)
+  }
 }
 
 fn confirming(take body: json.Writer, confirmed: Bool?) -> Text {
