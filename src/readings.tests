@@ -2,7 +2,7 @@ import keys { KeyChecks }
 import tasks
 import server/scenarios
 import server/test_db
-import ./site { Site, day, is_refused, still_site, with_server }
+import ./site { Site, corrected_site, day, is_refused, still_site, with_server }
 import ./database
 import ./main
 
@@ -88,14 +88,6 @@ test "a retry saves a reading once, even if a reply is lost" {
 
 // ## Readings that are already corrected
 
-// One pier was still until day 60. Its reference point was then found to have sunk by 300 from day
-// 65.
-pub fn corrected_site() -> Site {
-  crew = still_site(piers: 1, until: 60)
-  expect crew.correct(1, day(65), 499_700).status() == 201
-  crew
-}
-
 fn read_plain(crew: Site, number: Int, height: Int, marker: Int = 1) {
   expect crew.read(marker, day(number), height).json_at("already_corrected") == "false"
 }
@@ -115,11 +107,9 @@ fn listed(crew: Site) -> List<(Int, Bool)> {
   items[7..].map(item => (item.height, item.already_corrected))
 }
 
-data Recorded is Json { corrected_height: Int, settlement: Int, is_blind_join: Bool }
-
 // Returns each corrected height and settlement after day 60. The record has no blind join.
-fn record(crew: Site) -> List<(Int, Int)> {
-  points = json.decode<List<Recorded>>(crew.manager.get("/piers/1/settlement").json_at("points"))
+fn later_points(crew: Site) -> List<(Int, Int)> {
+  points = crew.record_of(1)
   expect not points.any(point => point.is_blind_join)
   points[7..].map(point => (point.corrected_height, point.settlement))
 }
@@ -132,7 +122,7 @@ test "a reading that's already corrected enters the record as it was typed" {
   with_server(() => {
     crew = corrected_site()
     read_flagged(crew, 70, 600_000)
-    expect listed(crew) == [(600_000, true)] and record(crew) == [(600_000, 0)]
+    expect listed(crew) == [(600_000, true)] and later_points(crew) == [(600_000, 0)]
     expect crew.manager.get("/piers/1/report?on={day(70)}").json_at("pier.qualifies") == "true"
   })
 }
@@ -141,11 +131,11 @@ test "a reading that should have been flagged is withdrawn and entered again" {
   with_server(() => {
     crew = corrected_site()
     id = crew.read(1, day(70), 600_000, already_corrected: false).int_at("id")
-    expect record(crew) == [(599_700, 300)] and holds_on_day_70(crew) == `["still_moving"]`
+    expect later_points(crew) == [(599_700, 300)] and holds_on_day_70(crew) == `["still_moving"]`
 
     expect crew.withdraw(:reading, id).status() == 204
     read_flagged(crew, 70, 600_000)
-    expect record(crew) == [(600_000, 0)] and holds_on_day_70(crew) == "[]"
+    expect later_points(crew) == [(600_000, 0)] and holds_on_day_70(crew) == "[]"
     expect listed(crew) == [(600_000, false), (600_000, true)]
   })
 }
@@ -156,7 +146,7 @@ test "the two kinds of reading may be mixed on one marker" {
     read_plain(crew, 70, 600_300)
     read_flagged(crew, 80, 599_990)
     read_plain(crew, 90, 600_280)
-    expect record(crew) == [(600_000, 0), (599_990, 10), (599_980, 20)]
+    expect later_points(crew) == [(600_000, 0), (599_990, 10), (599_980, 20)]
   })
 }
 
@@ -164,7 +154,7 @@ test "a flagged reading from before any correction was worked out from the regis
   with_server(() => {
     crew = corrected_site()
     read_flagged(crew, 62, 599_995)
-    expect record(crew) == [(599_995, 5)]
+    expect later_points(crew) == [(599_995, 5)]
   })
 }
 
@@ -174,7 +164,7 @@ test "a flagged reading allows for the correction of its own day, and not the la
     _ = crew.correct(1, day(75), 499_500)
     read_flagged(crew, 70, 600_000)
     read_flagged(crew, 80, 599_980)
-    expect record(crew) == [(600_000, 0), (599_980, 20)]
+    expect later_points(crew) == [(600_000, 0), (599_980, 20)]
   })
 }
 
@@ -185,7 +175,7 @@ test "the two kinds of reading may be mixed across a replacement" {
     second = crew.add_marker(1, "B")
     read_flagged(crew, 70, 640_000, second)
     read_plain(crew, 80, 640_290, second)
-    expect record(crew) == [(600_000, 0), (640_000, 0), (639_990, 10)]
+    expect later_points(crew) == [(600_000, 0), (640_000, 0), (639_990, 10)]
   })
 }
 
@@ -212,18 +202,18 @@ test "a flagged reading moves by just what its surveyor couldn't have allowed fo
     crew = corrected_site()
     read_flagged(crew, 70, 600_000)
     for number in [64, 71] { _ = crew.correct(1, day(number), 499_000) }
-    expect record(crew) == [(600_000, 0)]
+    expect later_points(crew) == [(600_000, 0)]
 
     overtaking = crew.correct(1, day(70), 499_650, confirmed: true).int_at("id")
-    expect record(crew) == [(599_950, 50)]
+    expect later_points(crew) == [(599_950, 50)]
     for id in [1, 2, overtaking] {
       expect crew.withdraw(:correction, id, confirmed: true).status() == 204
     }
 
-    expect record(crew) == [(600_300, -300)]
+    expect later_points(crew) == [(600_300, -300)]
 
     _ = crew.correct(1, day(66), 499_700, confirmed: true)
-    expect record(crew) == [(600_000, 0)] and listed(crew) == [(600_000, true)]
+    expect later_points(crew) == [(600_000, 0)] and listed(crew) == [(600_000, true)]
   })
 }
 
@@ -252,7 +242,7 @@ test "a flagged reading and a correction that arrive at once count as one after 
 
     outcome = (statuses[1 - reader], test_db.rows("select id from correction").size)
     expect outcome == (201, 2) or outcome == (409, 1)
-    expect statuses[reader] == 201 and record(crew) == [(600_000, 0)]
+    expect statuses[reader] == 201 and later_points(crew) == [(600_000, 0)]
   })
 }
 

@@ -2,8 +2,8 @@ import keys { KeyChecks }
 import random
 import server/scenarios { Reply, wait }
 import server/test_db
+import ./locks { held_up }
 import ./site { Site, day, is_refused, still_site, with_server }
-import ./writes { held_up }
 
 with scenarios, Keys, KeyChecks = site.test_keys()
 
@@ -117,12 +117,9 @@ test "a correction or its withdrawal is confirmed by true or false, and nothing 
   })
 }
 
-data Recorded is Json { corrected_height: Int }
-
 // Pier 1 has just flagged readings.
 fn flagged_heights(crew: Site) -> List<Int> {
-  points = crew.manager.get("/piers/1/settlement").json_at("points")
-  json.decode<List<Recorded>>(points).map(point => point.corrected_height)
+  crew.record_of(1).map(point => point.corrected_height)
 }
 
 // Makes a change, and confirms it if it's asked to. It's judged by what the record then shows.

@@ -5,8 +5,7 @@ import ./site { Site, day, still_site, with_server }
 with scenarios, Keys, KeyChecks = site.test_keys()
 
 fn settlements(crew: Site, pier: Int) -> List<Int> {
-  reply = crew.engineer.get("/piers/{pier}/settlement")
-  List.filled_by(Size(reply.int_at("points.size")), i => reply.int_at("points.{i}.settlement"))
+  crew.record_of(pier).map(point => point.settlement)
 }
 
 test "readings are joined across a replaced marker, in whatever order they were entered" {
@@ -25,7 +24,7 @@ test "readings are joined across a replaced marker, in whatever order they were 
     // Without the old marker's last reading, nobody knows what happened that week.
     _ = crew.withdraw(:reading, 3)
     expect settlements(crew, pier) == [0, 0, 5]
-    expect crew.engineer.get("/piers/{pier}/settlement").json_at("points.1.is_blind_join") == "true"
+    expect crew.record_of(pier)[1].is_blind_join
   })
 }
 

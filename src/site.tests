@@ -1,6 +1,6 @@
 // Helpers for the scenes, which run the real server beside an empty database. Their clock starts
 // on 2027-03-01 at 09:00 UTC.
-import json
+import json { Json }
 import keys { FakeKeys }
 import sql
 import time { Date }
@@ -29,8 +29,12 @@ pub fn admin() -> TestClient { with_token("admin", admin_token) }
 
 pub fn hire(role: Str) -> TestClient {
   body = json.object().text("name", "a {role}").text("role", role).finish()
-  id = admin().post("/accounts", body).int_at("id")
-  with_token(role, admin().post("/accounts/{id}/token", "").text_at("token"))
+  new_token(admin().post("/accounts", body).int_at("id"))
+}
+
+// The account's last token stops working.
+pub fn new_token(account: Int) -> TestClient {
+  with_token("account {account}", admin().post("/accounts/{account}/token", "").text_at("token"))
 }
 
 pub fn viaduct_json(name: Str, criteria: Criteria = usual) -> Text {
@@ -197,9 +201,24 @@ pub fn still_site(piers: Int, until: Int, stretch_to: Int = 1) -> Site {
   crew
 }
 
+// One pier was still until day 60. Its reference point was then found to have sunk by 300 from day
+// 65.
+pub fn corrected_site() -> Site {
+  crew = still_site(piers: 1, until: 60)
+  expect crew.correct(1, day(65), 499_700).status() == 201
+  crew
+}
+
 // Each row has a day's number and a height.
 pub fn Site.read_all(self, marker: Int, rows: [(Int, Int)]) {
   for (number, height) in rows { expect @read(marker, day(number), height).status() == 201 }
+}
+
+pub data Recorded is Json { corrected_height: Int, settlement: Int, is_blind_join: Bool }
+
+// Returns a pier's corrected and joined record.
+pub fn Site.record_of(self, pier: Int) -> List<Recorded> {
+  json.decode<List<Recorded>>(@manager.get("/piers/{pier}/settlement").json_at("points"))
 }
 
 // Days go by number, and a scene starts on this one.

@@ -1,7 +1,7 @@
 import keys { KeyChecks }
 import server/scenarios
+import ./locks { hold }
 import ./site { day, still_site, with_server }
-import ./writes { hold }
 
 with scenarios, Keys, KeyChecks = site.test_keys()
 

@@ -1,53 +1,15 @@
 import keys { KeyChecks }
 import sql
 import tasks
-import server/db { Db }
-import server/scenarios { Reply, TestClient, wait }
+import server/scenarios
 import server/test_db
-import ./readings { corrected_site }
-import ./site { Site, admin, day, hire, with_server, with_token }
+import ./locks { held_up }
+import ./site { Site, admin, corrected_site, day, hire, new_token, with_server }
 
 with scenarios, Keys, KeyChecks = site.test_keys()
 
-pub fn hold(lock: Sql, span: Duration) {
-  var database = test_db.of_scene()
-  database.idle_transaction_timeout = none
-  with db.Pool = db.new_pool(), Db = database {
-    db.transaction_no_retry(tx => {
-      _ = tx.execute_and_count(db.unchecked(lock))
-      _ = tasks.sleep(span)
-    })
-  }
-}
-
-// Returns the status of a request that `lock` holds up for ten seconds. `meanwhile` is done within
-// the first.
-pub fn held_up(lock: Sql, request: concurrent fn() -> Reply, meanwhile: concurrent fn()) -> Int {
-  started = Clock.now()
-  (_, _, status) = tasks.all(
-    () => hold(lock, 10s),
-    () => {
-      _ = tasks.sleep(600ms)
-      meanwhile()
-      expect Clock.now() - started < 1s
-    },
-    () => {
-      _ = tasks.sleep(300ms)
-      reply = request()
-      expect Clock.now() - started >= 10s
-      reply.status()
-    },
-  )
-
-  status
-}
-
 fn revoke(account: Int) {
   expect admin().delete("/accounts/{account}/token").status() == 204
-}
-
-fn new_token(account: Int) -> TestClient {
-  with_token("account {account}", admin().post("/accounts/{account}/token", "").text_at("token"))
 }
 
 fn ready_site() -> Site {
