@@ -1,7 +1,7 @@
 import keys { KeyChecks }
 import tasks
 import server/scenarios
-import ./site { EntryKind, Site, day, is_refused, with_server }
+import ./site { EntryKind, Site, day, is_refused, still_site, with_server }
 
 with scenarios, Keys, KeyChecks = site.test_keys()
 
@@ -60,6 +60,18 @@ test "a withdrawn entry can't be brought back or deleted" {
     expect is_refused("update reading set {restored}") and is_refused("delete from reading")
     expect is_refused("update pier_load set {restored}") and is_refused("delete from pier_load")
     expect is_refused("update correction set {restored}") and is_refused("delete from correction")
+  })
+}
+
+test "a reading, a load or a sign-off is withdrawn once, with a reason and nothing else" {
+  with_server(() => {
+    crew = still_site(piers: 1, until: 100)
+    expect crew.sign_off(1, day(100)).status() == 201
+    for (kind, id) in [(EntryKind.reading, 11), (EntryKind.load, 1), (EntryKind.sign_off, 1)] {
+      expect crew.withdraw(kind, id, confirmed: true).status() == 400
+      expect crew.withdraw(kind, id).status() == 204
+      expect crew.withdraw(kind, id).text_at("code") == "already_withdrawn"
+    }
   })
 }
 

@@ -64,6 +64,18 @@ test "a marker and its replacement share at most one day" {
   })
 }
 
+test "a marker that's never read has no effect, and no two of a pier's share a name" {
+  with_server(() => {
+    crew = still_site(piers: 1, until: 90)
+    _ = crew.add_marker(1, "B")
+    crew.read_all(1, [(100, 599_990)])
+    report = crew.manager.get("/stretches/1/report")
+    expect report.json_at("piers.0.holds") == "[]" and report.int_at("piers.0.settlement") == 10
+    expect report.json_at("stretch.is_ready") == "true"
+    expect crew.surveyor.post("/piers/1/markers", `{"name":"A"}`).text_at("code") == "name_taken"
+  })
+}
+
 test "of two readings that clash and arrive at once, just one is saved" {
   with_server(() => {
     crew = Site()

@@ -3,9 +3,17 @@ import random
 import server/scenarios { Reply, wait }
 import server/test_db
 import ./locks { held_up }
-import ./site { Site, day, is_refused, still_site, with_server }
+import ./samples { monthly }
+import ./site { Site, day, hire, is_refused, still_site, with_server }
 
 with scenarios, Keys, KeyChecks = site.test_keys()
+
+test "no two reference points share a name" {
+  with_server(() => {
+    twin = Site().surveyor.post("/references", `{"name":"BM1","height":0}`)
+    expect twin.status() == 409 and twin.text_at("code") == "name_taken"
+  })
+}
 
 test "a wrong correction is withdrawn and entered again, and both stay on record" {
   with_server(() => {
@@ -51,8 +59,8 @@ fn read_sunk(crew: Site) -> Int {
   crew.read(1, day(70), 599_700, already_corrected: true).int_at("id")
 }
 
-fn settlement_of(crew: Site) -> Int {
-  crew.manager.get("/piers/1/report").int_at("pier.settlement")
+fn settlement_of(crew: Site, pier: Int = 1) -> Int {
+  crew.manager.get("/piers/{pier}/report").int_at("pier.settlement")
 }
 
 test "a correction that a reading allowed for has to wait until that's withdrawn" {
@@ -96,6 +104,24 @@ test "entering or withdrawing a correction only needs confirming if it moves a f
     for (number, height) in [(71, 499_000), (68, 500_000), (65, 500_300)] {
       expect crew.correct(1, day(number), height).status() == 201 and settlement_of(crew) == 300
     }
+  })
+}
+
+test "the flagged readings of every viaduct are counted, and any surveyor may confirm" {
+  with_server(() => {
+    crew = still_site(piers: 1, until: 60)
+    crew.read_still(crew.on_new_viaduct("South", monthly).add_loaded_pier(1), until: 60)
+    for marker in 1..=2 {
+      expect crew.read(marker, day(70), 600_000, already_corrected: true).status() == 201
+    }
+
+    refused = crew.correct(1, day(65), 499_970)
+    expect refused.text_at("code") == "would_move_readings"
+    expect refused.contains("would move 2 reading(s)")
+
+    other = Site { ..copy crew, surveyor: hire("surveyor") }
+    expect other.correct(1, day(65), 499_970, confirmed: true).status() == 201
+    for pier in 1..=2 { expect settlement_of(crew, pier) == 30 }
   })
 }
 

@@ -1,5 +1,6 @@
 import keys { KeyChecks }
 import server/scenarios
+import ./samples { monthly }
 import ./site { Site, day, still_site, with_server }
 
 with scenarios, Keys, KeyChecks = site.test_keys()
@@ -271,5 +272,52 @@ test "a pair across an end that needs reading doesn't put off its stretch's date
     expect readiness_of(crew, 1) == ("[]", "[[1,2]]", "{day(100)}")
     expect crew.engineer.get("/stretches/1/report").text_at("neighbors.0.earliest_date")
       == "{day(125)}"
+  })
+}
+
+// Returns the verdict and the date of a pair that touches stretch 1, by its position in the report.
+fn pair_of(crew: Site, at: Int) -> (Text, Text) {
+  report = crew.engineer.get("/stretches/1/report")
+  (report.text_at("neighbors.{at}.verdict"), report.text_at("neighbors.{at}.earliest_date"))
+}
+
+test "a stretch may be held across both ends, and only the uneven pair puts off its date" {
+  with_server(() => {
+    crew = Site(criteria: monthly, reference_height: 500_000)
+    (sunk, late) = each((1, 3), (3, 1))
+    for pier in 1..=3 { _ = crew.add_loaded_pier(pier) }
+    crew.read_still(2, until: 90)
+    crew.read_still(sunk, until: 80)
+    crew.read_all(sunk, [(90, 599_949)])
+    crew.read_all(late, [(95, 600_000), (100, 599_949)])
+    _ = crew.add_stretch("S", 2, 2)
+
+    (uneven, unread) = if sunk == 1 { (0, 1) } else { (1, 0) }
+    expect pair_of(crew, uneven) == ("uneven", "{day(120)}")
+    expect pair_of(crew, unread) == ("needs_reading", "{day(125)}")
+    expect readiness_of(crew, 1) == ("[]", "[[1,2],[2,3]]", "{day(120)}")
+  })
+}
+
+test "movement on a new marker counts toward needing a reading, but the replacement doesn't" {
+  with_server(() => {
+    crew = still_site(piers: 2, until: 70)
+    crew.read_all(2, [(80, 600_000)])
+    crew.read_all(crew.add_marker(2, "B"), [(80, 640_000), (90, 639_950), (100, 639_949)])
+    expect outcome_on(crew, 99) == ("even", true)
+    expect outcome_on(crew, 100) == ("needs_reading", false)
+  })
+}
+
+test "a long gap starts a pair's window again, though it isn't a blind join" {
+  with_server(() => {
+    crew = still_site(piers: 2, until: 40, stretch_to: 2)
+    for number in 50..=100 by 10 { crew.read_all(1, [(number, 600_000)]) }
+    crew.read_all(2, [(80, 600_000), (90, 600_000), (100, 600_000)])
+
+    expect not crew.record_of(2).any(point => point.is_blind_join)
+    expect crew.engineer.get("/piers/2/report").json_at("pier.holds") == `["waiting_since_gap"]`
+    expect pair_of(crew, 0) == ("unknown", "{day(110)}")
+    expect readiness_of(crew, 1) == ("[2]", "[[1,2]]", "{day(140)}")
   })
 }

@@ -14,7 +14,7 @@ fn settled_site() -> Site {
   crew = Site(criteria: monthly, reference_height: 0)
   _ = crew.add_reference("BM2", 0)
   for pier in 1..=3 {
-    crew.add_still_pier(pier, until: 80, reference: reference_for(pier))
+    crew.read_still(crew.add_loaded_pier(pier), until: 80, reference: reference_for(pier))
   }
 
   expect crew.add_stretch("S", 1, 2).status() == 201

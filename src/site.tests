@@ -181,12 +181,15 @@ pub fn Site.add_observed_pier(self, name: Str, chainage_mm: Int, settlements: [I
   pier
 }
 
-// Adds pier number `n`, 30 m beyond the last, with a marker called A. It was loaded on day 0, and
-// read at 600000 every ten days until `until`.
-pub fn Site.add_still_pier(self, n: Int, until: Int, reference: Int? = none) {
+// Adds pier number `n`, 30 m beyond the last, and loads it on day 0. Returns the id of its marker.
+pub fn Site.add_loaded_pier(self, n: Int) -> Int {
   pier = @add_pier("P{n}", (n - 1) * 30_000)
-  marker = @add_marker(pier, "A")
   expect @load(pier, day(0)).status() == 201
+  @add_marker(pier, "A")
+}
+
+// Reads a marker at 600000 every ten days, from day 0.
+pub fn Site.read_still(self, marker: Int, until: Int, reference: Int? = none) {
   for number in 0..=until by 10 {
     expect @read(marker, day(number), 600_000, reference).status() == 201
   }
@@ -196,7 +199,7 @@ pub fn Site.add_still_pier(self, n: Int, until: Int, reference: Int? = none) {
 // runs from pier 1 to `stretch_to`.
 pub fn still_site(piers: Int, until: Int, stretch_to: Int = 1) -> Site {
   crew = Site(criteria: monthly, reference_height: 500_000)
-  for pier in 1..=piers { crew.add_still_pier(pier, until) }
+  for pier in 1..=piers { crew.read_still(crew.add_loaded_pier(pier), until) }
   expect crew.add_stretch("S", 1, stretch_to).status() == 201
   crew
 }
