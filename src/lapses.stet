@@ -58,7 +58,7 @@ spec fn keep_together(first: [Point], second: [Point], since: Int, criteria: Cri
 spec fn is_no_hold(
   first: [Point],
   second: [Point],
-  is_within: Bool,
+  is_inside: Bool,
   day: DayNumber,
   criteria: Criteria,
 ) -> Bool {
@@ -67,7 +67,7 @@ spec fn is_no_hold(
     and is_in_order(second)
     and neighbors.compare(first, second, criteria, day) returns _
     and neighbors.compare(first, second, criteria, day).verdict is :even | :unknown
-    and (neighbors.compare(first, second, criteria, day).verdict == :even or not is_within)
+    and (neighbors.compare(first, second, criteria, day).verdict == :even or not is_inside)
 }
 
 // True if no reason applies to the pier itself, as none does to one outside the stretch.
@@ -249,14 +249,14 @@ fn has_moved(points: [Point], since: DayNumber, criteria: Criteria) -> Bool {
 fn held_on(
   first: [Point],
   second: [Point],
-  is_within: Bool,
+  is_inside: Bool,
   day: DayNumber,
   criteria: Criteria,
 ) -> Bool {
-  claim result == not is_no_hold(as_of(first, day), as_of(second, day), is_within, day, criteria)
+  claim result == not is_no_hold(as_of(first, day), as_of(second, day), is_inside, day, criteria)
 
   verdict = neighbors.compare(until(first, day), until(second, day), criteria, day).verdict
-  verdict.holds_stretch(is_within)
+  verdict.holds_stretch(is_inside)
 }
 
 // No window, gap or blind join limits which days are set against each other.

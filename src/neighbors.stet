@@ -14,12 +14,20 @@ import ./settlement { Point }
 pub type Verdict = even | uneven | needs_reading | unknown
 pub Verdict is Json
 
-// The pair is either within the stretch, or across one of its ends.
-pub fn Verdict.holds_stretch(self, is_within: Bool) -> Bool {
+// A pair that touches a stretch is either inside it, or across one of its ends.
+pub fn Verdict.holds_stretch(self, is_inside: Bool) -> Bool {
   match self {
     :even => false
-    :unknown => is_within
+    :unknown => is_inside
     :uneven | :needs_reading => true
+  }
+}
+
+// True if the stretch can't be ready before the pair's earliest date.
+pub fn Verdict.counts_toward_date(self, is_inside: Bool) -> Bool {
+  match self {
+    :even | :unknown | :needs_reading => is_inside
+    :uneven => true
   }
 }
 

@@ -56,28 +56,28 @@ pub fn of_stretch(found: Findings, first: Int, last: Int) -> Readiness {
   }
 
   piers = found.piers[first..last + 1]
-  var pairs = List<PairFinding>()
-  if found.pairs.get(first - 1) is some(pair) and pair.verdict == :uneven { pairs.push(pair) }
-  pairs.extend(found.pairs[first..last])
-  if found.pairs.get(last) is some(pair) and pair.verdict == :uneven { pairs.push(pair) }
-  dates = piers.map(pier => pier.earliest_date) + pairs.map(pair => pair.earliest_date)
-
   held_by_piers = piers.filter(pier => not pier.qualifies).map(pier => pier.pier_id)
+  var earliest_date = piers.map(pier => pier.earliest_date).max() else panic("a stretch has a pier")
+
+  // The pairs that touch it are its own, and any across its ends.
+  first_touching = max(first - 1, 0)
   var held_by_pairs = List<[Int; 2]>()
-  for i in max(first - 1, 0)..min(last + 1, found.pairs.size) {
-    invariant held_by_pairs.is_empty() == every done in max(first - 1, 0)..i {
+  for i in first_touching..min(last + 1, found.pairs.size) {
+    invariant held_by_pairs.is_empty() == every done in first_touching..i {
       not found.pairs[done].verdict.holds_stretch(first <= done < last)
     }
 
     pair = found.pairs[i]
-    if pair.verdict.holds_stretch(is_within: first <= i < last) {
-      held_by_pairs.push(pair.pier_ids)
+    is_inside = first <= i < last
+    if pair.verdict.holds_stretch(is_inside) { held_by_pairs.push(pair.pier_ids) }
+    if pair.verdict.counts_toward_date(is_inside) {
+      earliest_date = max(earliest_date, pair.earliest_date)
     }
   }
 
   Readiness {
     is_ready: held_by_piers.is_empty() and held_by_pairs.is_empty(),
-    earliest_date: dates.max() else panic("a stretch has a pier"),
+    earliest_date,
     held_by_piers,
     held_by_pairs,
   }
