@@ -112,14 +112,14 @@ pub spec fn is_even(
 // True if a pier isn't overdue, but its neighbor has moved too far since it was last read. That
 // counts from the neighbor's last reading by then, or else from its first.
 pub spec fn is_left_behind(
-  points: [Point],
-  other: [Point],
+  behind: [Point],
+  ahead: [Point],
   criteria: Criteria,
   today: Int,
 ) -> Bool {
-  last = points.last() else return false
-  today - last.day <= criteria.max_gap_days and any next in 0..other.size {
-    other[next].day > last.day and not is_steady(other, next - 1, criteria.max_difference)
+  last = behind.last() else return false
+  today - last.day <= criteria.max_gap_days and any next in 0..ahead.size {
+    ahead[next].day > last.day and not is_steady(ahead, next - 1, criteria.max_difference)
   }
 }
 
@@ -176,46 +176,41 @@ pub fn compare(
   }
 
   apart = differences.between(first, second, criteria.max_gap_days)
-  usable = max(usable_since(first, criteria, today), usable_since(second, criteria, today))
-  needs_reading =
-    has_outrun(first, second, criteria, today) or has_outrun(second, first, criteria, today)
-  unless_even: Verdict = if needs_reading { :needs_reading } else { :unknown }
-  last = apart.last() else {
-    earliest_day = max(today, usable + criteria.window_days)
-    return Comparison { verdict: unless_even, recent: [], earliest_day }
+  proof steady_run_is_covered(apart, first, second, criteria)
+  parted = uneven_window(apart, first, second, criteria)
+  even_on = soonest_start(apart, first, second, criteria, today) + criteria.window_days
+  verdict: Verdict = if parted is not none {
+    :uneven
+  } else if needs_reading(first, second, criteria, today) {
+    :needs_reading
+  } else if apart.last() is some(last) and last.day >= even_on {
+    :even
+  } else {
+    :unknown
   }
 
-  start = steady_from(apart, criteria)
-  proof differences.uncut_is_covered(
-    apart,
-    first,
-    second,
-    criteria.max_gap_days,
-    start,
-    apart.size - 1,
-  )
-  steady = apart[start].day
-  even_on = max(usable, steady) + criteria.window_days
-  if uneven_window(apart, first, second, criteria) is some(window) {
-    may_have_settled = could_catch_up(first, second, steady, criteria, today)
-      or could_catch_up(second, first, steady, criteria, today)
-    return Comparison {
-      verdict: :uneven,
-      recent: window,
-      earliest_day: if may_have_settled { today } else { max(today, even_on) },
-    }
-  }
-
-  is_current = last.day >= max(resumed_on(first, criteria), resumed_on(second, criteria))
-  current = if is_current { apart[runs.measured_from(apart)..] } else { apart[..0] }
+  could_clear_today =
+    verdict == :uneven and may_have_steadied(apart, first, second, criteria, today)
   Comparison {
-    verdict: if last.day >= even_on and not needs_reading { :even } else { unless_even },
-    recent: runs.window(current, criteria.window_days),
-    earliest_day: max(today, even_on),
+    verdict,
+    recent: parted else current_window(apart, first, second, criteria),
+    earliest_day: if could_clear_today { today } else { max(today, even_on) },
   }
 }
 
-fn has_outrun(ahead: [Point], behind: [Point], criteria: Criteria, today: DayNumber) -> Bool {
+fn needs_reading(first: [Point], second: [Point], criteria: Criteria, today: DayNumber) -> Bool {
+  proved require is_in_order(first), is_in_order(second)
+
+  has_fallen_behind(first, second, criteria, today)
+    or has_fallen_behind(second, first, criteria, today)
+}
+
+fn has_fallen_behind(
+  behind: [Point],
+  ahead: [Point],
+  criteria: Criteria,
+  today: DayNumber,
+) -> Bool {
   proved require is_in_order(ahead)
   claim result == is_left_behind(behind, ahead, criteria, today)
 
@@ -226,28 +221,15 @@ fn has_outrun(ahead: [Point], behind: [Point], criteria: Criteria, today: DayNum
     and runs.steady_from(ahead, criteria.max_difference) > max(next - 1, 0)
 }
 
-fn resumed_on(points: [Point], criteria: Criteria) -> DayNumber {
-  points[differences.resumed_at(points, criteria.max_gap_days)].day
-}
+// ## The window behind a verdict
 
-// A record that's overdue will start again at its next reading, which is today at the soonest.
-fn usable_since(points: [Point], criteria: Criteria, today: DayNumber) -> DayNumber {
-  last = points.last() else return today
-  if today - last.day > criteria.max_gap_days { today } else { resumed_on(points, criteria) }
-}
+// Returns the last window of differences since either record's last break. It may be empty.
+fn current_window(apart: [Point], first: [Point], second: [Point], criteria: Criteria) -> [Point] {
+  proved require apart.size == 0 or min(first.size, second.size) > 0
 
-// Returns where the differences were last cut, or last went beyond the tolerance.
-fn steady_from(apart: [Point], criteria: Criteria) -> Int {
-  require apart.size > 0
-  claim 0 <= result < apart.size
-  claim is_uncut(apart, result, apart.size - 1)
-  claim is_within(apart, result, apart.size - 1, criteria.max_difference)
-  claim result == 0
-    or apart[result].is_blind_join
-    or not is_within(apart, result - 1, apart.size - 1, criteria.max_difference)
-
-  cut = runs.measured_from(apart)
-  cut + runs.steady_from(apart[cut..], criteria.max_difference)
+  last = apart.last() else return []
+  if last.day < max(resumed_on(first, criteria), resumed_on(second, criteria)) { return [] }
+  runs.window(apart[runs.measured_from(apart)..], criteria.window_days)
 }
 
 // If the piers are uneven, returns the last window that shows it. One that's steady but has a
@@ -301,6 +283,66 @@ fn window_from(
   from
 }
 
+// ## The earliest day
+
+// Returns the first day on which a window that finds the piers even could start.
+fn soonest_start(
+  apart: [Point],
+  first: [Point],
+  second: [Point],
+  criteria: Criteria,
+  today: DayNumber,
+) -> DayNumber {
+  usable = max(usable_since(first, criteria, today), usable_since(second, criteria, today))
+  steady = steady_since(apart, criteria) else return usable
+  max(usable, steady)
+}
+
+fn resumed_on(points: [Point], criteria: Criteria) -> DayNumber {
+  proved require points.size > 0
+
+  points[differences.resumed_at(points, criteria.max_gap_days)].day
+}
+
+// A record that's overdue will start again at its next reading, which is today at the soonest.
+fn usable_since(points: [Point], criteria: Criteria, today: DayNumber) -> DayNumber {
+  last = points.last() else return today
+  if today - last.day > criteria.max_gap_days { today } else { resumed_on(points, criteria) }
+}
+
+fn steady_since(apart: [Point], criteria: Criteria) -> DayNumber? {
+  if apart.is_empty() { none } else { apart[steady_from(apart, criteria)].day }
+}
+
+// Returns where the differences were last cut, or last went beyond the tolerance.
+fn steady_from(apart: [Point], criteria: Criteria) -> Int {
+  require apart.size > 0
+  claim 0 <= result < apart.size
+  claim is_uncut(apart, result, apart.size - 1)
+  claim is_within(apart, result, apart.size - 1, criteria.max_difference)
+  claim result == 0
+    or apart[result].is_blind_join
+    or not is_within(apart, result - 1, apart.size - 1, criteria.max_difference)
+
+  cut = runs.measured_from(apart)
+  cut + runs.steady_from(apart[cut..], criteria.max_difference)
+}
+
+// True if one more reading could show that uneven piers have already had a steady window.
+fn may_have_steadied(
+  apart: [Point],
+  first: [Point],
+  second: [Point],
+  criteria: Criteria,
+  today: DayNumber,
+) -> Bool {
+  proved require first.size > 0, second.size > 0
+
+  steady = steady_since(apart, criteria) else return false
+  could_catch_up(first, second, steady, criteria, today)
+    or could_catch_up(second, first, steady, criteria, today)
+}
+
 // Some of `ahead`'s readings from before its last break may be later than any of `behind`'s. This
 // is true if the next reading of `behind` could show that those made up a steady window.
 fn could_catch_up(
@@ -310,6 +352,8 @@ fn could_catch_up(
   criteria: Criteria,
   today: DayNumber,
 ) -> Bool {
+  proved require behind.size > 0, ahead.size > 0
+
   before_break =
     ahead.get(differences.resumed_at(ahead, criteria.max_gap_days) - 1) else return false
   since = max(steady, usable_since(behind, criteria, today))

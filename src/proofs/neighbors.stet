@@ -1,6 +1,27 @@
 // What follows from the rules on neighbors.
 part of neighbors
 
+// Neither record has a break in the time for which their differences have been steady.
+proof fn steady_run_is_covered(
+  apart: [Point],
+  first: [Point],
+  second: [Point],
+  criteria: Criteria,
+) {
+  spec gap = criteria.max_gap_days
+
+  require is_in_order(first), is_in_order(second), is_side_by_side(apart, first, second, gap)
+
+  claim if steady_since(apart, criteria) is some(from) and apart.last() is some(last) {
+    covers(first, from, last.day, gap) and covers(second, from, last.day, gap)
+  }
+
+  if apart.size > 0 {
+    spec start = steady_from(apart, criteria)
+    differences.uncut_is_covered(apart, first, second, gap, start, apart.size - 1)
+  }
+}
+
 // ## The harm, in terms of the readings alone
 
 // How much further the first pier had sunk than the second, if both were read on `day`.
@@ -152,6 +173,8 @@ pub proof fn nothing_clears_sooner(
   spec later_apart = differences.between(later_first, later_second, gap)
   differences.only_grows(apart, first, second, later_apart, later_first, later_second, gap, today)
   prove every point in later_apart { point.day <= later }
+  spec start = soonest_start(apart, first, second, criteria, today)
+  prove now.earliest_day <= max(today, start + criteria.window_days)
 
   prove every from in 0..later_apart.size {
     if is_steady_window(later_apart, from, later_apart.size - 1, criteria)
@@ -196,6 +219,8 @@ pub proof fn nothing_clears_sooner(
         later_apart[to].day,
       )
       prove not differences.both_reach(first, second, later_apart[to].day)
+      prove later_apart[from].day >= start
+        or may_have_steadied(apart, first, second, criteria, today)
     }
   }
 }
