@@ -4,9 +4,20 @@
 part proofs/differences
 
 import time { DayNumber }
-import ./runs { continues, is_in_order }
+import ./runs { Sample, continues, is_in_order }
 import ./settlement { Point }
 import ./units { Days }
+
+pub data Difference {
+  day: DayNumber,
+  amount: Int,          // how much further the first pier had sunk than the second
+  follows_break: Bool,  // a break in either record ends on this day
+}
+
+pub Difference is Sample {
+  fn when(self) -> DayNumber { @day }
+  fn value(self) -> Int { @amount }
+}
 
 // True if a break ends at `points[i]`.
 pub spec fn has_break_at(points: [Point], i: Int, max_gap_days: Int) -> Bool {
@@ -61,60 +72,64 @@ pub spec fn is_compared(first: [Point], second: [Point], day: Int, max_gap_days:
 }
 
 pub spec fn is_difference(
-  point: Point,
+  found: Difference,
   first: [Point],
   second: [Point],
   max_gap_days: Int,
 ) -> Bool {
-  is_compared(first, second, point.day, max_gap_days)
-    and point.settlement == sunk_on(first, point.day) - sunk_on(second, point.day)
-    and point.is_blind_join
-      == (resumes_on(first, point.day, max_gap_days) or resumes_on(second, point.day, max_gap_days))
+  is_compared(first, second, found.day, max_gap_days)
+    and found.amount == sunk_on(first, found.day) - sunk_on(second, found.day)
+    and found.follows_break
+      == (resumes_on(first, found.day, max_gap_days) or resumes_on(second, found.day, max_gap_days))
 }
 
-pub spec fn has_rising_days(points: [Point]) -> Bool {
-  every j in 0..points.size {
-    every i in 0..j { points[i].day < points[j].day }
+pub spec fn has_day(apart: [Difference], day: Int) -> Bool {
+  any found in apart { found.day == day }
+}
+
+pub spec fn has_rising_days(apart: [Difference]) -> Bool {
+  every j in 0..apart.size {
+    every i in 0..j { apart[i].day < apart[j].day }
   }
 }
 
 // True if `apart` has the difference for each day that can be compared, in order, and nothing else.
 pub spec fn is_side_by_side(
-  apart: [Point],
+  apart: [Difference],
   first: [Point],
   second: [Point],
   max_gap_days: Int,
 ) -> Bool {
   is_complete = every day: DayNumber {
-    if is_compared(first, second, day, max_gap_days) { is_read_on(apart, day) }
+    if is_compared(first, second, day, max_gap_days) { has_day(apart, day) }
   }
 
   has_rising_days(apart)
     and is_complete
-    and every point in apart { is_difference(point, first, second, max_gap_days) }
+    and every found in apart { is_difference(found, first, second, max_gap_days) }
 }
 
-pub spec fn is_uncut(apart: [Point], from: Int, to: Int) -> Bool {
-  every i in max(from, 0) + 1..min(to + 1, apart.size) { not apart[i].is_blind_join }
+pub spec fn has_no_break(apart: [Difference], from: Int, to: Int) -> Bool {
+  every i in max(from, 0) + 1..min(to + 1, apart.size) { not apart[i].follows_break }
 }
 
 // Returns the first pier's settlement less the second's, on each day that either was read on and
-// that both are known for. The first point after a break in either record is a blind join.
-pub fn between(first: [Point], second: [Point], max_gap_days: Days) -> List<Point> {
+// that both are known for.
+pub fn between(first: [Point], second: [Point], max_gap_days: Days) -> List<Difference> {
   require is_in_order(first), is_in_order(second)
   claim is_side_by_side(result, first, second, max_gap_days)
 
   days = reading_days(first, second)
-  var apart = List<Point>()
+  var apart = List<Difference>()
   for at, day in days {
-    invariant every point in apart { is_difference(point, first, second, max_gap_days) }
-    invariant every point in apart { at == days.size or point.day < days[at] }
+    invariant every found in apart { is_difference(found, first, second, max_gap_days) }
+    invariant every found in apart { at == days.size or found.day < days[at] }
     invariant has_rising_days(apart)
 
-    one = point_on(first, day, max_gap_days) else continue
-    other = point_on(second, day, max_gap_days) else continue
-    is_blind_join = one.is_blind_join or other.is_blind_join
-    apart.push(Point { day, settlement: one.settlement - other.settlement, is_blind_join })
+    one = position_on(first, day, max_gap_days) else continue
+    other = position_on(second, day, max_gap_days) else continue
+    follows_break = one.follows_break or other.follows_break
+    apart.push(Difference { day, amount: one.settlement - other.settlement, follows_break })
   }
 
   apart
@@ -135,29 +150,31 @@ fn reading_days(first: [Point], second: [Point]) -> List<DayNumber> {
   days
 }
 
+// Where one pier was on a day, whether or not it was read then.
+data Position { settlement: Int, follows_break: Bool }
+
 // Between two readings, a pier is taken to have moved at a steady rate. Outside them, or in a
 // break, it's unknown.
-fn point_on(points: [Point], day: DayNumber, max_gap_days: Days) -> Point? {
+fn position_on(points: [Point], day: DayNumber, max_gap_days: Days) -> Position? {
   proved require is_in_order(points)
   claim (result is not none) == covers(points, day, day, max_gap_days)
-  claim if result is some(point) {
-    point.day == day
-      and point.settlement == sunk_on(points, day)
-      and point.is_blind_join == resumes_on(points, day, max_gap_days)
+  claim if result is some(position) {
+    position.settlement == sunk_on(points, day)
+      and position.follows_break == resumes_on(points, day, max_gap_days)
   }
 
   next = points.partition_point(point => point.day < day)
   after = try points.get(next)
   is_broken = next > 0 and is_break(points[next - 1], after, max_gap_days)
   if after.day == day {
-    return Point { day, settlement: after.settlement, is_blind_join: is_broken }
+    return Position { settlement: after.settlement, follows_break: is_broken }
   }
 
   if next == 0 or is_broken { return none }
 
   before = points[next - 1]
   sank = (after.settlement - before.settlement) * (day - before.day) / (after.day - before.day)
-  Point { day, settlement: before.settlement + sank, is_blind_join: false }
+  Position { settlement: before.settlement + sank, follows_break: false }
 }
 
 fn is_break(before: Point, after: Point, max_gap_days: Days) -> Bool {
@@ -178,7 +195,7 @@ pub fn rejoined_on(points: [Point], day: DayNumber) -> DayNumber? {
   none
 }
 
-// Returns the position of the first point after the record's last break, or 0 if it has none.
+// Returns the index of the first point after the record's last break, or 0 if it has none.
 pub fn resumed_at(points: [Point], max_gap_days: Days) -> Int {
   require points.size > 0
   claim 0 <= result < points.size
@@ -188,4 +205,14 @@ pub fn resumed_at(points: [Point], max_gap_days: Days) -> Int {
   var at = points.size - 1
   while at > 0 and not is_break(points[at - 1], points[at], max_gap_days) { at -= 1 }
   at
+}
+
+// Returns the index of the last difference that follows a break, or 0 if none does.
+pub fn unbroken_from(apart: [Difference]) -> Int {
+  require apart.size > 0
+  claim 0 <= result < apart.size
+  claim has_no_break(apart, result, apart.size - 1)
+  claim result == 0 or apart[result].follows_break
+
+  apart.find_last_where(found => found.follows_break) else 0
 }

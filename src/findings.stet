@@ -131,8 +131,8 @@ fn describe_pair(
     names: [first.name, second.name],
     verdict: comparison.verdict,
     earliest_date: date_of(comparison.earliest_day),
-    compared_from: comparison.recent.first().map(point => date_of(point.day)),
-    compared_to: comparison.recent.last().map(point => date_of(point.day)),
+    compared_from: comparison.recent.first().map(each => date_of(each.day)),
+    compared_to: comparison.recent.last().map(each => date_of(each.day)),
     difference: runs.spread(comparison.recent),
   }
 }

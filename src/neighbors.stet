@@ -4,7 +4,10 @@ part proofs/neighbors
 import json { Json }
 import time { DayNumber }
 import ./criteria { Criteria }
-import ./differences { covers, has_break_at, is_measured, is_read_on, is_side_by_side, is_uncut }
+import ./differences {
+  Difference, covers, has_break_at, has_no_break, has_rising_days, is_measured, is_read_on,
+  is_side_by_side,
+}
 import ./runs { continues, ends_by, is_in_order, is_steady }
 import ./settlement { Point }
 
@@ -33,25 +36,25 @@ pub fn Verdict.counts_toward_date(self, is_inside: Bool) -> Bool {
 
 pub data Comparison {
   verdict: Verdict,
-  recent: List<Point>,  // how much further the first had sunk, in the window behind the verdict
-  earliest_day: Int,    // before which they can't be found even, or stop being uneven
+  recent: List<Difference>,  // the window behind the verdict
+  earliest_day: Int,         // before which they can't be found even, or stop being uneven
 }
 
 // ## The rules
 // In these, `apart` is the two piers' differences.
 
 // True if `apart[from..=to]` lasts a whole window, with no break, and keeps within the tolerance.
-pub spec fn is_steady_window(apart: [Point], from: Int, to: Int, criteria: Criteria) -> Bool {
+pub spec fn is_steady_window(apart: [Difference], from: Int, to: Int, criteria: Criteria) -> Bool {
   0 <= from <= to < apart.size
     and apart[to].day - apart[from].day >= criteria.window_days
-    and is_uncut(apart, from, to)
+    and has_no_break(apart, from, to)
     and is_within(apart, from, to, criteria.max_difference)
 }
 
-pub spec fn is_within(apart: [Point], from: Int, to: Int, tolerance: Int) -> Bool {
+pub spec fn is_within(apart: [Difference], from: Int, to: Int, tolerance: Int) -> Bool {
   every i in max(from, 0)..min(to + 1, apart.size) {
     every j in max(from, 0)..min(to + 1, apart.size) {
-      apart[i].settlement - apart[j].settlement <= tolerance
+      apart[i].amount - apart[j].amount <= tolerance
     }
   }
 }
@@ -59,7 +62,7 @@ pub spec fn is_within(apart: [Point], from: Int, to: Int, tolerance: Int) -> Boo
 // True if one pier was seen to move too far against the other in the window that ends at
 // `apart[to]`. That may reach back across a long gap, but not a blind join.
 pub spec fn has_diverged(
-  apart: [Point],
+  apart: [Difference],
   first: [Point],
   second: [Point],
   to: Int,
@@ -73,13 +76,18 @@ pub spec fn has_diverged(
   }
 }
 
-pub spec fn has_steadied(apart: [Point], since: Int, criteria: Criteria) -> Bool {
+pub spec fn has_steadied(apart: [Difference], since: Int, criteria: Criteria) -> Bool {
   any to in since..apart.size {
     any from in 0..to { is_steady_window(apart, from, to, criteria) }
   }
 }
 
-pub spec fn is_uneven(apart: [Point], first: [Point], second: [Point], criteria: Criteria) -> Bool {
+pub spec fn is_uneven(
+  apart: [Difference],
+  first: [Point],
+  second: [Point],
+  criteria: Criteria,
+) -> Bool {
   any to in 0..apart.size {
     has_diverged(apart, first, second, to, criteria) and not has_steadied(apart, to, criteria)
   }
@@ -96,7 +104,7 @@ pub spec fn is_kept_up(points: [Point], day: Int, criteria: Criteria, today: Int
 }
 
 pub spec fn is_even(
-  apart: [Point],
+  apart: [Difference],
   first: [Point],
   second: [Point],
   criteria: Criteria,
@@ -125,7 +133,7 @@ pub spec fn is_left_behind(
 
 // True if nothing on record rules out a steady window that starts on `day`.
 spec fn could_start(
-  apart: [Point],
+  apart: [Difference],
   first: [Point],
   second: [Point],
   criteria: Criteria,
@@ -134,7 +142,7 @@ spec fn could_start(
 ) -> Bool {
   is_steady_since = apart.size == 0 or any from in 0..apart.size {
     apart[from].day <= day
-      and is_uncut(apart, from, apart.size - 1)
+      and has_no_break(apart, from, apart.size - 1)
       and is_within(apart, from, apart.size - 1, criteria.max_difference)
   }
 
@@ -224,18 +232,28 @@ fn has_fallen_behind(
 // ## The window behind a verdict
 
 // Returns the last window of differences since either record's last break. It may be empty.
-fn current_window(apart: [Point], first: [Point], second: [Point], criteria: Criteria) -> [Point] {
+fn current_window(
+  apart: [Difference],
+  first: [Point],
+  second: [Point],
+  criteria: Criteria,
+) -> [Difference] {
   proved require apart.size == 0 or min(first.size, second.size) > 0
 
   last = apart.last() else return []
   if last.day < max(resumed_on(first, criteria), resumed_on(second, criteria)) { return [] }
-  runs.window(apart[runs.measured_from(apart)..], criteria.window_days)
+  runs.window(apart[differences.unbroken_from(apart)..], criteria.window_days)
 }
 
 // If the piers are uneven, returns the last window that shows it. One that's steady but has a
 // break, or is cut short, shows nothing, so an earlier one decides.
-fn uneven_window(apart: [Point], first: [Point], second: [Point], criteria: Criteria) -> [Point]? {
-  proved require is_in_order(apart), is_in_order(first), is_in_order(second)
+fn uneven_window(
+  apart: [Difference],
+  first: [Point],
+  second: [Point],
+  criteria: Criteria,
+) -> [Difference]? {
+  proved require has_rising_days(apart), is_in_order(first), is_in_order(second)
   claim (result is not none) == is_uneven(apart, first, second, criteria)
 
   for to in reverse 0..apart.size {
@@ -256,13 +274,16 @@ fn uneven_window(apart: [Point], first: [Point], second: [Point], criteria: Crit
 
 // Returns where the window that ends at `apart[to]` starts. A blind join cuts it short.
 fn window_from(
-  apart: [Point],
+  apart: [Difference],
   first: [Point],
   second: [Point],
   to: Int,
   criteria: Criteria,
 ) -> Int {
-  proved require is_in_order(apart), is_in_order(first), is_in_order(second), 0 <= to < apart.size
+  proved require has_rising_days(apart),
+    is_in_order(first),
+    is_in_order(second),
+    0 <= to < apart.size
   claim 0 <= result <= to
   claim has_diverged(apart, first, second, to, criteria)
     == not is_within(apart, result, to, criteria.max_difference)
@@ -287,7 +308,7 @@ fn window_from(
 
 // Returns the first day on which a window that finds the piers even could start.
 fn soonest_start(
-  apart: [Point],
+  apart: [Difference],
   first: [Point],
   second: [Point],
   criteria: Criteria,
@@ -310,27 +331,27 @@ fn usable_since(points: [Point], criteria: Criteria, today: DayNumber) -> DayNum
   if today - last.day > criteria.max_gap_days { today } else { resumed_on(points, criteria) }
 }
 
-fn steady_since(apart: [Point], criteria: Criteria) -> DayNumber? {
+fn steady_since(apart: [Difference], criteria: Criteria) -> DayNumber? {
   if apart.is_empty() { none } else { apart[steady_from(apart, criteria)].day }
 }
 
-// Returns where the differences were last cut, or last went beyond the tolerance.
-fn steady_from(apart: [Point], criteria: Criteria) -> Int {
+// Returns where the differences last had a break, or last went beyond the tolerance.
+fn steady_from(apart: [Difference], criteria: Criteria) -> Int {
   require apart.size > 0
   claim 0 <= result < apart.size
-  claim is_uncut(apart, result, apart.size - 1)
+  claim has_no_break(apart, result, apart.size - 1)
   claim is_within(apart, result, apart.size - 1, criteria.max_difference)
   claim result == 0
-    or apart[result].is_blind_join
+    or apart[result].follows_break
     or not is_within(apart, result - 1, apart.size - 1, criteria.max_difference)
 
-  cut = runs.measured_from(apart)
-  cut + runs.steady_from(apart[cut..], criteria.max_difference)
+  unbroken = differences.unbroken_from(apart)
+  unbroken + runs.steady_from(apart[unbroken..], criteria.max_difference)
 }
 
 // True if one more reading could show that uneven piers have already had a steady window.
 fn may_have_steadied(
-  apart: [Point],
+  apart: [Difference],
   first: [Point],
   second: [Point],
   criteria: Criteria,

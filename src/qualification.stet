@@ -75,11 +75,11 @@ pub fn assess(
   }
 
   var holds = List<Hold>()
-  unbroken = runs.unbroken_from(points, criteria.max_gap_days)
-  observed_since = points[max(first_loaded, unbroken)].day
+  gapless = runs.gapless_from(points, criteria.max_gap_days)
+  observed_since = points[max(first_loaded, gapless)].day
   waited_on = observed_since + period
   if last_day < waited_on {
-    holds.push(if unbroken > first_loaded { :waiting_since_gap } else { :waiting_since_load })
+    holds.push(if gapless > first_loaded { :waiting_since_gap } else { :waiting_since_load })
   }
 
   // A run that goes back to the first point can only be too short if the pier is waiting anyway.

@@ -1,5 +1,6 @@
 // Each of the conditions on a pier has to have held for some time, up to its last reading. A *run*
 // is the points at the end of a record for which one has held, and these find where each starts.
+import time { DayNumber }
 import ./settlement { Point }
 import ./units { Days, Tolerance }
 
@@ -43,7 +44,7 @@ pub spec fn is_steady(points: [Point], from: Int, tolerance: Int) -> Bool {
   }
 }
 
-pub fn unbroken_from(points: [Point], max_gap_days: Days) -> Int {
+pub fn gapless_from(points: [Point], max_gap_days: Days) -> Int {
   require points.size > 0
   claim 0 <= result < points.size
   claim has_no_gap(points, result, max_gap_days)
@@ -63,19 +64,39 @@ pub fn measured_from(points: [Point]) -> Int {
   points.find_last_where(point => point.is_blind_join) else 0
 }
 
-pub fn steady_from(points: [Point], tolerance: Tolerance) -> Int {
-  require points.size > 0
-  claim 0 <= result < points.size
-  claim is_steady(points, result, tolerance)
-  claim result == 0 or not is_steady(points, result - 1, tolerance)
+// ## For a pier's points, or a pair's differences
 
-  var from = points.size - 1
-  var least = points[from].settlement, most = points[from].settlement
+// An amount on a day: how far a pier had sunk, or how much further than its neighbor.
+pub trait Sample {
+  when(self) -> DayNumber
+  value(self) -> Int
+}
+
+pub Point is Sample {
+  fn when(self) -> DayNumber { @day }
+  fn value(self) -> Int { @settlement }
+}
+
+// The rules are stated on each type's own fields instead, so that they'd catch a slip in `value`.
+pub spec fn stays_within<S: Sample>(samples: [S], from: Int, tolerance: Int) -> Bool {
+  every i in max(from, 0)..samples.size {
+    every j in max(from, 0)..samples.size { samples[i].value() - samples[j].value() <= tolerance }
+  }
+}
+
+pub fn steady_from<S: Sample>(samples: [S], tolerance: Tolerance) -> Int {
+  require samples.size > 0
+  claim 0 <= result < samples.size
+  claim stays_within(samples, result, tolerance)
+  claim result == 0 or not stays_within(samples, result - 1, tolerance)
+
+  var from = samples.size - 1
+  var least = samples[from].value(), most = samples[from].value()
   while from > 0 {
-    invariant every i in from..points.size { least <= points[i].settlement <= most }
+    invariant every i in from..samples.size { least <= samples[i].value() <= most }
 
-    least = min(least, points[from - 1].settlement)
-    most = max(most, points[from - 1].settlement)
+    least = min(least, samples[from - 1].value())
+    most = max(most, samples[from - 1].value())
     if most - least > tolerance { break }
     from -= 1
   }
@@ -83,16 +104,16 @@ pub fn steady_from(points: [Point], tolerance: Tolerance) -> Int {
   from
 }
 
-// Returns the points of the recent window. It reaches back to the last point that's at least
+// Returns the samples of the recent window. It reaches back to the last sample that's at least
 // `window_days` before the end, so it's only shorter than that if the whole record is.
-pub fn window(points: [Point], window_days: Days) -> [Point] {
-  last = points.last() else return points
-  points[points.find_last_where(point => last.day - point.day >= window_days) else 0..]
+pub fn window<S: Sample>(samples: [S], window_days: Days) -> [S] {
+  last = samples.last() else return samples
+  samples[samples.find_last_where(sample => last.when() - sample.when() >= window_days) else 0..]
 }
 
-// Returns the distance between the highest and the lowest of the points, if there are any.
-pub fn spread(points: [Point]) -> Int? {
-  lowest = try points.max_by(point => point.settlement)
-  highest = try points.min_by(point => point.settlement)
-  lowest.settlement - highest.settlement
+// Returns the distance between the highest and the lowest of the samples, if there are any.
+pub fn spread<S: Sample>(samples: [S]) -> Int? {
+  most = try samples.max_by(sample => sample.value())
+  least = try samples.min_by(sample => sample.value())
+  most.value() - least.value()
 }

@@ -2,7 +2,7 @@ import ./samples { record }
 
 test "a gap of exactly the limit doesn't break a run" {
   points = record([(0, 0), (11, 0), (21, 0), (22, 0)])
-  expect unbroken_from(points, 10) == 1 and unbroken_from(points, 11) == 0
+  expect gapless_from(points, 10) == 1 and gapless_from(points, 11) == 0
 }
 
 test "a pier that comes back to where it was has still moved" {
@@ -16,5 +16,5 @@ test "a window begins on a reading" {
   expect window(points, 14).size == 3
     and window(points, 8).size == 3
     and window(points, 7).size == 2
-  expect window(points, 99).size == 4 and spread(window([], 7)) is none
+  expect window(points, 99).size == 4 and spread(window(record([]), 7)) is none
 }

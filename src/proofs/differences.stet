@@ -12,8 +12,8 @@ pub proof fn follows_the_readings(points: [Point], i: Int, day: Int) {
 }
 
 // No break goes unmarked, even if it overlaps one in the other record.
-pub proof fn uncut_is_covered(
-  apart: [Point],
+pub proof fn unbroken_is_covered(
+  apart: [Difference],
   first: [Point],
   second: [Point],
   max_gap_days: Int,
@@ -23,7 +23,7 @@ pub proof fn uncut_is_covered(
   require is_in_order(first),
     is_in_order(second),
     is_side_by_side(apart, first, second, max_gap_days)
-  require 0 <= from <= to < apart.size, is_uncut(apart, from, to)
+  require 0 <= from <= to < apart.size, has_no_break(apart, from, to)
 
   claim covers(first, apart[from].day, apart[to].day, max_gap_days)
   claim covers(second, apart[from].day, apart[to].day, max_gap_days)
@@ -68,10 +68,10 @@ pub spec fn both_reach(first: [Point], second: [Point], day: Int) -> Bool {
 
 // Further readings change no difference. They only add some, for days that a record hadn't reached.
 pub proof fn only_grows(
-  apart: [Point],
+  apart: [Difference],
   first: [Point],
   second: [Point],
-  later_apart: [Point],
+  later_apart: [Difference],
   later_first: [Point],
   later_second: [Point],
   max_gap_days: Int,
@@ -87,21 +87,21 @@ pub proof fn only_grows(
     not both_reach(first, second, later_apart[i].day)
   }
 
-  prove every point in apart {
-    is_read_on(later_apart, point.day) and both_reach(first, second, point.day)
+  prove every found in apart {
+    has_day(later_apart, found.day) and both_reach(first, second, found.day)
   } by {
-    prove is_difference(point, first, second, max_gap_days)
+    prove is_difference(found, first, second, max_gap_days)
 
     // Neither record changes up to a day that it had reached.
-    past_is_kept(first, later_first, max_gap_days, today, point.day)
-    past_is_kept(second, later_second, max_gap_days, today, point.day)
+    past_is_kept(first, later_first, max_gap_days, today, found.day)
+    past_is_kept(second, later_second, max_gap_days, today, found.day)
   }
 
-  prove every point in later_apart {
-    if both_reach(first, second, point.day) { apart.has(point) }
+  prove every found in later_apart {
+    if both_reach(first, second, found.day) { apart.has(found) }
   } by {
-    past_is_kept(first, later_first, max_gap_days, today, point.day)
-    past_is_kept(second, later_second, max_gap_days, today, point.day)
+    past_is_kept(first, later_first, max_gap_days, today, found.day)
+    past_is_kept(second, later_second, max_gap_days, today, found.day)
   }
 
   if first.size > 0 and second.size > 0 {
@@ -126,11 +126,11 @@ pub proof fn past_is_kept(
   claim sunk_on(later, day) == sunk_on(points, day)
 }
 
-proof fn starts_alike(apart: [Point], later: [Point], reached: Int, count: Int) {
+proof fn starts_alike(apart: [Difference], later: [Difference], reached: Int, count: Int) {
   require 0 <= count <= apart.size, has_rising_days(apart), has_rising_days(later)
-  require every point in apart { point.day <= reached and is_read_on(later, point.day) }
-  require every point in later {
-    if point.day <= reached { apart.has(point) }
+  require every found in apart { found.day <= reached and has_day(later, found.day) }
+  require every found in later {
+    if found.day <= reached { apart.has(found) }
   }
 
   claim count <= later.size and every i in 0..count { later[i] == apart[i] }

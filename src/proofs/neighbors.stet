@@ -3,7 +3,7 @@ part of neighbors
 
 // Neither record has a break in the time for which their differences have been steady.
 proof fn steady_run_is_covered(
-  apart: [Point],
+  apart: [Difference],
   first: [Point],
   second: [Point],
   criteria: Criteria,
@@ -18,7 +18,7 @@ proof fn steady_run_is_covered(
 
   if apart.size > 0 {
     spec start = steady_from(apart, criteria)
-    differences.uncut_is_covered(apart, first, second, gap, start, apart.size - 1)
+    differences.unbroken_is_covered(apart, first, second, gap, start, apart.size - 1)
   }
 }
 
@@ -66,7 +66,7 @@ pub proof fn even_piers_kept_together(
 }
 
 proof fn readings_are_compared(
-  apart: [Point],
+  apart: [Difference],
   first: [Point],
   second: [Point],
   criteria: Criteria,
@@ -81,7 +81,7 @@ proof fn readings_are_compared(
   require is_kept_up(first, apart[from].day, criteria, today),
     is_kept_up(second, apart[from].day, criteria, today)
 
-  claim any i in from..apart.size { read_apart(first, second, day) == apart[i].settlement }
+  claim any i in from..apart.size { read_apart(first, second, day) == apart[i].amount }
 
   prove differences.is_compared(first, second, day, criteria.max_gap_days)
 }
@@ -117,9 +117,9 @@ pub proof fn parted_piers_are_uneven(
   spec apart = differences.between(first, second, criteria.max_gap_days)
   read_days_are_compared(apart, first, second, criteria.max_gap_days, earlier)
   read_days_are_compared(apart, first, second, criteria.max_gap_days, later)
-  spec from = apart.find_where(point => point.day == earlier) else 0
-  spec to = apart.find_where(point => point.day == later) else 0
-  prove every point in apart { point.day <= end }
+  spec from = apart.find_where(found => found.day == earlier) else 0
+  spec to = apart.find_where(found => found.day == later) else 0
+  prove every found in apart { found.day <= end }
   prove apart[from + 1].day > end - criteria.window_days
 
   // Any window that ends on the later day, or after it, takes in both days.
@@ -128,7 +128,7 @@ pub proof fn parted_piers_are_uneven(
 }
 
 proof fn read_days_are_compared(
-  apart: [Point],
+  apart: [Difference],
   first: [Point],
   second: [Point],
   max_gap_days: Int,
@@ -139,8 +139,8 @@ proof fn read_days_are_compared(
     is_side_by_side(apart, first, second, max_gap_days)
   require read_apart(first, second, day) is not none
 
-  claim any point in apart {
-    point.day == day and read_apart(first, second, day) == point.settlement
+  claim any found in apart {
+    found.day == day and read_apart(first, second, day) == found.amount
   }
 }
 
@@ -172,7 +172,7 @@ pub proof fn nothing_clears_sooner(
   spec apart = differences.between(first, second, gap)
   spec later_apart = differences.between(later_first, later_second, gap)
   differences.only_grows(apart, first, second, later_apart, later_first, later_second, gap, today)
-  prove every point in later_apart { point.day <= later }
+  prove every found in later_apart { found.day <= later }
   spec start = soonest_start(apart, first, second, criteria, today)
   prove now.earliest_day <= max(today, start + criteria.window_days)
 
@@ -201,7 +201,7 @@ pub proof fn nothing_clears_sooner(
     } by {
       // The window starts once the pair is steady, and spans no break in either record.
       starts_once_steady(apart, later_apart, criteria, from, to)
-      differences.uncut_is_covered(later_apart, later_first, later_second, gap, from, to)
+      differences.unbroken_is_covered(later_apart, later_first, later_second, gap, from, to)
       lies_on_one_side(
         first,
         later_first,
@@ -225,13 +225,13 @@ pub proof fn nothing_clears_sooner(
   }
 }
 
-spec fn begins_with(later: [Point], apart: [Point]) -> Bool {
+spec fn begins_with(later: [Difference], apart: [Difference]) -> Bool {
   apart.size <= later.size and every i in 0..apart.size { later[i] == apart[i] }
 }
 
 proof fn starts_once_steady(
-  apart: [Point],
-  later: [Point],
+  apart: [Difference],
+  later: [Difference],
   criteria: Criteria,
   from: Int,
   to: Int,
@@ -275,10 +275,10 @@ proof fn lies_on_one_side(
 }
 
 proof fn needs_a_new_window(
-  apart: [Point],
+  apart: [Difference],
   first: [Point],
   second: [Point],
-  later: [Point],
+  later: [Difference],
   later_first: [Point],
   later_second: [Point],
   criteria: Criteria,
@@ -287,7 +287,7 @@ proof fn needs_a_new_window(
   require is_in_order(later_first), continues(later_first, first, today)
   require is_in_order(later_second), continues(later_second, second, today)
   require begins_with(later, apart),
-    every point in apart { differences.both_reach(first, second, point.day) }
+    every found in apart { differences.both_reach(first, second, found.day) }
   require is_uneven(apart, first, second, criteria),
     not is_uneven(later, later_first, later_second, criteria)
 
@@ -295,7 +295,7 @@ proof fn needs_a_new_window(
 
   prove every to in 0..apart.size {
     every from in 0..to {
-      is_uncut(later, from, to) == is_uncut(apart, from, to)
+      has_no_break(later, from, to) == has_no_break(apart, from, to)
         and is_within(later, from, to, criteria.max_difference)
           == is_within(apart, from, to, criteria.max_difference)
         and is_steady_window(later, from, to, criteria)
