@@ -4,8 +4,10 @@ import sql { Row }
 import time { Date, DayNumber }
 import server/db { Tx }
 import ./access
+import ./corrections
 import ./piers { Pier }
-import ./settlement { Correction, Corrections, Level, Point }
+import ./references
+import ./settlement { Level, Point }
 import ./units { Height, Shift }
 import ./workload
 
@@ -64,8 +66,6 @@ data ReadingRow is Row {
   allowed_for: Shift,
 }
 
-data CorrectionRow is Row { reference_id: Int, day: Date, registered: Height, actual: Height }
-
 // Returns the corrected heights of each of these piers, in the order that `settlement.join` needs.
 // A pier with no readings is left out.
 pub fn levels(edit tx: Tx, pier_ids: [Int], until: Date) -> Map<Int, List<Level>> {
@@ -74,49 +74,20 @@ pub fn levels(edit tx: Tx, pier_ids: [Int], until: Date) -> Map<Int, List<Level>
     where pier_id = any({pier_ids}) and day <= {until} and withdrawn_at is null
     order by pier_id, day, marker_id
     """)
-  by_reference = corrections(edit tx, Set.of(readings.map(reading => reading.reference_id)).keys())
+  reference_ids = Set.of(readings.map(reading => reading.reference_id)).keys()
+  timelines = references.timelines(edit tx, reference_ids)
 
   var by_pier = Map<Int, List<Level>>()
   for reading in readings {
     workload.give_way()
     day = reading.day.day_number()
-    of_reference = by_reference.get(reading.reference_id) else panic("it was asked for")
-    height = settlement.corrected(reading.height, reading.allowed_for, day, of_reference)
+    timeline = timelines.of(reading.reference_id)
+    height = corrections.corrected(reading.height, reading.allowed_for, day, timeline)
     by_pier.get_or_insert(reading.pier_id, [])
       .push(Level { day, marker_id: reading.marker_id, height })
   }
 
   by_pier
-}
-
-// Returns how far a reference point was above its registered height on a day, by what stands now.
-pub fn shift_of(edit tx: Tx, reference_id: Int, day: Date) -> Shift {
-  by_reference = corrections(edit tx, [reference_id])
-  of_reference = by_reference.get(reference_id) else panic("it was asked for")
-  settlement.shift_on(day.day_number(), of_reference)
-}
-
-fn corrections(edit tx: Tx, reference_ids: [Int]) -> Map<Int, Corrections> {
-  rows = tx.all<CorrectionRow>("""
-    select correction.reference_id, correction.day,
-      reference_point.height as registered, correction.height as actual
-    from {access.corrections()}
-    join {access.references()} on reference_point.id = correction.reference_id
-    where correction.reference_id = any({reference_ids}) and correction.withdrawn_at is null
-    """)
-
-  var by_reference = Map<Int, List<Correction>>()
-  for row in rows {
-    correction = Correction {
-      day: row.day.day_number(),
-      registered: row.registered,
-      actual: row.actual,
-    }
-
-    by_reference.get_or_insert(row.reference_id, []).push(correction)
-  }
-
-  Map.of(reference_ids, id => (id, Corrections(by_reference.get(id) else [])))
 }
 
 data LoadRow is Row { pier_id: Int, day: Date }

@@ -10,7 +10,6 @@ import server/verbs { Verbs }
 import ./access { Identity, Markers, Reader, Readings, Surveyor }
 import ./calendar
 import ./entries { Entry, Withdrawal }
-import ./history
 import ./piers
 import ./references { Reference }
 import ./units { Height, Name, Paging }
@@ -78,7 +77,7 @@ fn add_reading(surveyor: Surveyor, edit tx: Tx, id: Int, new: NewReading) -> Cre
 
   // This is saved, since the correction that they went by may later be withdrawn or overtaken.
   allowed_for = if new.already_corrected {
-    history.shift_of(edit tx, new.reference_id, new.day)
+    references.shift_of(edit tx, new.reference_id, new.day)
   } else {
     0
   }

@@ -1,4 +1,5 @@
-// The routes by which surveyors register reference points, and correct their heights.
+// Reference points and their corrections: the routes by which surveyors enter them, and what stands
+// on record about them. corrections.stet has the rules.
 import error
 import json { Json }
 import sql { Row }
@@ -10,8 +11,9 @@ import server/row_ids { Id }
 import server/verbs { Verbs }
 import ./access { Corrections, Identity, Reader, References, Surveyor }
 import ./calendar
+import ./corrections { Correction, Timeline }
 import ./entries { Entry, Withdrawal }
-import ./units { Height, Name, Paging, Remark }
+import ./units { Height, Name, Paging, Remark, Shift }
 import ./writes
 
 pub fn add_routes(edit router: http.Router<Identity>) {
@@ -45,8 +47,11 @@ fn add_reference(surveyor: Surveyor, edit tx: Tx, new: NewReference) -> Created<
   )
 }
 
-// From `day` until its next correction, the reference point was really at `height`.
-data Correction is Json, Row {
+// ## Entering corrections
+
+// A correction as it was entered, which may have been withdrawn since. `height` is the reference
+// point's true height from `day` on.
+data CorrectionEntry is Json, Row {
   id: Id<Corrections>,
   reference_id: Int,
   day: Date,
@@ -54,14 +59,18 @@ data Correction is Json, Row {
   entry: Entry,
 }
 
-Correction is row_ids.Searchable { skip entry }
+CorrectionEntry is row_ids.Searchable { skip entry }
 
 data NewCorrection is Json { day: Date, height: Height, confirmed: Bool = false }
 data CorrectionWithdrawal is Json { reason: Remark, confirmed: Bool = false }
 
-fn list_corrections(_: Reader, edit tx: Tx, id: Int, paging: Paging) -> Page<Correction> {
+fn list_corrections(_: Reader, edit tx: Tx, id: Int, paging: Paging) -> Page<CorrectionEntry> {
   _ = find(edit tx, id)
-  tx.page<Correction>(access.corrections().where("reference_id = {id}"), "day, id", paging.page())
+  tx.page<CorrectionEntry>(
+    access.corrections().where("reference_id = {id}"),
+    "day, id",
+    paging.page(),
+  )
 }
 
 fn add_correction(
@@ -69,10 +78,10 @@ fn add_correction(
   edit tx: Tx,
   id: Int,
   new: NewCorrection,
-) -> Created<Correction> {
+) -> Created<CorrectionEntry> {
   _ = find(edit tx, id)
   calendar.check_has_come("day", new.day)
-  added = tx.execute_one<Correction>("""
+  added = tx.execute_one<CorrectionEntry>("""
     insert into {access.corrections_for(surveyor)} (reference_id, day, height, recorded_by)
     values ({id}, {new.day}, {new.height}, {surveyor.identity.account_id})
     on conflict do nothing returning *
@@ -83,7 +92,7 @@ fn add_correction(
 }
 
 fn withdraw_correction(surveyor: Surveyor, edit tx: Tx, id: Int, withdrawal: CorrectionWithdrawal) {
-  correction = error.found(tx.find<Correction>(access.corrections(), id))
+  correction = error.found(tx.find<CorrectionEntry>(access.corrections(), id))
   entries.withdraw(
     edit tx,
     access.corrections_for(surveyor),
@@ -96,8 +105,12 @@ fn withdraw_correction(surveyor: Surveyor, edit tx: Tx, id: Int, withdrawal: Cor
 
 // Fails with 409 if an `already_corrected` reading is at one height with this correction, and at
 // another without it. Only its surveyor knows which is right.
-fn check_moves_no_readings(edit tx: Tx, correction: Correction) {
-  Correction { reference_id, day, height, .. } = correction
+//
+// `height_without` has to agree with `corrections.shift_on`, and a test of drawn changes sees that
+// it does. It's looked up in SQL because only the corrections on either side matter. Fetching the
+// whole timeline would be much slower, for a point that has been corrected daily for years.
+fn check_moves_no_readings(edit tx: Tx, correction: CorrectionEntry) {
+  CorrectionEntry { reference_id, day, height, .. } = correction
   standing = access.corrections().where("reference_id = {reference_id} and withdrawn_at is null")
   height_without = tx.one<Height>(
     "select height from {standing} where day < {day} order by day desc limit 1"
@@ -116,4 +129,38 @@ fn check_moves_no_readings(edit tx: Tx, correction: Correction) {
       code: "would_move_readings",
     )
   }
+}
+
+// ## The corrections that stand
+
+// Has a timeline for each point that was asked for, even one that has no corrections.
+pub type Timelines { by_reference: Map<Int, Timeline> }
+
+pub fn Timelines.of(self, reference_id: Int) -> read Timeline {
+  @by_reference.get(reference_id) else panic("that point's corrections weren't fetched")
+}
+
+data CorrectionRow is Row { reference_id: Int, day: Date, registered: Height, actual: Height }
+
+pub fn timelines(edit tx: Tx, reference_ids: [Int]) -> Timelines {
+  rows = tx.all<CorrectionRow>("""
+    select correction.reference_id, correction.day,
+      reference_point.height as registered, correction.height as actual
+    from {access.corrections()}
+    join {access.references()} on reference_point.id = correction.reference_id
+    where correction.reference_id = any({reference_ids}) and correction.withdrawn_at is null
+    """)
+
+  var unsorted = Map<Int, List<Correction>>()
+  for CorrectionRow { reference_id, day, registered, actual } in rows {
+    correction = Correction { day: day.day_number(), registered, actual }
+    unsorted.get_or_insert(reference_id, []).push(correction)
+  }
+
+  Timelines { by_reference: Map.of(reference_ids, id => (id, Timeline(unsorted.get(id) else []))) }
+}
+
+// Returns how far a reference point was above its registered height on a day.
+pub fn shift_of(edit tx: Tx, reference_id: Int, day: Date) -> Shift {
+  corrections.shift_on(day.day_number(), timelines(edit tx, [reference_id]).of(reference_id))
 }

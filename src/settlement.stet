@@ -1,71 +1,5 @@
-// Turns a pier's readings into one record of how far it has sunk.
+// Turns a pier's corrected heights into one record of how far it has sunk.
 import time { DayNumber }
-import ./units { Height, Shift }
-
-// From `day` until its next correction, a reference point was at `actual` and not at `registered`.
-pub data Correction { day: DayNumber, registered: Height, actual: Height }
-
-// All of one reference point's. They're in order, since it may have one for each day of many years.
-pub type Corrections { by_day: List<Correction> }
-  claim every j in 0..@by_day.size {
-    every i in 0..j { @by_day[i].day <= @by_day[j].day }
-  }
-
-pub fn Corrections.new(unsorted: [Correction]) -> Corrections {
-  claim is_permutation(result.by_day, unsorted)
-
-  Corrections { by_day: unsorted.sorted_by(each => each.day) }
-}
-
-// Returns how far a reference point was above its registered height on `day`. Only the latest
-// correction that had taken effect counts, so they don't add up.
-pub fn shift_on(day: DayNumber, corrections: Corrections) -> Shift {
-  claim if corrections.by_day.all(each => each.day > day) { result == 0 }
-  claim if corrections.by_day.any(each => each.day <= day) {
-    any latest in corrections.by_day {
-      latest.day <= day
-        and corrections.by_day.all(other => other.day <= latest.day or other.day > day)
-        and result == latest.actual - latest.registered
-    }
-  }
-
-  in_effect = corrections.by_day.partition_point(each => each.day <= day)
-  correction = corrections.by_day.get(in_effect - 1) else return 0
-  Int(correction.actual) - correction.registered
-}
-
-// Returns a height that was measured on `day`, given the corrections to its reference point. The
-// surveyor took that point to be `allowed_for` above its registered height.
-pub fn corrected(
-  height: Height,
-  allowed_for: Shift,
-  day: DayNumber,
-  corrections: Corrections,
-) -> Int {
-  claim if corrections.by_day.all(each => each.day > day) { result == height - allowed_for }
-  claim if corrections.by_day.any(each => each.day <= day) {
-    any latest in corrections.by_day {
-      latest.day <= day
-        and corrections.by_day.all(other => other.day <= latest.day or other.day > day)
-        and result - latest.actual == height - (latest.registered + allowed_for)
-    }
-  }
-
-  Int(height) - allowed_for + shift_on(day, corrections)
-}
-
-// A height that was worked out from the corrections that stood `then` is as it was typed, until
-// they change. After that it has moved just as far as a plain reading of that day has.
-pub proof fn allowance_counts_once(
-  height: Height,
-  day: DayNumber,
-  then: Corrections,
-  now: Corrections,
-) {
-  claim corrected(height, shift_on(day, then), day, then) == height
-  claim corrected(height, shift_on(day, then), day, now) - height
-    == corrected(height, 0, day, now) - corrected(height, 0, day, then)
-}
 
 // A marker's corrected height on one day.
 pub data Level { day: DayNumber, marker_id: Int, height: Int }

@@ -1,14 +1,3 @@
-const sinking = Corrections([
-  Correction { day: 20, registered: 5000, actual: 4900 },
-  Correction { day: 10, registered: 5000, actual: 4970 },
-])
-
-expect [9, 10, 19, 20].map(day => corrected(800, 0, DayNumber(day), sinking))
-  == [800, 770, 770, 700]
-
-expect [9, 10, 19, 20].map(day => corrected(800, -30, DayNumber(day), sinking))
-  == [830, 800, 800, 730]
-
 fn joined(rows: [(DayNumber, Int, Int)]) -> List<(Int, Bool)> {
   levels = rows.map(((day, marker_id, height)) => Level { day, marker_id, height })
   join(levels).map(point => (point.settlement, point.is_blind_join))
