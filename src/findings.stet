@@ -98,24 +98,23 @@ pub fn examine(
   var found = Findings { criteria, on }
   history.read_along(edit tx, line, on, (pier, past) => {
     visit(past)
-    found.add(pier, past.points, past.loaded_by(on.day_number()).map(day => date_of(day)))
+    found.add(pier, past.points, past.loaded_by(on.day_number()))
   })
 
   found
 }
 
-fn Findings.add(edit self, pier: Pier, take points: List<Point>, loaded_on: Date?) {
+fn Findings.add(edit self, pier: Pier, take points: List<Point>, loaded_on: DayNumber?) {
   if @piers.last() is some(previous) {
     comparison = neighbors.compare(@last_points, points, @criteria, @on.day_number())
     @pairs.push(describe_pair(previous, pier, comparison))
   }
 
   criteria = Criteria { ..@criteria, waiting_days: pier.waiting_days else @criteria.waiting_days }
-  @piers.push(examine_pier(pier, points, loaded_on, criteria, @on))
-  @records = proof_only(
-    @records + [Record { points, loaded_on: loaded_on.map(day => day.day_number()), criteria }]
-  )
-  @last_points = points
+  record = Record { points, loaded_on, criteria }
+  @piers.push(examine_pier(pier, record, @on))
+  @records = proof_only(@records + [record])
+  @last_points = take record.points
 }
 
 fn describe_pair(
@@ -137,21 +136,11 @@ fn describe_pair(
   }
 }
 
-fn examine_pier(
-  pier: Pier,
-  points: [Point],
-  loaded_on: Date?,
-  criteria: Criteria,
-  on: Date,
-) -> PierFinding {
-  claim is_about_pier(
-    result,
-    Record { points, loaded_on: loaded_on.map(day => day.day_number()), criteria },
-    on,
-  )
+fn examine_pier(pier: Pier, record: Record, on: Date) -> PierFinding {
+  claim is_about_pier(result, record, on)
 
-  assessment =
-    qualification.assess(points, loaded_on.map(day => day.day_number()), criteria, on.day_number())
+  Record { points, loaded_on, criteria } = record
+  assessment = qualification.assess(points, loaded_on, criteria, on.day_number())
   PierFinding {
     pier_id: pier.id.value,
     name: pier.name,
@@ -159,7 +148,7 @@ fn examine_pier(
     holds: assessment.holds,
     earliest_date: date_of(assessment.earliest_day),
     waiting_days: criteria.waiting_days,
-    loaded_on,
+    loaded_on: loaded_on.map(day => date_of(day)),
     observed_since: assessment.observed_since.map(day => date_of(day)),
     last_read_on: points.last().map(point => date_of(point.day)),
     settlement: points.last()?.settlement,

@@ -71,7 +71,8 @@ fn show_sign_off(_: Reader, id: Int, as_of: AsOf) -> SignOffInFull {
   })
 }
 
-data Approved { new: NewSignOff, report: StretchReport }
+// `terms` are the ones that were checked, and that the sign-off will be judged by.
+data Approved { new: NewSignOff, terms: Terms, report: StretchReport }
 
 // This is the work of up to three reports, so it takes its turn with them, ahead of the transaction
 // that saves it. An entry that arrives in between counts as coming just after the sign-off, and may
@@ -97,7 +98,7 @@ fn approve(_: Engineer, take _key: http.CallKey, id: Int, new: NewSignOff) -> Ap
       check_is_ready(current, "today", code: "not_ready_today")
     }
 
-    Approved { new, report }
+    Approved { new, terms, report }
   })
 }
 
@@ -123,12 +124,11 @@ fn would_lapse(found: [Lapse]) -> error.Error {
 }
 
 fn add_sign_off(engineer: Engineer, edit tx: Tx, approved: Approved) -> Created<SignOffInFull> {
-  Approved { new, report } = approved
+  Approved { new, terms, report } = approved
   stretch = stretches.find(edit tx, report.stretch.stretch_id)  // It may have been deleted since.
   Criteria { waiting_days, max_gap_days, window_days, max_movement, max_difference } =
-    report.criteria
-  pier_ids = report.piers.map(pier => pier.pier_id)
-  pier_waiting_days = report.piers.map(pier => pier.waiting_days)
+    terms.criteria
+  (pier_ids, pier_waiting_days) = (terms.waiting_days.keys(), terms.waiting_days.values())
   saved = json.encode_raw(report)
   added = row.required(tx.execute_one<SignOff>("""
     insert into {access.sign_offs_for(engineer)}
