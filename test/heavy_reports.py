@@ -1,21 +1,15 @@
 #!/usr/bin/env python3
 """Asks the built server for reports and signings that each take it seconds to work out."""
 import concurrent.futures
-import contextlib
 import datetime
-import subprocess
 import threading
-import time
 
-from long_viaduct import PSQL, call, copy_sign_off, hire, running_server, wait_until_up
+from long_viaduct import copy_sign_off
+from support.harness import call, hire, run_sql, running_server, timed
 
 TODAY = datetime.datetime.now(datetime.timezone(datetime.timedelta(hours=8))).date()
 CRITERIA = dict(waiting_days=60, max_gap_days=30, window_days=30, max_movement=100, max_difference=50)
 SIGNING = {"day": str(TODAY), "note": "fit for track"}
-
-
-def run_sql(script):
-    return subprocess.run(PSQL, input=script, text=True, check=True, stdout=subprocess.PIPE).stdout
 
 
 class Viaduct:
@@ -70,13 +64,6 @@ class Viaduct:
         assert call(self.token, f"/piers/{self.piers[0]}/report")["pier"]["settlement"] == self.days
 
 
-@contextlib.contextmanager
-def timed(what):
-    started = time.monotonic()
-    yield
-    print(f"{what}: {time.monotonic() - started:.2f} s")
-
-
 def check_many_sign_offs(token):
     viaduct = Viaduct(token, piers=100, years=20, every=7, sinks=False)
     viaduct.add_signed_stretches(500)
@@ -113,7 +100,6 @@ def check_busy_server(token):
 
 
 def main():
-    wait_until_up()
     token = hire("engineer")
     check_many_sign_offs(token)
     check_long_history(token)

@@ -3,50 +3,19 @@
 for two years. Every marker is replaced and every reference point sinks, but the piers' true
 movements are known, so the whole report is too. Set WEEKS to try a longer history."""
 import concurrent.futures
-import contextlib
 import datetime
-import json
 import os
-import subprocess
 import time
-import urllib.error
-import urllib.request
+
+from support.harness import CROWD, call, hire, locked, run_sql, running_server, timed
 
 PIERS = 5000
 WEEKS = int(os.environ.get("WEEKS", 104))
 LAST_DAY = datetime.date(2024, 6, 1)
-ADMIN_TOKEN = os.urandom(16).hex()
-PSQL = ["psql", "-qXAt", "-v", "ON_ERROR_STOP=1", os.environ["DATABASE_URL"]]
 
 SINKING = [50, 2501]  # These are at the ends of the batches in which the server reads piers.
 RELOADED = 1234
 MISSED = 4321
-CROWD = 24
-
-
-def call(token, path, body=None, method=None):
-    request = urllib.request.Request(
-        os.environ["URL"] + path,
-        method=method,
-        data=None if body is None else json.dumps(body).encode(),
-        headers={"authorization": f"Bearer {token}", "content-type": "application/json"},
-    )
-    with urllib.request.urlopen(request, timeout=150) as reply:
-        return json.load(reply)
-
-
-def wait_until_up():
-    for _ in range(300):
-        try:
-            return urllib.request.urlopen(os.environ["URL"] + "/healthz").close()
-        except urllib.error.URLError:
-            time.sleep(0.1)
-    raise SystemExit("the server didn't start")
-
-
-def hire(role):
-    account = call(ADMIN_TOKEN, "/accounts", {"name": f"a {role}", "role": role})
-    return call(ADMIN_TOKEN, f"/accounts/{account['id']}/token", {})["token"]
 
 
 def days_on(days):
@@ -56,7 +25,7 @@ def days_on(days):
 def load_history():
     """Week 0 is the last. Each pier sinks by 0.2 mm a week until week -10. Its reference point
     drops by 3 mm in week -2, and its marker is moved 40 cm up in week -1."""
-    script = f"""
+    run_sql(f"""
       insert into pier (id, viaduct_id, name, chainage_mm)
         select n, 1, 'P' || n, n * 32700 from generate_series(1, {PIERS}) n;
       insert into stretch (viaduct_id, name, from_pier_id, to_pier_id)
@@ -84,20 +53,18 @@ def load_history():
         order by week;
       alter table reading enable trigger user;
       analyze pier, marker, reading, pier_load, correction, reference_point;
-    """
-    subprocess.run(PSQL, input=script, text=True, check=True)
+    """)
 
 
 def copy_sign_off(sign_off, stretches):
     """Signing each would take seconds. The copies leave out the report, which no status depends on."""
     same = """note, recorded_by, pier_ids, pier_waiting_days,
       waiting_days, max_gap_days, window_days, max_movement, max_difference"""
-    script = f"""
+    run_sql(f"""
       insert into sign_off (stretch_id, day, report, {same})
         select stretch, day - stretch % 7, 'null', {same}
         from sign_off, unnest(array{stretches}::int[]) stretch where id = {sign_off};
-    """
-    subprocess.run(PSQL, input=script, text=True, check=True)
+    """)
 
 
 def check_report(report):
@@ -125,7 +92,7 @@ def check_report(report):
 def check_long_history(token, surveyor, criteria):
     """Fifty piers are read daily for ten years, from a reference point that's corrected daily."""
     call(token, "/viaducts", {"name": "Monitored", "criteria": criteria})
-    script = f"""
+    run_sql(f"""
       insert into pier (id, viaduct_id, name, chainage_mm)
         select {PIERS} + n, 2, 'P' || n, n * 32700 from generate_series(1, 50) n;
       insert into marker (id, pier_id, name) select id * 2, id, 'M' from pier where viaduct_id = 2;
@@ -137,8 +104,7 @@ def check_long_history(token, surveyor, criteria):
         select id, id * 2, {PIERS}, date '{days_on(-3650)}' + n, 600000, 1
         from pier, generate_series(0, 3650) n where viaduct_id = 2;
       alter table reading enable trigger user;
-    """
-    subprocess.run(PSQL, input=script, text=True, check=True)
+    """)
     piers = call(token, "/viaducts/2/report")["piers"]
     assert [pier["settlement"] for pier in piers] == [3650] * 50
 
@@ -149,11 +115,10 @@ def check_long_history(token, surveyor, criteria):
 
 def check_many_stretches(token):
     """Each of 500 more stretches takes in the whole viaduct, and by today every pier is overdue."""
-    script = f"""
+    run_sql(f"""
       insert into stretch (viaduct_id, name, from_pier_id, to_pier_id)
         select 1, 'All ' || n, 1, {PIERS} from generate_series(1, 500) n;
-    """
-    subprocess.run(PSQL, input=script, text=True, check=True)
+    """)
     stretches = call(token, "/viaducts/1/report")["stretches"]
     assert [len(each["held_by_piers"]) for each in stretches[-500:]] == [PIERS] * 500
 
@@ -162,10 +127,7 @@ def check_others_are_served(token, manager):
     """However long some reports take, the rest of the site goes on. A lock holds these ones up."""
     for subject in ["viaducts/1", "stretches/1"]:
         with concurrent.futures.ThreadPoolExecutor(CROWD + 1) as pool:
-            pipes = dict(stdin=subprocess.PIPE, stdout=subprocess.PIPE, text=True)
-            with subprocess.Popen(PSQL, **pipes) as holder:
-                print("begin; lock reading; select 'locked';", file=holder.stdin, flush=True)
-                assert holder.stdout.readline() == "locked\n"
+            with locked("reading"):
                 reports = [pool.submit(call, token, f"/{subject}/report?on=2000-01-01") for _ in range(CROWD)]
                 time.sleep(1)
                 load = {"day": days_on(0), "stage": "deck cast"}
@@ -176,17 +138,14 @@ def check_others_are_served(token, manager):
 
 
 def main():
-    wait_until_up()
     token, surveyor = hire("engineer"), hire("surveyor")
     criteria = dict(waiting_days=180, max_gap_days=14, window_days=28, max_movement=100, max_difference=50)
     call(token, "/viaducts", {"name": "Danyang-Kunshan", "criteria": criteria})
     load_history()
 
     def report_on(what):
-        started = time.monotonic()
-        report = call(token, f"/{what}/report?on={LAST_DAY}")
-        print(f"{what}: {time.monotonic() - started:.2f} s")
-        return report
+        with timed(what):
+            return call(token, f"/{what}/report?on={LAST_DAY}")
 
     report = report_on("viaducts/1")
     check_report(report)
@@ -205,10 +164,8 @@ def main():
             reading.update(height=640200, already_corrected=True)
         call(surveyor, f"/markers/{pier * 2 + 1}/readings", reading)
 
-    started = time.monotonic()
-    with concurrent.futures.ThreadPoolExecutor(8) as pool:
+    with timed("400 readings"), concurrent.futures.ThreadPoolExecutor(8) as pool:
         list(pool.map(read, range(1, 401)))
-    print(f"400 readings: {time.monotonic() - started:.2f} s")
     piers = call(token, "/viaducts/1/report")["piers"]
     assert sum(pier["last_read_on"] == days_on(7) for pier in piers) == 400
     assert all(pier["settlement"] == 20 * (WEEKS - 10) for pier in piers if pier["pier_id"] not in SINKING)
@@ -216,16 +173,6 @@ def main():
     check_others_are_served(token, hire("site_manager"))
     check_long_history(token, surveyor, criteria)
     check_many_stretches(token)
-
-
-@contextlib.contextmanager
-def running_server():
-    server = subprocess.Popen([os.environ["PROGRAM"]], env={**os.environ, "ADMIN_TOKEN": ADMIN_TOKEN})
-    try:
-        yield server
-    finally:
-        server.terminate()
-        server.wait()
 
 
 if __name__ == "__main__":

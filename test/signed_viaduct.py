@@ -6,22 +6,20 @@ import concurrent.futures
 import datetime
 import json
 import os
-import subprocess
 import time
 import urllib.error
 
 import long_viaduct
-from long_viaduct import ADMIN_TOKEN, CROWD, PIERS, PSQL, call, copy_sign_off, days_on, hire
+from long_viaduct import PIERS, copy_sign_off, days_on
+from support.harness import ADMIN_TOKEN, CROWD, call, hire, locked, run_sql, running_server, timed
 
 COPIES = int(os.environ.get("COPIES", 5))
 long_viaduct.LAST_DAY = datetime.date.today() - datetime.timedelta(days=1)
 
 
-def timed(token, path):
-    started = time.monotonic()
-    reply = call(token, path)
-    print(f"{path}: {time.monotonic() - started:.2f} s")
-    return reply
+def report(token):
+    with timed("the viaduct's report"):
+        return call(token, "/viaducts/1/report")
 
 
 def add_stretch(token, name, first, last):
@@ -39,10 +37,8 @@ def sign(token, stretch):
 
 
 def sign_all(token, stretches):
-    started = time.monotonic()
-    with concurrent.futures.ThreadPoolExecutor(8) as pool:
+    with timed(f"{len(stretches)} signings"), concurrent.futures.ThreadPoolExecutor(8) as pool:
         answers = list(pool.map(lambda stretch: sign(token, stretch), stretches))
-    print(f"{len(answers)} signings: {time.monotonic() - started:.2f} s")
     return answers
 
 
@@ -55,9 +51,7 @@ def lapses_in(report):
 def check_signing_leaves_room(token, manager):
     """A lock holds up more signings than the server has connections, and a load is still saved."""
     with concurrent.futures.ThreadPoolExecutor(CROWD + 1) as pool:
-        with subprocess.Popen(PSQL, stdin=subprocess.PIPE, stdout=subprocess.PIPE, text=True) as holder:
-            print("begin; lock reading; select 'locked';", file=holder.stdin, flush=True)
-            assert holder.stdout.readline() == "locked\n"
+        with locked("reading"):
             signings = [pool.submit(sign, token, 2) for _ in range(CROWD)]
             time.sleep(1)
             load = {"day": days_on(1), "stage": "deck cast"}
@@ -71,13 +65,11 @@ def check_revoked_signings(token):
     """A lock holds up signings, most of them waiting for their turn, and their token is replaced."""
     account = call(ADMIN_TOKEN, "/accounts", {"name": "a leaver", "role": "engineer"})["id"]
     before = call(token, "/stretches/3/sign-offs")
-    for lock, count in [("reading", CROWD), ("sign_off in share mode", 4)]:
+    for table, mode, count in [("reading", "access exclusive", CROWD), ("sign_off", "share", 4)]:
         own = call(ADMIN_TOKEN, f"/accounts/{account}/token", {})["token"]
         body = {"day": days_on(0), "note": "fit for track"}
         with concurrent.futures.ThreadPoolExecutor(count + 1) as pool:
-            with subprocess.Popen(PSQL, stdin=subprocess.PIPE, stdout=subprocess.PIPE, text=True) as holder:
-                print(f"begin; lock {lock}; select 'locked';", file=holder.stdin, flush=True)
-                assert holder.stdout.readline() == "locked\n"
+            with locked(table, mode):
                 signings = [pool.submit(call, own, "/stretches/3/sign-offs", body) for _ in range(count)]
                 time.sleep(2)
                 pool.submit(call, ADMIN_TOKEN, f"/accounts/{account}/token", {}).result(timeout=10)
@@ -90,51 +82,50 @@ def check_revoked_signings(token):
 
 def check_all_can_lapse(token):
     """Every pier turns out to have been loaded a month ago, and again today."""
-    script = f"""
+    run_sql(f"""
       insert into pier_load (pier_id, day, stage, recorded_by)
         select id, date '{days_on(1)}' - ago, 'deck cast', 1 from pier, unnest(array[0, 30]) ago;
-    """
-    subprocess.run(PSQL, input=script, text=True, check=True)
-    signed, lapsed = lapses_in(timed(token, "/viaducts/1/report"))
+    """)
+    signed, lapsed = lapses_in(report(token))
     everyone = list(range(1, PIERS + 1))
     assert signed == len(lapsed) == 540 + COPIES
     assert lapsed["All"][-1] == {"reason": "new_load", "pier_ids": everyone}
 
 
 def main():
-    long_viaduct.wait_until_up()
     token, surveyor = hire("engineer"), hire("surveyor")
     criteria = dict(waiting_days=180, max_gap_days=14, window_days=28, max_movement=100, max_difference=50)
     call(token, "/viaducts", {"name": "Danyang-Kunshan", "criteria": criteria})
     long_viaduct.load_history()
     tens = [add_stretch(token, f"T{n}", n * 10 - 9, n * 10) for n in range(1, PIERS // 10 + 1)]
-    timed(token, "/viaducts/1/report")
+    report(token)
 
     refused = [n for n, answer in enumerate(sign_all(token, tens), 1) if answer == "not_ready"]
     assert refused == [5, 6, 124, 250, 251, 433], refused
     refused = [n for n, answer in enumerate(sign_all(token, range(1, 51)), 1) if answer == "not_ready"]
     assert refused == [1, 13, 25, 26, 44], refused
-    assert lapses_in(timed(token, "/viaducts/1/report")) == (539, {})
+    assert lapses_in(report(token)) == (539, {})
 
     # Piers 600 to 605 are read from this point, which turns out to have sunk in the last week.
     call(surveyor, "/references/100/corrections", {"day": days_on(0), "height": 500000 - 401})
     end = [{"reason": "moved", "pier_ids": [600]}, {"reason": "uneven", "pier_ids": [599, 600]}]
     start = [{"reason": "moved", "pier_ids": [601, 602, 603, 604, 605]}, {"reason": "uneven", "pier_ids": [605, 606]}]
-    found = lapses_in(timed(token, "/viaducts/1/report"))
+    found = lapses_in(report(token))
     assert found == (539, {"S6": end, "S7": start, "T60": end, "T61": start}), found
 
     loose = dict(waiting_days=30, max_gap_days=30, max_movement=1000, max_difference=1000)
     call(token, "/viaducts/1", {"criteria": loose}, "PATCH")
     [whole] = sign_all(token, [add_stretch(token, "All", 1, PIERS)])
-    signed = timed(token, f"/sign-offs/{whole}")
+    with timed("reading its sign-off"):
+        signed = call(token, f"/sign-offs/{whole}")
     assert signed["status"] == "stands" and len(signed["report"]["piers"]) == PIERS
     copy_sign_off(whole, [add_stretch(token, f"All {n}", 1, PIERS) for n in range(COPIES)])
-    assert lapses_in(timed(token, "/viaducts/1/report")) == (540 + COPIES, found[1])
+    assert lapses_in(report(token)) == (540 + COPIES, found[1])
 
     check_revoked_signings(token)
     check_signing_leaves_room(token, hire("site_manager"))
     check_all_can_lapse(token)
 
 
-with long_viaduct.running_server():
+with running_server():
     main()

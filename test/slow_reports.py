@@ -2,11 +2,10 @@
 """Expects the built server's answers to be the same however slowly it gets to them."""
 import concurrent.futures
 import signal
-import subprocess
 import time
 
-from heavy_reports import TODAY, Viaduct, run_sql, timed
-from long_viaduct import CROWD, PSQL, call, hire, running_server, wait_until_up
+from heavy_reports import TODAY, Viaduct
+from support.harness import CROWD, call, hire, locked, run_sql, running_server, timed
 
 WAITING = "select count(*) from pg_stat_activity where datname = current_database() and wait_event = 'relation'"
 
@@ -22,9 +21,7 @@ def check_slowness_changes_nothing(token, server):
 
     with concurrent.futures.ThreadPoolExecutor(4) as pool:
         try:
-            with subprocess.Popen(PSQL, stdin=subprocess.PIPE, stdout=subprocess.PIPE, text=True) as holder:
-                print("begin; lock reading; select 'locked';", file=holder.stdin, flush=True)
-                assert holder.stdout.readline() == "locked\n"
+            with locked("reading"):
                 reports = [pool.submit(call, token, f"{path}?on={TODAY}") for path in paths]
                 signing = pool.submit(viaduct.sign, stretch)
                 while int(run_sql(WAITING)) < 4:
@@ -58,7 +55,6 @@ def check_longest_record(token):
 
 
 def main(server):
-    wait_until_up()
     token = hire("engineer")
     check_slowness_changes_nothing(token, server)
     check_longest_record(token)
