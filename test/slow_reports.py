@@ -4,8 +4,8 @@ import concurrent.futures
 import signal
 import time
 
-from heavy_reports import TODAY, Viaduct
 from support.harness import CROWD, call, hire, locked, run_sql, running_server, timed
+from support.viaducts import TODAY, OldViaduct
 
 WAITING = "select count(*) from pg_stat_activity where datname = current_database() and wait_event = 'relation'"
 
@@ -13,8 +13,8 @@ WAITING = "select count(*) from pg_stat_activity where datname = current_databas
 def check_slowness_changes_nothing(token, server):
     """Stopping the server midway makes each kind of long report slow, however fast its code or the
     machine is. Every pier is loaded again meanwhile, which none of them may show."""
-    viaduct = Viaduct(token, piers=60, years=1, every=30, sinks=False)
-    stretch = viaduct.add_stretch("S")
+    viaduct = OldViaduct(token, piers=60, years=1, every=30, sinks=False)
+    stretch = viaduct.add_whole_stretch("S")
     sign_off = viaduct.sign(stretch)["id"]
     paths = [f"/viaducts/{viaduct.id}/report", f"/stretches/{stretch}/report", f"/sign-offs/{sign_off}"]
     before = [call(token, f"{path}?on={TODAY}") for path in paths]
@@ -45,7 +45,7 @@ def check_slowness_changes_nothing(token, server):
 def check_longest_record(token):
     """No pier can have many more readings than these. A crowd asks for its report, and then one report
     has to review 500 sign-offs of it."""
-    viaduct = Viaduct(token, piers=2, years=125, every=1, sinks=True)
+    viaduct = OldViaduct(token, piers=2, years=125, every=1, sinks=True)
     with timed("a crowd"), concurrent.futures.ThreadPoolExecutor(CROWD) as pool:
         list(pool.map(lambda _: viaduct.check_first_pier(), range(CROWD)))
 
