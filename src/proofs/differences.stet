@@ -92,8 +92,10 @@ pub proof fn only_grows(
   } by {
     prove is_difference(found, first, second, max_gap_days)
 
-    // Neither record changes up to a day that it had reached.
+    // The first record doesn't change up to a day that it had reached.
     past_is_kept(first, later_first, max_gap_days, today, found.day)
+
+    // Nor does the second.
     past_is_kept(second, later_second, max_gap_days, today, found.day)
   }
 

@@ -173,8 +173,6 @@ pub proof fn nothing_clears_sooner(
   spec later_apart = differences.between(later_first, later_second, gap)
   differences.only_grows(apart, first, second, later_apart, later_first, later_second, gap, today)
   prove every found in later_apart { found.day <= later }
-  spec start = soonest_start(apart, first, second, criteria, today)
-  prove now.earliest_day <= max(today, start + criteria.window_days)
 
   prove every from in 0..later_apart.size {
     if is_steady_window(later_apart, from, later_apart.size - 1, criteria)
@@ -199,7 +197,7 @@ pub proof fn nothing_clears_sooner(
         if is_steady_window(later_apart, from, to, criteria) { later >= now.earliest_day }
       }
     } by {
-      // The window starts once the pair is steady, and spans no break in either record.
+      // The window starts once the pair is steady, and spans no break in the first record.
       starts_once_steady(apart, later_apart, criteria, from, to)
       differences.unbroken_is_covered(later_apart, later_first, later_second, gap, from, to)
       lies_on_one_side(
@@ -210,6 +208,8 @@ pub proof fn nothing_clears_sooner(
         later_apart[from].day,
         later_apart[to].day,
       )
+
+      // Nor does it span one in the second.
       lies_on_one_side(
         second,
         later_second,
@@ -218,8 +218,7 @@ pub proof fn nothing_clears_sooner(
         later_apart[from].day,
         later_apart[to].day,
       )
-      prove not differences.both_reach(first, second, later_apart[to].day)
-      prove later_apart[from].day >= start
+      prove later_apart[from].day >= soonest_start(apart, first, second, criteria, today)
         or may_have_steadied(apart, first, second, criteria, today)
     }
   }
