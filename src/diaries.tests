@@ -3,10 +3,9 @@
 import json
 import random { Rng }
 import server/db { Db }
-import server/scenarios { TestClient }
 import server/test_db
 import ./model { Correction, Diary, Load, Pier, Reading, Rules, SignOff }
-import ./site { Site, today, viaduct_json }
+import ./site { Site, today }
 
 pub const first_day = 73
 const registered = [5_000_000, 4_000_000]

@@ -5,8 +5,7 @@ import json { Json }
 import time { DayNumber }
 import ./criteria { Criteria }
 import ./differences {
-  Difference, covers, has_break_at, has_no_break, has_rising_days, is_measured, is_read_on,
-  is_side_by_side,
+  Difference, covers, has_break_at, has_no_break, has_rising_days, is_measured, is_side_by_side,
 }
 import ./runs { continues, ends_by, is_in_order, is_steady }
 import ./settlement { Point }

@@ -1,6 +1,6 @@
 import keys { KeyChecks }
 import server/scenarios
-import ./site { Site, viaduct_json, with_server }
+import ./site { Site, with_server }
 
 with scenarios, Keys, KeyChecks = site.test_keys()
 
